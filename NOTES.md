@@ -1,0 +1,17 @@
+# Notes
+
+## Open questions about the spec
+- **What makes a past job "similar"?** Here it's any closed job with the same symptom code, however old. To tell makes or models apart, give them codes of their own.
+- **Is a depot's stock counted?** The spec only derives vans' stock. So a depot lists the parts that it carries, and is taken to have enough of each.
+- **Can a return visit be booked before its parts are on the van?** Here it can, since a missing part is the usual reason for one. The van is then *short*, and parts that arrive go to the hold before any are free.
+- **When a van is short, which of its return visits gets the part?** Whichever fits it first. A visit may use up to what it booked, and the van is no shorter afterward.
+- **What is "nearby"?** Within a radius that the dispatcher chooses, in a straight line from the van's last reported position. Roads and the van's other jobs aren't considered.
+
+## Rules that must always hold
+1. A van gets credit for a past job only if it has every part that job used, free and in full quantity.
+2. Parts held for a booked return visit never count as free. They aren't scored, offered, handed off, unloaded or fitted on a job that didn't book them.
+3. A handoff adds to one van exactly what it takes from the other.
+4. A van's stock is the sum of its recorded movements, and is never below zero. A movement is never changed or erased, and a retry under the same key isn't recorded twice.
+5. A closed job shows just the parts that were left fitted, over all of its visits, and never changes.
+6. A suggested depot stop or handoff can be carried out, and raises the van's score to just what it says.
+7. A technician sees and acts for only their own van and its jobs.
