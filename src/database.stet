@@ -1,0 +1,21 @@
+// The tables, and the rules that the database keeps whichever route or program writes to it.
+import server/db
+import server/idempotency_sql
+
+pub type Migrations {}
+
+// At startup the server runs any of these that it hasn't run before. To change a table, add a step
+// at the end, and never edit one that has run.
+pub Migrations is db.Schema {
+  steps = [
+    db.app_id("b80c6a334650d760"),
+    idempotency_sql.create_table,
+    db.step(
+      "create_part",
+      """
+        create table part (code text primary key, name text not null);
+        create unique index part_has_one_spelling on part (lower(code))
+        """,
+    ),
+  ]
+}

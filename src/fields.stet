@@ -1,0 +1,17 @@
+// The kinds of text that callers send.
+
+pub type Name = Text where 1 <= it.char_count() <= 200
+
+// Names a part or a symptom. It's safe to put in a path.
+pub type Code = Text
+  where is_code(it), "must be 1 to 64 letters, digits, dots, dashes or underscores"
+
+fn is_code(text: Str) -> Bool {
+  1 <= text.size <= 64
+    and text != "."
+    and text != ".."
+    and text.bytes.all(byte => byte.is_letter() or byte.is_digit() or byte is '.' | '-' | '_')
+}
+
+expect ["W10-295.a_b", "7", "x".repeat(64)].all(text => is_code(text))
+expect not ["", ".", "..", "a b", "a/b", "é", "x".repeat(65)].any(text => is_code(text))
