@@ -1,27 +1,69 @@
 // Who is calling, and which rows they may reach. A statement takes each table from one of these
-// functions.
+// functions, and each of them asks for the caller that it needs.
 
+import json { Json }
 import keys
-import sql
+import sql { Row }
 import server/auth
 import server/http
 import server/tables
+import server/verbs
 
 // ## Callers
 
+// In order of rank, since the library knows a role by its number.
+pub type Role = technician | dispatcher | manager
+pub Role is Json
+pub Role is Row
+
+// A type's parameter has to be a plain number.
+const manager_rank = 2
+claim manager_rank == Int(Role.manager)
+
+// Anyone who's signed in. Its `staff` is none for a technician.
+pub type Employee = http.MaybeStaff<Text>
+
+// A dispatcher or a manager.
+pub type Office = http.Staff<Text>
+
+pub type Manager = verbs.HasRole<Text, manager_rank>
+
+// A migration adds this account, which is a manager's.
 const admin_id: Str = "1"
 
+data TokenOwner is Row { id: Int, role: Role }
+
+// The admin's token is a setting. Every other is stored, as its hash.
 pub fn sign_in(request: http.SignInRequest, admin_token: keys.Key) -> auth.SignIn<Text> {
   proof = auth.verify_key("ADMIN_TOKEN", request.bearer(), admin_token) catch e {
     return auth.key_unavailable(e)
   }
 
-  auth.by_proof_lookup(proof, _ => :found(copy admin_id, 0))
+  if proof is not none {
+    return auth.by_proof_lookup(proof, _ => :found(copy admin_id, manager_rank))
+  }
+
+  auth.by_hash(request.bearer(), hash => {
+    owner = Accounts.whole().find_by_token<TokenOwner>("token_hash", hash) else return :unknown
+    :found("{owner.id}", Int(owner.role))
+  })
 }
+
+// ## Accounts
+
+pub type Accounts {}
+
+Accounts is tables.Shared {
+  name = "account"
+  fixed = ["role"]
+}
+
+pub fn accounts(_: Office) -> sql.Rows<Accounts> { Accounts.rows().read_only() }
+pub fn managed_accounts(_: Manager) -> sql.Writable<Accounts, sql.Everyone> { Accounts.rows() }
 
 // ## The catalog
 
 pub type Parts {}
 Parts is tables.Shared { name = "part" }
 
-pub fn managed_parts(_: http.SignedIn<Text>) -> sql.Writable<Parts, sql.Everyone> { Parts.rows() }
+pub fn managed_parts(_: Manager) -> sql.Writable<Parts, sql.Everyone> { Parts.rows() }

@@ -17,5 +17,16 @@ pub Migrations is db.Schema {
         create unique index part_has_one_spelling on part (lower(code))
         """,
     ),
+    db.step(
+      "create_account",
+      """
+        create table account (
+          id bigserial primary key,
+          name text not null,
+          role text not null check (role in ('technician', 'dispatcher', 'manager')),
+          token_hash bytea unique);
+        insert into account (name, role) values ('admin', 'manager')
+        """,
+    ),
   ]
 }

@@ -1,4 +1,12 @@
-// The kinds of text that callers send.
+// Inputs and replies that many routes share.
+import json { Json }
+import sql { Row }
+import server/owned
+
+// Reads a list's `after` and `limit` from the query string.
+pub type Paging = owned.Wanted<200>
+
+pub data Added is Json, Row { id: Int }
 
 pub type Name = Text where 1 <= it.char_count() <= 200
 

@@ -1,0 +1,41 @@
+import keys
+import server/scenarios { anonymous }
+import ./scenes { admin, hire, test_keys, with_server }
+
+with scenarios
+with Keys, keys.KeyChecks = test_keys()
+
+test "only a manager adds accounts and hands out tokens" {
+  with_server(() => {
+    for role in ["technician", "dispatcher"] {
+      client = hire(role, role).client
+      expect client.post("/accounts", `{"name":"eve","role":"manager"}`).status() == 403
+      expect client.post("/accounts/1/token", "").status() == 403
+      expect client.delete("/accounts/1/token").status() == 403
+    }
+
+    manager = hire("max", "manager").client
+    expect manager.post("/accounts", `{"name":"eve","role":"manager"}`).status() == 201
+    expect manager.post("/accounts/99/token", "").status() == 404
+  })
+}
+
+test "the office sees the accounts, without their tokens" {
+  with_server(() => {
+    expect hire("dee", "dispatcher").client.get("/accounts").json_at("items.1")
+      == `{"id":2,"name":"dee","role":"dispatcher"}`
+    expect hire("ann", "technician").client.get("/accounts").status() == 403
+    expect anonymous().get("/accounts").status() == 401
+  })
+}
+
+test "a token stops working once it's replaced or ended" {
+  with_server(() => {
+    (dee, di) = (hire("dee", "dispatcher"), hire("di", "dispatcher"))
+    expect admin().post("/accounts/{dee.id}/token", "").status() == 201
+    expect dee.client.get("/accounts").status() == 401
+    expect di.client.get("/accounts").status() == 200
+    expect admin().delete("/accounts/{di.id}/token").status() == 204
+    expect di.client.get("/accounts").status() == 401
+  })
+}
