@@ -1,5 +1,5 @@
 // Who is calling, and which rows they may reach. A statement takes each table from one of these
-// functions, and each of them asks for the caller that it needs.
+// functions, which asks for the caller if not everyone may reach all of its rows.
 
 import json { Json }
 import keys
@@ -66,4 +66,11 @@ pub fn managed_accounts(_: Manager) -> sql.Writable<Accounts, sql.Everyone> { Ac
 pub type Parts {}
 Parts is tables.Shared { name = "part" }
 
+pub fn parts() -> sql.Rows<Parts> { Parts.rows().read_only() }
 pub fn managed_parts(_: Manager) -> sql.Writable<Parts, sql.Everyone> { Parts.rows() }
+
+pub type Symptoms {}
+Symptoms is tables.Shared { name = "symptom" }
+
+pub fn symptoms() -> sql.Rows<Symptoms> { Symptoms.rows().read_only() }
+pub fn managed_symptoms(_: Manager) -> sql.Writable<Symptoms, sql.Everyone> { Symptoms.rows() }

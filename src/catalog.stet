@@ -1,18 +1,42 @@
-// The parts that the company uses.
+// The parts that the company uses, and the symptoms that customers report. Other routes only take
+// codes that are listed here, so that a misspelling can't split a part's stock or a symptom's
+// history in two.
 import json { Json }
-import server/db { Tx }
+import sql { Row }
+import server/db { Page, Tx }
 import server/http
 import server/verbs { Verbs }
-import ./access { Manager }
-import ./fields { Code, Name }
+import ./access { Employee, Manager }
+import ./fields { Code, Name, Paging }
 
-pub fn add_routes(edit router: http.Router<Text>) { router.change("PUT /parts/:code", name_part) }
+pub fn add_routes(edit router: http.Router<Text>) {
+  router.read("GET /parts", list_parts)
+  router.change("PUT /parts/:code", name_part)
+  router.read("GET /symptoms", list_symptoms)
+  router.change("PUT /symptoms/:code", name_symptom)
+}
 
+data Entry is Json, Row { code: Text, name: Text }
 data Naming is Json { name: Name }
+
+fn list_parts(_: Employee, paging: Paging) -> Page<Entry> {
+  db.page<Entry>(access.parts(), "code", paging.page())
+}
 
 fn name_part(manager: Manager, edit tx: Tx, code: Code, naming: Naming) {
   tx.execute("""
     insert into {access.managed_parts(manager)} (code, name) values ({code}, {naming.name})
+    on conflict (code) do update set name = excluded.name
+    """)
+}
+
+fn list_symptoms(_: Employee, paging: Paging) -> Page<Entry> {
+  db.page<Entry>(access.symptoms(), "code", paging.page())
+}
+
+fn name_symptom(manager: Manager, edit tx: Tx, code: Code, naming: Naming) {
+  tx.execute("""
+    insert into {access.managed_symptoms(manager)} (code, name) values ({code}, {naming.name})
     on conflict (code) do update set name = excluded.name
     """)
 }

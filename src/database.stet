@@ -28,5 +28,12 @@ pub Migrations is db.Schema {
         insert into account (name, role) values ('admin', 'manager')
         """,
     ),
+    db.step(
+      "create_symptom",
+      """
+        create table symptom (code text primary key, name text not null);
+        create unique index symptom_has_one_spelling on symptom (lower(code))
+        """,
+    ),
   ]
 }
