@@ -1,0 +1,63 @@
+// What a van has of each part, and how that may change. Nothing here touches the database.
+
+pub type Count = Int where it >= 0
+pub type Quantity = Int where it >= 1
+
+// Parts by their codes, such as those that one job used.
+pub type Kit = Map<Text, Quantity>
+
+// One van's supply of one part. `held` is what its return visits are still waiting to fit. That can
+// be more than it has, since a visit is often booked before its part is fetched.
+pub data Level { on_hand: Count = 0, held: Count = 0 }
+
+pub fn Level.free(self) -> Count {
+  claim if @held >= @on_hand { result == 0 } else { result + @held == @on_hand }
+
+  max(@on_hand - @held, 0)
+}
+
+// How many more the van needs before it can keep all of its return visits.
+pub fn Level.short(self) -> Count {
+  claim if @on_hand >= @held { result == 0 } else { result + @on_hand == @held }
+
+  max(@held - @on_hand, 0)
+}
+
+// A refusal to part with more than `available`.
+pub data TooFew { available: Count }
+
+pub fn Level.receive(edit self, quantity: Quantity) {
+  claim @on_hand == old @on_hand + quantity and @held == old @held
+
+  @on_hand += quantity
+}
+
+pub fn Level.give(edit self, quantity: Quantity) {
+  claim fails == (quantity > (old self).free())
+  claim if succeeds { @on_hand == old @on_hand - quantity } else { @on_hand == old @on_hand }
+
+  // No return visit loses a part.
+  claim @held == old @held and @short() == (old self).short()
+
+  if quantity > @free() { fail TooFew { available: @free() } }
+  @on_hand -= quantity
+}
+
+pub fn hand_over(edit giver: Level, edit taker: Level, quantity: Quantity) {
+  claim fails == (quantity > (old giver).free())
+  claim if succeeds { taker.on_hand == (old taker).on_hand + quantity }
+  claim if fails { giver == old giver and taker == old taker }
+
+  // No part appears or vanishes, and no return visit loses one.
+  claim giver.on_hand + taker.on_hand == (old giver).on_hand + (old taker).on_hand
+  claim giver.held == (old giver).held and taker.held == (old taker).held
+  claim giver.short() == (old giver).short()
+
+  giver.give(quantity)
+  taker.receive(quantity)
+}
+
+// One van's levels. It has none of a part that isn't listed.
+pub data Stock { levels: Map<Text, Level> = Map() }
+
+pub fn Stock.level(self, part: Str) -> Level { @levels.get(part) else Level {} }
