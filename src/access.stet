@@ -49,6 +49,10 @@ pub fn sign_in(request: http.SignInRequest, admin_token: keys.Key) -> auth.SignI
   })
 }
 
+pub fn account_id(employee: Employee) -> Int {
+  employee.caller.id.to_int() else panic("sign_in only returns accounts' ids")
+}
+
 // ## Accounts
 
 pub type Accounts {}
@@ -74,3 +78,16 @@ Symptoms is tables.Shared { name = "symptom" }
 
 pub fn symptoms() -> sql.Rows<Symptoms> { Symptoms.rows().read_only() }
 pub fn managed_symptoms(_: Manager) -> sql.Writable<Symptoms, sql.Everyone> { Symptoms.rows() }
+
+// ## Vans
+
+pub type Vans {}
+Vans is tables.Shared { name = "van" }
+
+// The vans that the caller may see and act for.
+pub fn vans(caller: Employee) -> sql.Writable<Vans, sql.Everyone> {
+  if caller.staff is some(office) { return managed_vans(office) }
+  Vans.rows().where("technician_id = {account_id(caller)}")
+}
+
+pub fn managed_vans(_: Office) -> sql.Writable<Vans, sql.Everyone> { Vans.rows() }

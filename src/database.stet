@@ -35,5 +35,19 @@ pub Migrations is db.Schema {
         create unique index symptom_has_one_spelling on symptom (lower(code))
         """,
     ),
+    db.step(
+      "create_van",
+      """
+        create table van (
+          id bigserial primary key,
+          name text not null,
+          technician_id bigint unique references account,
+          on_duty boolean not null default true,
+          latitude float8 check (latitude between -90 and 90),
+          longitude float8 check (longitude between -180 and 180),
+          located_at timestamptz,
+          check (num_nulls(latitude, longitude, located_at) in (0, 3)))
+        """,
+    ),
   ]
 }

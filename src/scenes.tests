@@ -30,3 +30,14 @@ pub fn hire(name: Str, role: Str) -> Person {
   id = admin().post("/accounts", body).int_at("id")
   Person { id, client: with_token(name, admin().post("/accounts/{id}/token", "").text_at("token")) }
 }
+
+// A van, and a client for its technician.
+pub data TestVan { id: Int, client: TestClient }
+
+pub fn TestVan.path(self) -> Text { "/vans/{@id}" }
+
+pub fn staff_van(name: Str) -> TestVan {
+  technician = hire(name, "technician")
+  body = json.object().put("name", "{name}'s van").put("technician_id", technician.id).finish()
+  TestVan { id: admin().post("/vans", body).int_at("id"), client: technician.client }
+}

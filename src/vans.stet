@@ -1,0 +1,81 @@
+// The vans, who drives each, and where it is.
+import error
+import json { Json }
+import sql { Row }
+import server/db { Page, Tx }
+import server/http { Created }
+import server/row
+import server/verbs { Verbs }
+import ./access { Employee, Office }
+import ./fields { Added, Name, Paging }
+import ./places { Position }
+
+pub fn add_routes(edit router: http.Router<Text>) {
+  router.read("GET /vans", list_vans)
+  router.query("GET /vans/:id", show_van)
+  router.change("POST /vans", add_van)
+  router.change("PUT /vans/:id", replace_van)
+  router.change("PUT /vans/:id/position", report_position)
+  router.change("PUT /vans/:id/duty", set_duty)
+}
+
+data Van is Row {
+  id: Int,
+  name: Text,
+  technician_id: Int?,
+  on_duty: Bool,
+  latitude: F64?,
+  longitude: F64?,
+  located_at: Moment?,
+}
+
+Van is Json { writes_null = true }
+
+fn list_vans(caller: Employee, paging: Paging) -> Page<Van> {
+  db.page<Van>(access.vans(caller), "id", paging.page())
+}
+
+fn show_van(caller: Employee, edit tx: Tx, id: Int) -> Van {
+  error.found(tx.find<Van>(access.vans(caller), id))
+}
+
+data Details is Json { name: Name, technician_id: Int? = none }
+
+fn add_van(office: Office, edit tx: Tx, new: Details) -> Created<Added> {
+  check_technician(edit tx, office, new.technician_id)
+  Created(row.required(tx.execute_one<Added>("""
+    insert into {access.managed_vans(office)} (name, technician_id)
+    values ({new.name}, {new.technician_id})
+    returning *
+    """)))
+}
+
+fn replace_van(office: Office, edit tx: Tx, id: Int, new: Details) {
+  check_technician(edit tx, office, new.technician_id)
+  tx.must_change("""
+    update {access.managed_vans(office)} set name = {new.name}, technician_id = {new.technician_id}
+    where id = {id}
+    """)
+}
+
+// A unique key refuses a technician who already has another van.
+fn check_technician(edit tx: Tx, office: Office, technician_id: Int?) {
+  id = technician_id else return
+  found =
+    tx.one<Int>("select id from {access.accounts(office)} where id = {id} and role = 'technician'")
+  _ = error.check_field("technician_id", found, "isn't a technician's account")
+}
+
+fn report_position(caller: Employee, edit tx: Tx, id: Int, position: Position) {
+  tx.must_change("""
+    update {access.vans(caller)}
+    set latitude = {position.latitude}, longitude = {position.longitude}, located_at = now()
+    where id = {id}
+    """)
+}
+
+data Duty is Json { on_duty: Bool }
+
+fn set_duty(caller: Employee, edit tx: Tx, id: Int, duty: Duty) {
+  tx.must_change("update {access.vans(caller)} set on_duty = {duty.on_duty} where id = {id}")
+}

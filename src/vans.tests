@@ -1,0 +1,52 @@
+import json
+import keys
+import server/scenarios
+import ./scenes { staff_van, admin, hire, test_keys, with_server }
+
+with scenarios
+with Keys, keys.KeyChecks = test_keys()
+
+test "a technician reports on their own van, and reaches no other" {
+  with_server(() => {
+    (ann, bo) = (staff_van("ann"), staff_van("bo"))
+    here = `{"latitude":51.5,"longitude":-0.25}`
+    expect ann.client.put("{ann.path()}/position", here).status() == 204
+    expect ann.client.put("{ann.path()}/duty", `{"on_duty":false}`).status() == 204
+    shown = ann.client.get(ann.path())
+    expect shown.json_at("longitude") == "-0.25" and shown.json_at("on_duty") == "false"
+
+    expect bo.client.get(ann.path()).status() == 404
+    expect bo.client.put("{ann.path()}/position", here).status() == 404
+    expect bo.client.put("{ann.path()}/duty", `{"on_duty":true}`).status() == 404
+    expect bo.client.put(bo.path(), `{"name":"Mine"}`).status() == 403
+    expect bo.client.get("/vans").int_at("items.size") == 1
+    expect admin().get("/vans").int_at("items.size") == 2
+  })
+}
+
+test "a position has to be on the Earth" {
+  with_server(() => {
+    ann = staff_van("ann")
+    for body in [`{"latitude":90.5,"longitude":0}`, `{"latitude":0,"longitude":-181}`, `{}`] {
+      expect ann.client.put("{ann.path()}/position", body).status() == 400
+    }
+  })
+}
+
+fn spare_van(technician_id: Int) -> Text {
+  json.object().put("name", "Spare").put("technician_id", technician_id).finish()
+}
+
+test "a van's driver is a technician with no other van" {
+  with_server(() => {
+    (ann, dee) = (staff_van("ann"), hire("dee", "dispatcher"))
+    ann_id = admin().get(ann.path()).int_at("technician_id")
+    expect dee.client.post("/vans", spare_van(dee.id)).status() == 400
+    spare = spare_van(ann_id)
+    expect dee.client.post("/vans", spare).status() == 409
+
+    expect dee.client.put(ann.path(), `{"name":"Parked"}`).status() == 204
+    expect ann.client.get(ann.path()).status() == 404
+    expect dee.client.post("/vans", spare).status() == 201
+  })
+}
