@@ -79,6 +79,12 @@ Symptoms is tables.Shared { name = "symptom" }
 pub fn symptoms() -> sql.Rows<Symptoms> { Symptoms.rows().read_only() }
 pub fn managed_symptoms(_: Manager) -> sql.Writable<Symptoms, sql.Everyone> { Symptoms.rows() }
 
+pub type Depots {}
+Depots is tables.Shared { name = "depot" }
+
+pub fn depots() -> sql.Rows<Depots> { Depots.rows().read_only() }
+pub fn managed_depots(_: Manager) -> sql.Writable<Depots, sql.Everyone> { Depots.rows() }
+
 // ## Vans
 
 pub type Vans {}

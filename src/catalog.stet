@@ -1,6 +1,7 @@
 // The parts that the company uses, and the symptoms that customers report. Other routes only take
 // codes that are listed here, so that a misspelling can't split a part's stock or a symptom's
 // history in two.
+import error
 import json { Json }
 import sql { Row }
 import server/db { Page, Tx }
@@ -28,6 +29,18 @@ fn name_part(manager: Manager, edit tx: Tx, code: Code, naming: Naming) {
     insert into {access.managed_parts(manager)} (code, name) values ({code}, {naming.name})
     on conflict (code) do update set name = excluded.name
     """)
+}
+
+// Refuses a request whose `parts` field has a code that isn't in the catalog.
+pub fn check_parts(edit tx: Tx, codes: [Text]) {
+  known = Set.of(tx.all<Text>("select code from {access.parts()} where code = any({codes})"))
+  if codes.first_where(code => not known.has(code)) is some(code) {
+    fail about_part(error.bad_request("isn't in the catalog", code: "unknown_part"), code)
+  }
+}
+
+pub fn about_part(take refusal: error.Error, code: Str) -> error.Error {
+  error.with_field(refusal, "parts.{code}", logged_as: "parts")
 }
 
 fn list_symptoms(_: Employee, paging: Paging) -> Page<Entry> {

@@ -49,5 +49,16 @@ pub Migrations is db.Schema {
           check (num_nulls(latitude, longitude, located_at) in (0, 3)))
         """,
     ),
+    db.step(
+      "create_depot",
+      """
+        create table depot (
+          id bigserial primary key,
+          name text not null,
+          latitude float8 not null check (latitude between -90 and 90),
+          longitude float8 not null check (longitude between -180 and 180),
+          parts text[] not null)
+        """,
+    ),
   ]
 }

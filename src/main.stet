@@ -12,12 +12,14 @@ import ./access { Role }
 import ./accounts
 import ./catalog
 import ./database
+import ./depots
 import ./vans
 
 fn add_routes(edit router: http.Router<Text>) {
   catalog.add_routes(edit router)
   accounts.add_routes(edit router)
   vans.add_routes(edit router)
+  depots.add_routes(edit router)
   router.health("/healthz", () => true)
 }
 

@@ -2,6 +2,7 @@
 // and clock.
 import json
 import keys { FakeKeys }
+import sql
 import server/db { Schema }
 import server/scenarios { TestClient, as_user }
 import server/test_db
@@ -22,6 +23,15 @@ fn with_token(name: Str, token: Str) -> TestClient {
 }
 
 pub fn admin() -> TestClient { with_token("admin", admin_token) }
+
+// Runs a scene on a server that knows a few parts and symptoms.
+pub fn with_catalog(scene: fn()) {
+  inserts: [Sql] = [
+    "insert into part select code, code from unnest(array['belt', 'pump', 'seal']) code",
+    "insert into symptom select code, code from unnest(array['leak', 'noise']) code",
+  ]
+  test_db.run(main.main, database.Migrations.steps, inserts: inserts, scene)
+}
 
 pub data Person { id: Int, client: TestClient }
 
