@@ -6,6 +6,7 @@ import keys
 import sql { Row }
 import server/auth
 import server/http
+import server/row_ids
 import server/tables
 import server/verbs
 
@@ -97,3 +98,22 @@ pub fn vans(caller: Employee) -> sql.Writable<Vans, sql.Everyone> {
 }
 
 pub fn managed_vans(_: Office) -> sql.Writable<Vans, sql.Everyone> { Vans.rows() }
+
+// ## The ledger
+// These have every van's rows, so a handler first has to find its van or its job among the
+// caller's.
+
+pub type Movements {}
+Movements is tables.Shared { name = "movement" }
+
+pub Movements is row_ids.Table {
+  Key = Int
+  fn column() -> row_ids.Column { Movements.whole().ids_in("id") }
+}
+
+pub fn movements() -> sql.Writable<Movements, sql.Everyone> { Movements.rows() }
+
+pub type Stocks {}
+Stocks is tables.Shared { name = "stock" }
+
+pub fn stock() -> sql.Writable<Stocks, sql.Everyone> { Stocks.rows() }

@@ -1,5 +1,6 @@
 // The tables, and the rules that the database keeps whichever route or program writes to it.
 import server/db
+import server/db_rules
 import server/idempotency_sql
 
 pub type Migrations {}
@@ -60,5 +61,45 @@ pub Migrations is db.Schema {
           parts text[] not null)
         """,
     ),
+    db.step(
+      "create_movement",
+      """
+        create table stock (
+          van_id bigint not null references van,
+          part text not null references part,
+          on_hand bigint not null check (on_hand >= 0),
+          primary key (van_id, part));
+        create table movement (
+          id bigserial primary key,
+          kind text not null,
+          part text not null,
+          quantity bigint not null check (quantity > 0),
+          from_van_id bigint,
+          to_van_id bigint,
+          depot_id bigint references depot,
+          recorded_by bigint not null references account,
+          recorded_at timestamptz not null default now(),
+          foreign key (from_van_id, part) references stock,
+          foreign key (to_van_id, part) references stock,
+          check (from_van_id is distinct from to_van_id));
+        create index movement_of_part_from on movement (from_van_id, part) include (quantity);
+        create index movement_of_part_to on movement (to_van_id, part) include (quantity);
+        create index movement_from on movement (from_van_id, id);
+        create index movement_to on movement (to_van_id, id)
+        """,
+    ),
+    db_rules.always(
+      "stock_adds_up",
+      "stock",
+      """
+        on_hand =
+          (select coalesce(sum(quantity), 0) from movement
+            where to_van_id = stock.van_id and part = stock.part)
+          - (select coalesce(sum(quantity), 0) from movement
+            where from_van_id = stock.van_id and part = stock.part)
+        """,
+    ),
+    db_rules.on_update("movement_is_never_changed", "movement", "false"),
+    db_rules.on_delete("movement_is_never_erased", "movement", "false"),
   ]
 }

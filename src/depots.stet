@@ -33,6 +33,11 @@ fn show_depot(_: Employee, edit tx: Tx, id: Int) -> Depot {
   error.found(tx.find<Depot>(access.depots(), id))
 }
 
+pub fn check_exists(edit tx: Tx, id: Int) {
+  found = tx.one<Int>("select id from {access.depots()} where id = {id}")
+  _ = error.check_field("depot_id", found, "isn't a depot")
+}
+
 data Details is Json { name: Name, latitude: Latitude, longitude: Longitude, parts: List<Code> }
 
 fn carried_parts(edit tx: Tx, details: Details) -> List<Text> {

@@ -2,11 +2,22 @@
 import json { Json }
 import sql { Row }
 import server/owned
+import ./stock { Kit }
 
 // Reads a list's `after` and `limit` from the query string.
 pub type Paging = owned.Wanted<200>
 
 pub data Added is Json, Row { id: Int }
+
+// Far more than a van holds, and so small that no total can overflow.
+const max_quantity = 1_000_000
+
+pub type PartList = Kit
+  where is_part_list(it), "must have at least one part, and at most 1,000,000 of each"
+
+fn is_part_list(parts: Kit) -> Bool {
+  not parts.is_empty() and parts.all((_, quantity) => quantity <= max_quantity)
+}
 
 pub type Name = Text where 1 <= it.char_count() <= 200
 

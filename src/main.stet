@@ -13,6 +13,7 @@ import ./accounts
 import ./catalog
 import ./database
 import ./depots
+import ./movements
 import ./vans
 
 fn add_routes(edit router: http.Router<Text>) {
@@ -20,6 +21,7 @@ fn add_routes(edit router: http.Router<Text>) {
   accounts.add_routes(edit router)
   vans.add_routes(edit router)
   depots.add_routes(edit router)
+  movements.add_routes(edit router)
   router.health("/healthz", () => true)
 }
 

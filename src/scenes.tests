@@ -4,7 +4,7 @@ import json
 import keys { FakeKeys }
 import sql
 import server/db { Schema }
-import server/scenarios { TestClient, as_user }
+import server/scenarios { Reply, TestClient, as_user }
 import server/test_db
 import ./database
 import ./main
@@ -50,4 +50,26 @@ pub fn staff_van(name: Str) -> TestVan {
   technician = hire(name, "technician")
   body = json.object().put("name", "{name}'s van").put("technician_id", technician.id).finish()
   TestVan { id: admin().post("/vans", body).int_at("id"), client: technician.client }
+}
+
+pub fn kit(parts: [(Str, Int)]) -> Map<Text, Int> {
+  Map.of(parts, ((part, quantity)) => (Text(part), quantity))
+}
+
+pub fn parts_body(parts: [(Str, Int)]) -> Text { json.object().put("parts", kit(parts)).finish() }
+
+pub fn TestVan.load(self, parts: [(Str, Int)]) -> Reply {
+  @client.post("{@path()}/loads", parts_body(parts))
+}
+
+pub fn TestVan.stock(self) -> Text { @client.get("{@path()}/stock").json_at("parts") }
+
+pub fn TestVan.on_hand(self, part: Str) -> Int {
+  json.parse(@stock()).at(part).at("on_hand").opt_int() else 0
+}
+
+// Tests put everything on the equator, where a tenth of a degree is about 11 km.
+pub fn open_depot(longitude: F64, parts: [Text]) -> Int {
+  body = json.object().put("name", "Depot").put("latitude", 0).put("longitude", longitude)
+  admin().post("/depots", body.put("parts", parts).finish()).int_at("id")
 }

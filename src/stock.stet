@@ -61,3 +61,6 @@ pub fn hand_over(edit giver: Level, edit taker: Level, quantity: Quantity) {
 pub data Stock { levels: Map<Text, Level> = Map() }
 
 pub fn Stock.level(self, part: Str) -> Level { @levels.get(part) else Level {} }
+
+// The part's level, to change in place.
+pub fn Stock.entry(edit self, part: Str) -> edit Level { @levels.get_or_insert(part, Level {}) }

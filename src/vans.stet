@@ -39,6 +39,11 @@ fn show_van(caller: Employee, edit tx: Tx, id: Int) -> Van {
   error.found(tx.find<Van>(access.vans(caller), id))
 }
 
+// Fails with 404 unless the caller may see and act for this van.
+pub fn check_reach(edit tx: Tx, caller: Employee, id: Int) {
+  _ = error.found(tx.one<Int>("select id from {access.vans(caller)} where id = {id}"))
+}
+
 data Details is Json { name: Name, technician_id: Int? = none }
 
 fn add_van(office: Office, edit tx: Tx, new: Details) -> Created<Added> {

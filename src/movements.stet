@@ -1,0 +1,80 @@
+// Technicians record the parts that go on and off their vans.
+import error
+import json { Json }
+import server/db { Page, Tx }
+import server/http { Created }
+import server/verbs { Verbs }
+import ./access { Employee }
+import ./catalog
+import ./depots
+import ./fields { Paging, PartList }
+import ./ledger { Movement, Transfer }
+import ./stock { Level, TooFew }
+import ./vans
+
+pub fn add_routes(edit router: http.Router<Text>) {
+  router.query("GET /vans/:id/stock", show_stock)
+  router.query("GET /vans/:id/movements", list_movements)
+  router.change("POST /vans/:id/loads", load)
+  router.change("POST /vans/:id/unloads", unload)
+}
+
+data LevelView is Json { on_hand: Int, held: Int, free: Int, short: Int }
+data StockView is Json { parts: Map<Text, LevelView> }
+
+fn view(level: Level) -> LevelView {
+  LevelView { on_hand: level.on_hand, held: level.held, free: level.free(), short: level.short() }
+}
+
+fn show_stock(caller: Employee, edit tx: Tx, id: Int) -> StockView {
+  vans.check_reach(edit tx, caller, id)
+  levels = ledger.stock_of(edit tx, id).levels
+  StockView { parts: Map.of_pairs(levels.map((part, level) => (part, view(level)))) }
+}
+
+fn list_movements(caller: Employee, edit tx: Tx, id: Int, paging: Paging) -> Page<Movement> {
+  vans.check_reach(edit tx, caller, id)
+  rows = access.movements().where_any(["from_van_id = {id}", "to_van_id = {id}"])
+  tx.page<Movement>(rows, "id desc", paging.page())
+}
+
+pub data Recorded is Json { movements: List<Movement> }
+
+pub fn not_free(part: Str, too_few: TooFew) -> error.Error {
+  refusal = error.conflict("the van can only spare {too_few.available}", code: "not_free")
+  catalog.about_part(refusal, part)
+}
+
+// It has no depot if the parts came from a supplier, or went back to one.
+data Delivery is Json { depot_id: Int? = none, parts: PartList }
+
+fn check_delivery(edit tx: Tx, delivery: Delivery) {
+  if delivery.depot_id is some(depot_id) { depots.check_exists(edit tx, depot_id) }
+  catalog.check_parts(edit tx, delivery.parts.keys())
+}
+
+fn load(caller: Employee, edit tx: Tx, id: Int, delivery: Delivery) -> Created<Recorded> {
+  vans.check_reach(edit tx, caller, id)
+  check_delivery(edit tx, delivery)
+
+  var aboard = ledger.stock_of(edit tx, id)
+  for part, quantity in delivery.parts { aboard.entry(part).receive(quantity) }
+
+  ledger.save_stock(edit tx, id, aboard, delivery.parts.keys())
+  transfer = Transfer { kind: :load, to_van_id: id, depot_id: delivery.depot_id }
+  Created(Recorded { movements: ledger.record(edit tx, caller, transfer, delivery.parts) })
+}
+
+fn unload(caller: Employee, edit tx: Tx, id: Int, delivery: Delivery) -> Created<Recorded> {
+  vans.check_reach(edit tx, caller, id)
+  check_delivery(edit tx, delivery)
+
+  var aboard = ledger.stock_of(edit tx, id)
+  for part, quantity in delivery.parts {
+    aboard.entry(part).give(quantity) catch too_few { fail not_free(part, too_few) }
+  }
+
+  ledger.save_stock(edit tx, id, aboard, delivery.parts.keys())
+  transfer = Transfer { kind: :unload, from_van_id: id, depot_id: delivery.depot_id }
+  Created(Recorded { movements: ledger.record(edit tx, caller, transfer, delivery.parts) })
+}
