@@ -5,6 +5,7 @@ import json { Json }
 import keys
 import sql { Row }
 import server/auth
+import server/db { Tx }
 import server/http
 import server/row_ids
 import server/tables
@@ -98,6 +99,11 @@ pub fn vans(caller: Employee) -> sql.Writable<Vans, sql.Everyone> {
 }
 
 pub fn managed_vans(_: Office) -> sql.Writable<Vans, sql.Everyone> { Vans.rows() }
+
+// A technician may hand parts to a van that they can't see.
+pub fn van_exists(edit tx: Tx, id: Int) -> Bool {
+  tx.one<Int>("select id from {Vans.rows()} where id = {id}") is not none
+}
 
 // ## The ledger
 // These have every van's rows, so a handler first has to find its van or its job among the

@@ -8,7 +8,7 @@ import server/row_ids { Id }
 import ./access { Employee, Movements }
 import ./stock { Count, Kit, Level, Stock }
 
-pub type Kind = load | unload
+pub type Kind = load | unload | handoff
 pub Kind is Json
 pub Kind is Row
 

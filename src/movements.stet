@@ -17,6 +17,7 @@ pub fn add_routes(edit router: http.Router<Text>) {
   router.query("GET /vans/:id/movements", list_movements)
   router.change("POST /vans/:id/loads", load)
   router.change("POST /vans/:id/unloads", unload)
+  router.change("POST /vans/:id/handoffs", hand_off)
 }
 
 data LevelView is Json { on_hand: Int, held: Int, free: Int, short: Int }
@@ -77,4 +78,29 @@ fn unload(caller: Employee, edit tx: Tx, id: Int, delivery: Delivery) -> Created
   ledger.save_stock(edit tx, id, aboard, delivery.parts.keys())
   transfer = Transfer { kind: :unload, from_van_id: id, depot_id: delivery.depot_id }
   Created(Recorded { movements: ledger.record(edit tx, caller, transfer, delivery.parts) })
+}
+
+data Handoff is Json { to_van_id: Int, parts: PartList }
+
+// The giver records it, so that nobody can take parts from another's van. Each part is one
+// movement, which counts for both vans.
+fn hand_off(caller: Employee, edit tx: Tx, id: Int, handoff: Handoff) -> Created<Recorded> {
+  vans.check_reach(edit tx, caller, id)
+  if handoff.to_van_id == id or not access.van_exists(edit tx, handoff.to_van_id) {
+    fail error.with_field(error.bad_request("isn't another van"), "to_van_id")
+  }
+
+  catalog.check_parts(edit tx, handoff.parts.keys())
+
+  var giver = ledger.stock_of(edit tx, id), taker = ledger.stock_of(edit tx, handoff.to_van_id)
+  for part, quantity in handoff.parts {
+    stock.hand_over(edit giver.entry(part), edit taker.entry(part), quantity) catch too_few {
+      fail not_free(part, too_few)
+    }
+  }
+
+  ledger.save_stock(edit tx, id, giver, handoff.parts.keys())
+  ledger.save_stock(edit tx, handoff.to_van_id, taker, handoff.parts.keys())
+  transfer = Transfer { kind: :handoff, from_van_id: id, to_van_id: handoff.to_van_id }
+  Created(Recorded { movements: ledger.record(edit tx, caller, transfer, handoff.parts) })
 }

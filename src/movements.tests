@@ -1,7 +1,8 @@
 import json
 import keys
-import server/scenarios
-import ./scenes { admin, kit, open_depot, staff_van, test_keys, with_catalog }
+import tasks
+import server/scenarios { becomes_true }
+import ./scenes { TestVan, admin, kit, open_depot, staff_van, test_keys, with_catalog }
 
 with scenarios
 with Keys, keys.KeyChecks = test_keys()
@@ -64,5 +65,52 @@ test "the office can record for any van, and a technician for their own" {
     for route in ["stock", "movements"] {
       expect bo.client.get("{ann.path()}/{route}").status() == 404
     }
+  })
+}
+
+test "a handoff adds to one van what it takes from the other" {
+  with_catalog(() => {
+    (ann, bo) = (staff_van("ann"), staff_van("bo"))
+    _ = ann.load([("pump", 3), ("seal", 1)])
+    expect ann.hand(bo.id, [("pump", 2)]).status() == 201
+    expect ann.hand(bo.id, [("seal", 1), ("pump", 2)]).text_at("code") == "not_free"
+    expect ann.hand(ann.id, [("pump", 1)]).status() == 400
+    expect ann.hand(99, [("pump", 1)]).status() == 400
+    expect TestVan { id: ann.id, client: bo.client }.hand(bo.id, [("pump", 1)]).status() == 404
+
+    expect ann.on_hand("pump") == 1 and bo.on_hand("pump") == 2
+    expect ann.on_hand("seal") == 1 and bo.on_hand("seal") == 0
+    expect bo.client.get("{bo.path()}/movements").int_at("items.0.from_van_id") == ann.id
+  })
+}
+
+test "when the last part is handed to two vans at once, only one gets it" {
+  with_catalog(() => {
+    (ann, takers) = (staff_van("ann"), [staff_van("bo"), staff_van("cy")])
+    _ = ann.load([("pump", 1)])
+    statuses = tasks.map_index(2, i => ann.hand(takers[i].id, [("pump", 1)]).status())
+    expect statuses.sorted() == [201, 409]
+    expect ann.on_hand("pump") == 0 and takers.sum(van => van.on_hand("pump")) == 1
+  })
+}
+
+test "two vans can hand parts to each other at once" {
+  with_catalog(() => {
+    pair = [staff_van("ann"), staff_van("bo")]
+    for van in pair { _ = van.load([("pump", 5)]) }
+    statuses = tasks.map_index(2, i => pair[i].hand(pair[1 - i].id, [("pump", i + 1)]).status())
+    expect statuses == [201, 201] and pair.map(van => van.on_hand("pump")) == [6, 4]
+  })
+}
+
+test "a handoff that's retried under one key happens once, whatever fails" {
+  set_time_limit(5m)
+  with_catalog(() => {
+    (ann, bo) = (staff_van("ann"), staff_van("bo"))
+    _ = ann.load([("pump", 5)])
+    keyed = TestVan { id: ann.id, client: ann.client.with_header("idempotency-key", "k") }
+    _ = simulate(() => keyed.hand(bo.id, [("pump", 2)]))
+    expect becomes_true(1m, () => keyed.hand(bo.id, [("pump", 2)]).end is :status(201))
+    expect ann.on_hand("pump") == 3 and bo.on_hand("pump") == 2
   })
 }

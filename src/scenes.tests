@@ -62,6 +62,11 @@ pub fn TestVan.load(self, parts: [(Str, Int)]) -> Reply {
   @client.post("{@path()}/loads", parts_body(parts))
 }
 
+pub fn TestVan.hand(self, to_van_id: Int, parts: [(Str, Int)]) -> Reply {
+  body = json.object().put("to_van_id", to_van_id).put("parts", kit(parts)).finish()
+  @client.post("{@path()}/handoffs", body)
+}
+
 pub fn TestVan.stock(self) -> Text { @client.get("{@path()}/stock").json_at("parts") }
 
 pub fn TestVan.on_hand(self, part: Str) -> Int {
