@@ -10,7 +10,7 @@ pub type Paging = owned.Wanted<200>
 pub data Added is Json, Row { id: Int }
 
 // Far more than a van holds, and so small that no total can overflow.
-const max_quantity = 1_000_000
+pub const max_quantity = 1_000_000
 
 pub type PartList = Kit
   where is_part_list(it), "must have at least one part, and at most 1,000,000 of each"

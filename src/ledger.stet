@@ -8,7 +8,8 @@ import server/row_ids { Id }
 import ./access { Employee, Movements }
 import ./stock { Count, Kit, Level, Stock }
 
-pub type Kind = load | unload | handoff
+// `found` and `lost` are the differences that a count turns up.
+pub type Kind = load | unload | handoff | found | lost
 pub Kind is Json
 pub Kind is Row
 

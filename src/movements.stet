@@ -7,9 +7,9 @@ import server/verbs { Verbs }
 import ./access { Employee }
 import ./catalog
 import ./depots
-import ./fields { Paging, PartList }
+import ./fields { Paging, PartList, max_quantity }
 import ./ledger { Movement, Transfer }
-import ./stock { Level, TooFew }
+import ./stock { Kit, Level, TooFew }
 import ./vans
 
 pub fn add_routes(edit router: http.Router<Text>) {
@@ -18,6 +18,7 @@ pub fn add_routes(edit router: http.Router<Text>) {
   router.change("POST /vans/:id/loads", load)
   router.change("POST /vans/:id/unloads", unload)
   router.change("POST /vans/:id/handoffs", hand_off)
+  router.change("POST /vans/:id/counts", count_parts)
 }
 
 data LevelView is Json { on_hand: Int, held: Int, free: Int, short: Int }
@@ -103,4 +104,28 @@ fn hand_off(caller: Employee, edit tx: Tx, id: Int, handoff: Handoff) -> Created
   ledger.save_stock(edit tx, handoff.to_van_id, taker, handoff.parts.keys())
   transfer = Transfer { kind: :handoff, from_van_id: id, to_van_id: handoff.to_van_id }
   Created(Recorded { movements: ledger.record(edit tx, caller, transfer, handoff.parts) })
+}
+
+type Counted = Int where 0 <= it <= max_quantity
+data StockCount is Json { parts: Map<Text, Counted> }
+
+// Brings the records into line with what's really on the van, for the parts that were counted. It's
+// the one movement that can take away a held part, so only the office records it.
+fn count_parts(caller: Employee, edit tx: Tx, id: Int, count: StockCount) -> Created<Recorded> {
+  if caller.staff is none { fail error.forbidden("only the office can record a count") }
+  vans.check_reach(edit tx, caller, id)
+  catalog.check_parts(edit tx, count.parts.keys())
+
+  var aboard = ledger.stock_of(edit tx, id), found: Kit = Map(), lost: Kit = Map()
+  for part, counted in count.parts {
+    edit level = aboard.entry(part)
+    if counted > level.on_hand { found[part] = counted - level.on_hand }
+    if counted < level.on_hand { lost[part] = level.on_hand - counted }
+    level.on_hand = counted
+  }
+
+  ledger.save_stock(edit tx, id, aboard, found.keys() + lost.keys())
+  gains = ledger.record(edit tx, caller, Transfer { kind: :found, to_van_id: id }, found)
+  losses = ledger.record(edit tx, caller, Transfer { kind: :lost, from_van_id: id }, lost)
+  Created(Recorded { movements: gains + losses })
 }

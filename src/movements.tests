@@ -114,3 +114,21 @@ test "a handoff that's retried under one key happens once, whatever fails" {
     expect ann.on_hand("pump") == 3 and bo.on_hand("pump") == 2
   })
 }
+
+test "a count records the differences, and only the office makes one" {
+  with_catalog(() => {
+    ann = staff_van("ann")
+    _ = ann.load([("pump", 3), ("seal", 1)])
+    body = `{"parts":{"pump":0,"seal":1,"belt":2}}`
+    expect ann.client.post("{ann.path()}/counts", body).status() == 403
+
+    counted = admin().post("{ann.path()}/counts", body)
+    expect counted.int_at("movements.size") == 2
+    expect counted.text_at("movements.0.kind") == "found"
+    expect counted.text_at("movements.1.kind") == "lost"
+    expect ["pump", "seal", "belt"].map(part => ann.on_hand(part)) == [0, 1, 2]
+
+    expect admin().post("{ann.path()}/counts", body).int_at("movements.size") == 0
+    expect admin().post("{ann.path()}/counts", `{"parts":{"pump":-1}}`).status() == 400
+  })
+}
