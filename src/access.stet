@@ -105,6 +105,23 @@ pub fn van_exists(edit tx: Tx, id: Int) -> Bool {
   tx.one<Int>("select id from {Vans.rows()} where id = {id}") is not none
 }
 
+// ## Jobs
+
+pub type Jobs {}
+
+Jobs is tables.Shared {
+  name = "job"
+  fixed = ["symptom"]
+}
+
+// The jobs that the caller may see and work on.
+pub fn jobs(caller: Employee) -> sql.Writable<Jobs, sql.Everyone> {
+  if caller.staff is some(office) { return managed_jobs(office) }
+  Jobs.rows().where("van_id = (select van.id from {vans(caller)})")
+}
+
+pub fn managed_jobs(_: Office) -> sql.Writable<Jobs, sql.Everyone> { Jobs.rows() }
+
 // ## The ledger
 // These have every van's rows, so a handler first has to find its van or its job among the
 // caller's.

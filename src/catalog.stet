@@ -53,3 +53,8 @@ fn name_symptom(manager: Manager, edit tx: Tx, code: Code, naming: Naming) {
     on conflict (code) do update set name = excluded.name
     """)
 }
+
+pub fn check_symptom(edit tx: Tx, code: Str) {
+  found = tx.one<Text>("select code from {access.symptoms()} where code = {code}")
+  _ = error.check_field("symptom", found, "isn't in the catalog")
+}

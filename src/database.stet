@@ -101,5 +101,26 @@ pub Migrations is db.Schema {
     ),
     db_rules.on_update("movement_is_never_changed", "movement", "false"),
     db_rules.on_delete("movement_is_never_erased", "movement", "false"),
+    db.step(
+      "create_job",
+      """
+        create table job (
+          id bigserial primary key,
+          symptom text not null references symptom,
+          latitude float8 not null check (latitude between -90 and 90),
+          longitude float8 not null check (longitude between -180 and 180),
+          note text not null,
+          van_id bigint references van,
+          status text not null default 'open' check (status in ('open', 'closed', 'canceled')),
+          opened_at timestamptz not null default now(),
+          ended_at timestamptz,
+          check ((status = 'open') = (ended_at is null)),
+          check (status <> 'closed' or van_id is not null));
+        create index job_by_van on job (van_id, id);
+        create index job_by_status on job (status, id)
+        """,
+    ),
+    db_rules.on_update("ended_job_is_final", "job", "old.status = 'open'"),
+    db_rules.on_delete("job_is_never_erased", "job", "false"),
   ]
 }

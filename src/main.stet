@@ -13,6 +13,7 @@ import ./accounts
 import ./catalog
 import ./database
 import ./depots
+import ./jobs
 import ./movements
 import ./vans
 
@@ -22,6 +23,7 @@ fn add_routes(edit router: http.Router<Text>) {
   vans.add_routes(edit router)
   depots.add_routes(edit router)
   movements.add_routes(edit router)
+  jobs.add_routes(edit router)
   router.health("/healthz", () => true)
 }
 

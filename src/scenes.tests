@@ -78,3 +78,13 @@ pub fn open_depot(longitude: F64, parts: [Text]) -> Int {
   body = json.object().put("name", "Depot").put("latitude", 0).put("longitude", longitude)
   admin().post("/depots", body.put("parts", parts).finish()).int_at("id")
 }
+
+// Opens a job for this van, and returns its id.
+pub fn TestVan.take_job(self, symptom: Str) -> Int {
+  body = json.object().put("symptom", symptom).put("latitude", 0).put("longitude", 0)
+  admin().post("/jobs", body.put("van_id", @id).finish()).int_at("id")
+}
+
+pub fn assign_job(job_id: Int, van_id: Int) -> Reply {
+  admin().put("/jobs/{job_id}/van", json.object().put("van_id", van_id).finish())
+}
