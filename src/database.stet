@@ -122,5 +122,29 @@ pub Migrations is db.Schema {
     ),
     db_rules.on_update("ended_job_is_final", "job", "old.status = 'open'"),
     db_rules.on_delete("job_is_never_erased", "job", "false"),
+    db.step(
+      "add_fitted_parts",
+      """
+        alter table job add column parts jsonb not null default jsonb_build_object();
+        alter table movement
+          add column job_id bigint references job,
+          add check ((job_id is not null) = (kind in ('fit', 'removal'))),
+          add check ((from_van_id is not null) = (kind in ('unload', 'handoff', 'fit', 'lost'))),
+          add check ((to_van_id is not null) = (kind in ('load', 'handoff', 'removal', 'found')));
+        create index movement_by_job on movement (job_id) where job_id is not null
+        """,
+    ),
+    db_rules.always(
+      "job_parts_add_up",
+      "job",
+      """
+        parts = (
+          select coalesce(jsonb_object_agg(totals.part, totals.fitted), jsonb_build_object())
+          from (
+            select part, sum(case kind when 'fit' then quantity else -quantity end) as fitted
+            from movement where job_id = job.id group by part) totals
+          where totals.fitted <> 0)
+        """,
+    ),
   ]
 }

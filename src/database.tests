@@ -33,12 +33,13 @@ test "the database keeps stock equal to the movements, which are final" {
   })
 }
 
-test "the database keeps a job as it ended" {
+test "the database keeps a job's parts equal to its movements, and the job as it ended" {
   with_catalog(() => {
     ann = staff_van("ann")
     id = ann.take_job("leak")
     expect not is_refused(db.unchecked("update job set note = 'Side door'"))
-    _ = ann.client.post("/jobs/{id}/close", "")
+    expect is_refused(db.unchecked("update job set parts = jsonb_build_object('pump', 1)"))
+    _ = ann.close(id)
     expect is_refused(db.unchecked("update job set status = 'open', ended_at = null"))
     expect is_refused(db.unchecked("delete from job"))
   })

@@ -11,6 +11,7 @@ import ./access { Employee, Office }
 import ./catalog
 import ./fields { Added, Code, Paging }
 import ./places { Latitude, Longitude }
+import ./stock { Kit }
 
 pub fn add_routes(edit router: http.Router<Text>) {
   router.read("GET /jobs", list_jobs)
@@ -33,6 +34,7 @@ pub data Job is Row {
   note: Text,
   van_id: Int?,
   status: Status,
+  parts: json.AsText<Kit>,  // Those that have been fitted, and not taken out again.
   opened_at: Moment,
   ended_at: Moment?,
 }
@@ -64,6 +66,11 @@ pub fn find_open(edit tx: Tx, rows: sql.Writable<access.Jobs, sql.Everyone>, id:
 
 pub fn Job.assigned_van(self) -> Int {
   @van_id else fail error.conflict("the job has no van yet", code: "no_van")
+}
+
+// The database refuses the commit unless these agree with the job's movements.
+pub fn save_parts(edit tx: Tx, caller: Employee, id: Int, parts: Kit) {
+  tx.must_change("update {access.jobs(caller)} set parts = {json.AsText(parts)} where id = {id}")
 }
 
 fn check_van(edit tx: Tx, van_id: Int) {

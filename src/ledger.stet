@@ -9,7 +9,7 @@ import ./access { Employee, Movements }
 import ./stock { Count, Kit, Level, Stock }
 
 // `found` and `lost` are the differences that a count turns up.
-pub type Kind = load | unload | handoff | found | lost
+pub type Kind = load | unload | handoff | fit | removal | found | lost
 pub Kind is Json
 pub Kind is Row
 
@@ -19,6 +19,7 @@ pub data Transfer {
   from_van_id: Int? = none,
   to_van_id: Int? = none,
   depot_id: Int? = none,
+  job_id: Int? = none,
 }
 
 pub data Movement is Json, Row {
@@ -29,6 +30,7 @@ pub data Movement is Json, Row {
   from_van_id: Int?,
   to_van_id: Int?,
   depot_id: Int?,
+  job_id: Int?,
   recorded_by: Int,
   recorded_at: Moment,
 }
@@ -37,9 +39,10 @@ pub data Movement is Json, Row {
 pub fn record(edit tx: Tx, caller: Employee, transfer: Transfer, parts: Kit) -> List<Movement> {
   tx.execute_all<Movement>("""
     insert into {access.movements()}
-      (kind, part, quantity, from_van_id, to_van_id, depot_id, recorded_by)
+      (kind, part, quantity, from_van_id, to_van_id, depot_id, job_id, recorded_by)
     select {transfer.kind}, moved.part, moved.quantity, {transfer.from_van_id}::bigint,
-      {transfer.to_van_id}::bigint, {transfer.depot_id}::bigint, {access.account_id(caller)}
+      {transfer.to_van_id}::bigint, {transfer.depot_id}::bigint, {transfer.job_id}::bigint,
+      {access.account_id(caller)}
     from unnest({parts.keys()}::text[], {parts.values()}::bigint[]) as moved (part, quantity)
     returning *
     """)

@@ -15,6 +15,7 @@ import ./database
 import ./depots
 import ./jobs
 import ./movements
+import ./repairs
 import ./vans
 
 fn add_routes(edit router: http.Router<Text>) {
@@ -24,6 +25,7 @@ fn add_routes(edit router: http.Router<Text>) {
   depots.add_routes(edit router)
   movements.add_routes(edit router)
   jobs.add_routes(edit router)
+  repairs.add_routes(edit router)
   router.health("/healthz", () => true)
 }
 

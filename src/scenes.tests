@@ -88,3 +88,13 @@ pub fn TestVan.take_job(self, symptom: Str) -> Int {
 pub fn assign_job(job_id: Int, van_id: Int) -> Reply {
   admin().put("/jobs/{job_id}/van", json.object().put("van_id", van_id).finish())
 }
+
+pub fn TestVan.fit(self, job_id: Int, parts: [(Str, Int)]) -> Reply {
+  @client.post("/jobs/{job_id}/fittings", parts_body(parts))
+}
+
+pub fn TestVan.take_out(self, job_id: Int, parts: [(Str, Int)]) -> Reply {
+  @client.post("/jobs/{job_id}/removals", parts_body(parts))
+}
+
+pub fn TestVan.close(self, job_id: Int) -> Reply { @client.post("/jobs/{job_id}/close", "") }

@@ -6,6 +6,28 @@ pub type Quantity = Int where it >= 1
 // Parts by their codes, such as those that one job used.
 pub type Kit = Map<Text, Quantity>
 
+pub fn amount_in(kit: Kit, part: Str) -> Count { kit.get(part) else 0 }
+
+// A refusal to part with more than `available`.
+pub data TooFew { available: Count }
+
+pub fn add_to(edit kit: Kit, part: Str, quantity: Quantity) {
+  claim amount_in(kit, part) == amount_in(old kit, part) + quantity
+  claim every other: Text { other == part or kit.get(other) == (old kit).get(other) }
+
+  kit[part] = amount_in(kit, part) + quantity
+}
+
+pub fn take_from(edit kit: Kit, part: Str, quantity: Quantity) {
+  claim fails == (quantity > amount_in(old kit, part))
+  claim if succeeds { amount_in(kit, part) == amount_in(old kit, part) - quantity }
+  claim every other: Text { other == part or kit.get(other) == (old kit).get(other) }
+
+  available = amount_in(kit, part)
+  if quantity > available { fail TooFew { available } }
+  if quantity == available { _ = kit.swap_remove(part) } else { kit[part] = available - quantity }
+}
+
 // One van's supply of one part. `held` is what its return visits are still waiting to fit. That can
 // be more than it has, since a visit is often booked before its part is fetched.
 pub data Level { on_hand: Count = 0, held: Count = 0 }
@@ -22,9 +44,6 @@ pub fn Level.short(self) -> Count {
 
   max(@held - @on_hand, 0)
 }
-
-// A refusal to part with more than `available`.
-pub data TooFew { available: Count }
 
 pub fn Level.receive(edit self, quantity: Quantity) {
   claim @on_hand == old @on_hand + quantity and @held == old @held
