@@ -15,3 +15,9 @@
 5. A closed job shows just the parts that were left fitted, over all of its visits, and never changes.
 6. A suggested depot stop or handoff can be carried out, and raises the van's score to just what it says.
 7. A technician sees and acts for only their own van and its jobs.
+
+## Other rules
+- A hold doesn't lapse when its visit's time passes. It ends when its parts are fitted, the visit is replaced or canceled, or the job ends.
+- A hold follows its job to another van. The first van's parts are then free, so that they can be handed over, and the new van is short until it has them.
+- A part that's taken out of a job is held again, up to what the job's return visit booked.
+- A count is the only movement that can remove a held part, and it leaves the van short.

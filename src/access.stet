@@ -122,7 +122,7 @@ pub fn jobs(caller: Employee) -> sql.Writable<Jobs, sql.Everyone> {
 
 pub fn managed_jobs(_: Office) -> sql.Writable<Jobs, sql.Everyone> { Jobs.rows() }
 
-// ## The ledger
+// ## The ledger and the holds
 // These have every van's rows, so a handler first has to find its van or its job among the
 // caller's.
 
@@ -140,3 +140,13 @@ pub type Stocks {}
 Stocks is tables.Shared { name = "stock" }
 
 pub fn stock() -> sql.Writable<Stocks, sql.Everyone> { Stocks.rows() }
+
+pub type ReturnVisits {}
+ReturnVisits is tables.Shared { name = "return_visit" }
+
+pub fn return_visits() -> sql.Writable<ReturnVisits, sql.Everyone> { ReturnVisits.rows() }
+
+pub type Holds {}
+Holds is tables.Shared { name = "hold" }
+
+pub fn holds() -> sql.Writable<Holds, sql.Everyone> { Holds.rows() }

@@ -146,5 +146,26 @@ pub Migrations is db.Schema {
           where totals.fitted <> 0)
         """,
     ),
+    db.step(
+      "create_return_visit",
+      """
+        alter table job add unique (id, van_id);
+        create table return_visit (job_id bigint primary key references job, at timestamptz not null);
+        create table hold (
+          job_id bigint not null references return_visit on delete cascade,
+          van_id bigint not null,
+          part text not null references part,
+          booked bigint not null check (booked > 0),
+          held bigint not null check (held between 0 and booked),
+          primary key (job_id, part),
+          foreign key (job_id, van_id) references job (id, van_id) on update cascade);
+        create index hold_by_van on hold (van_id)
+        """,
+    ),
+    db_rules.always(
+      "ended_job_holds_nothing",
+      "job",
+      "status = 'open' or not exists (select 1 from return_visit where job_id = job.id)",
+    ),
   ]
 }

@@ -10,6 +10,7 @@ import server/verbs { Verbs }
 import ./access { Employee, Office }
 import ./catalog
 import ./fields { Added, Code, Paging }
+import ./holds
 import ./places { Latitude, Longitude }
 import ./stock { Kit }
 
@@ -122,5 +123,6 @@ fn cancel(office: Office, edit tx: Tx, id: Int) {
 }
 
 fn end(edit tx: Tx, rows: sql.Writable<access.Jobs, sql.Everyone>, id: Int, status: Status) {
+  holds.end_visit(edit tx, id)
   tx.must_change("update {rows} set status = {status}, ended_at = now() where id = {id}")
 }

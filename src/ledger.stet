@@ -48,14 +48,21 @@ pub fn record(edit tx: Tx, caller: Employee, transfer: Transfer, parts: Kit) -> 
     """)
 }
 
-data StockRow is Row { van_id: Int, part: Text, on_hand: Count }
+data LevelRow is Row { part: Text, on_hand: Count, held: Count }
 
 pub fn stock_of(edit tx: Tx, van_id: Int) -> Stock {
-  rows = tx.all<StockRow>("""
-    select * from {access.stock()} where van_id = {van_id} and on_hand > 0 order by part
+  rows = tx.all<LevelRow>("""
+    select part, sum(on_hand)::bigint as on_hand, sum(held)::bigint as held
+    from (
+      select part, on_hand, 0 as held from {access.stock()} where van_id = {van_id} and on_hand > 0
+      union all
+      select part, 0, held from {access.holds()} where van_id = {van_id} and held > 0) amounts
+    group by part order by part
     """)
-  Stock { levels: Map.of(rows, row => (row.part, Level { on_hand: row.on_hand })) }
+  Stock { levels: Map.of(rows, row => (row.part, Level { on_hand: row.on_hand, held: row.held })) }
 }
+
+data StockRow is Row { van_id: Int, part: Text, on_hand: Count }
 
 // Saves how many of each of `parts` the van has on hand.
 pub fn save_stock(edit tx: Tx, van_id: Int, stock: Stock, parts: [Text]) {

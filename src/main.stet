@@ -16,6 +16,7 @@ import ./depots
 import ./jobs
 import ./movements
 import ./repairs
+import ./return_visits
 import ./vans
 
 fn add_routes(edit router: http.Router<Text>) {
@@ -26,6 +27,7 @@ fn add_routes(edit router: http.Router<Text>) {
   movements.add_routes(edit router)
   jobs.add_routes(edit router)
   repairs.add_routes(edit router)
+  return_visits.add_routes(edit router)
   router.health("/healthz", () => true)
 }
 

@@ -7,10 +7,11 @@ import server/verbs { Verbs }
 import ./access { Employee }
 import ./catalog
 import ./fields { PartList }
+import ./holds
 import ./jobs
 import ./ledger { Transfer }
 import ./movements { Recorded }
-import ./stock
+import ./stock { Hold }
 
 pub fn add_routes(edit router: http.Router<Text>) {
   router.change("POST /jobs/:id/fittings", fit)
@@ -25,12 +26,17 @@ fn fit(caller: Employee, edit tx: Tx, id: Int, work: Work) -> Created<Recorded> 
   catalog.check_parts(edit tx, work.parts.keys())
 
   var aboard = ledger.stock_of(edit tx, van_id), fitted = job.parts.value
+  var booked = holds.of_job(edit tx, id)
   for part, quantity in work.parts {
-    aboard.entry(part).give(quantity) catch too_few { fail movements.not_free(part, too_few) }
+    aboard.entry(part).fit(edit booked.get_or_insert(part, Hold {}), quantity) catch too_few {
+      fail movements.not_free(part, too_few)
+    }
+
     stock.add_to(edit fitted, part, quantity)
   }
 
   ledger.save_stock(edit tx, van_id, aboard, work.parts.keys())
+  holds.save(edit tx, id, van_id, booked)
   jobs.save_parts(edit tx, caller, id, fitted)
   transfer = Transfer { kind: :fit, from_van_id: van_id, job_id: id }
   Created(Recorded { movements: ledger.record(edit tx, caller, transfer, work.parts) })
@@ -44,16 +50,18 @@ fn remove(caller: Employee, edit tx: Tx, id: Int, work: Work) -> Created<Recorde
   catalog.check_parts(edit tx, work.parts.keys())
 
   var aboard = ledger.stock_of(edit tx, van_id), fitted = job.parts.value
+  var booked = holds.of_job(edit tx, id)
   for part, quantity in work.parts {
     stock.take_from(edit fitted, part, quantity) catch too_few {
       refusal = error.conflict("the job has {too_few.available} fitted", code: "not_fitted")
       fail catalog.about_part(refusal, part)
     }
 
-    aboard.entry(part).receive(quantity)
+    aboard.entry(part).take_back(edit booked.get_or_insert(part, Hold {}), quantity)
   }
 
   ledger.save_stock(edit tx, van_id, aboard, work.parts.keys())
+  holds.save(edit tx, id, van_id, booked)
   jobs.save_parts(edit tx, caller, id, fitted)
   transfer = Transfer { kind: :removal, to_van_id: van_id, job_id: id }
   Created(Recorded { movements: ledger.record(edit tx, caller, transfer, work.parts) })

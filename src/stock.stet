@@ -76,6 +76,45 @@ pub fn hand_over(edit giver: Level, edit taker: Level, quantity: Quantity) {
   taker.receive(quantity)
 }
 
+// What one job's return visit booked of one part, and how much of that is still to be fitted. A job
+// that booked none has an empty one.
+pub data Hold { booked: Count = 0, held: Count = 0 } where held <= booked
+
+// Takes parts for a job, from what's held for that job first, and then from what's free.
+pub fn Level.fit(edit self, edit hold: Hold, quantity: Quantity) {
+  require hold.held <= @held
+
+  claim fails == (quantity > old @on_hand or quantity > (old hold).held + (old self).free())
+  claim if fails { self == old self and hold == old hold }
+  claim if succeeds {
+    @on_hand == old @on_hand - quantity and hold.held == max((old hold).held - quantity, 0)
+  }
+
+  // Other jobs' holds stay as they were, and the van is no further from keeping them all.
+  claim @held - hold.held == old @held - (old hold).held
+  claim @short() <= (old self).short()
+
+  available = min(@on_hand, hold.held + @free())
+  if quantity > available { fail TooFew { available } }
+
+  released = min(quantity, hold.held)
+  hold.held -= released
+  @held -= released
+  @on_hand -= quantity
+}
+
+// Takes parts back from a job. They're held for it again, up to what its return visit booked.
+pub fn Level.take_back(edit self, edit hold: Hold, quantity: Quantity) {
+  claim @on_hand == old @on_hand + quantity
+  claim hold.held == min((old hold).held + quantity, (old hold).booked)
+  claim @held - hold.held == old @held - (old hold).held
+
+  restored = min(quantity, hold.booked - hold.held)
+  hold.held += restored
+  @held += restored
+  @on_hand += quantity
+}
+
 // One van's levels. It has none of a part that isn't listed.
 pub data Stock { levels: Map<Text, Level> = Map() }
 

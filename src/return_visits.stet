@@ -1,0 +1,48 @@
+// A job that needs a second visit books the parts for it, which are then held on the job's van.
+import error
+import json { Json }
+import server/db { Tx }
+import server/http
+import server/verbs { Verbs }
+import ./access { Employee }
+import ./catalog
+import ./fields { PartList }
+import ./holds
+import ./jobs
+import ./stock { Hold }
+
+pub fn add_routes(edit router: http.Router<Text>) {
+  router.query("GET /jobs/:id/return-visit", show_visit)
+  router.change("PUT /jobs/:id/return-visit", book_visit)
+  router.change("DELETE /jobs/:id/return-visit", cancel_visit)
+}
+
+data HoldView is Json { booked: Int, held: Int }
+data Visit is Json { at: Moment, parts: Map<Text, HoldView> }
+
+fn show_visit(caller: Employee, edit tx: Tx, id: Int) -> Visit {
+  _ = error.found(tx.one<Int>("select id from {access.jobs(caller)} where id = {id}"))
+  at = error.found(tx.one<Moment>("select at from {access.return_visits()} where job_id = {id}"))
+  parts = holds.of_job(edit tx, id)
+    .map((part, hold) => { (part, HoldView { booked: hold.booked, held: hold.held }) })
+  Visit { at, parts: Map.of_pairs(parts) }
+}
+
+// `parts` are those that are still to be fitted.
+data Booking is Json { at: Moment, parts: PartList }
+
+// A job has one return visit at a time, so this replaces any that it has.
+fn book_visit(caller: Employee, edit tx: Tx, id: Int, booking: Booking) {
+  van_id = jobs.find_open(edit tx, access.jobs(caller), id).assigned_van()
+  catalog.check_parts(edit tx, booking.parts.keys())
+
+  holds.end_visit(edit tx, id)
+  tx.execute("insert into {access.return_visits()} (job_id, at) values ({id}, {booking.at})")
+  booked = booking.parts.map((part, quantity) => (part, Hold { booked: quantity, held: quantity }))
+  holds.save(edit tx, id, van_id, Map.of_pairs(booked))
+}
+
+fn cancel_visit(caller: Employee, edit tx: Tx, id: Int) {
+  _ = jobs.find_open(edit tx, access.jobs(caller), id)
+  tx.must_change("delete from {access.return_visits()} where job_id = {id}")
+}

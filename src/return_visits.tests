@@ -1,0 +1,106 @@
+import keys
+import tasks
+import server/scenarios { day, kill, start, wait }
+import ./scenes { TestVan, admin, assign_job, parts_body, staff_van, test_keys, with_catalog }
+
+with scenarios
+with Keys, keys.KeyChecks = test_keys()
+
+// How many pumps the van has on hand, held, free and short.
+fn pumps(van: TestVan) -> List<Int> {
+  level = json.parse(van.stock())
+  ["on_hand", "held", "free", "short"].map(name => level.at("pump").at(name).opt_int() else 0)
+}
+
+test "a held part only leaves the van for the job that booked it" {
+  with_catalog(() => {
+    (ann, bo) = (staff_van("ann"), staff_van("bo"))
+    (booked, other) = (ann.take_job("leak"), ann.take_job("leak"))
+    _ = ann.load([("pump", 3)])
+    expect ann.book(booked, [("pump", 2)]).status() == 204
+    expect pumps(ann) == [3, 2, 1, 0]
+
+    expect ann.hand(bo.id, [("pump", 2)]).text_at("code") == "not_free"
+    expect ann.fit(other, [("pump", 2)]).text_at("code") == "not_free"
+    expect ann.client.post("{ann.path()}/unloads", parts_body([("pump", 2)])).status() == 409
+
+    expect ann.fit(booked, [("pump", 1)]).status() == 201 and pumps(ann) == [2, 1, 1, 0]
+    expect ann.client.get("/jobs/{booked}/return-visit").json_at("parts")
+      == `{"pump":{"booked":2,"held":1}}`
+    expect ann.take_out(booked, [("pump", 1)]).status() == 201 and pumps(ann) == [3, 2, 1, 0]
+    expect ann.fit(booked, [("pump", 3)]).status() == 201 and pumps(ann) == [0, 0, 0, 0]
+  })
+}
+
+test "a visit can be booked before its parts arrive, and they're held as they do" {
+  with_catalog(() => {
+    ann = staff_van("ann")
+    id = ann.take_job("leak")
+    expect ann.book(id, [("pump", 2)]).status() == 204 and pumps(ann) == [0, 2, 0, 2]
+    expect ann.fit(id, [("pump", 1)]).status() == 409
+    _ = ann.load([("pump", 1)])
+    expect pumps(ann) == [1, 2, 0, 1]
+    expect ann.book(id, [("seal", 1)]).status() == 204 and pumps(ann) == [1, 0, 1, 0]
+  })
+}
+
+test "a hold outlasts its date, and ends with its visit or its job" {
+  ending = each(("POST", "close"), ("POST", "cancel"), ("DELETE", "return-visit"))
+  with_catalog(() => {
+    ann = staff_van("ann")
+    id = ann.take_job("leak")
+    _ = ann.load([("pump", 1)])
+    _ = ann.book(id, [("pump", 1)])
+    kill()
+    wait(day * 30)
+    start([])
+    expect pumps(ann) == [1, 1, 0, 0]
+
+    expect admin().call(ending.0, "/jobs/{id}/{ending.1}", "").status() == 204
+    expect pumps(ann) == [1, 0, 1, 0]
+    expect ann.client.get("/jobs/{id}/return-visit").status() == 404
+  })
+}
+
+test "a hold follows its job to another van" {
+  with_catalog(() => {
+    (ann, bo) = (staff_van("ann"), staff_van("bo"))
+    id = ann.take_job("leak")
+    _ = ann.load([("pump", 1)])
+    _ = ann.book(id, [("pump", 1)])
+    expect bo.book(id, [("pump", 1)]).status() == 404
+    expect bo.client.get("/jobs/{id}/return-visit").status() == 404
+    expect bo.client.delete("/jobs/{id}/return-visit").status() == 404
+
+    _ = assign_job(id, bo.id)
+    expect pumps(ann) == [1, 0, 1, 0] and pumps(bo) == [0, 1, 0, 1]
+    expect ann.hand(bo.id, [("pump", 1)]).status() == 201 and pumps(bo) == [1, 1, 0, 0]
+  })
+}
+
+test "a visit that's booked as its job closes leaves nothing held" {
+  with_catalog(() => {
+    ann = staff_van("ann")
+    id = ann.take_job("leak")
+    statuses = simulate(only: [], () => {
+      tasks.map_index(2, i => {
+        if i == 0 { ann.book(id, [("pump", 1)]).status() } else { ann.close(id).status() }
+      })
+    })
+
+    expect statuses == [204, 204] or statuses == [409, 204]
+    expect pumps(ann) == [0, 0, 0, 0]
+  })
+}
+
+test "a visit's time may be far off" {
+  with_catalog(() => {
+    ann = staff_van("ann")
+    path = "/jobs/{ann.take_job("leak")}/return-visit"
+    for at in ["9999-12-31T23:59:59.000Z", "0000-01-01T00:00:00.000Z"] {
+      body = json.object().put("at", at).put("parts", scenes.kit([("pump", 1)])).finish()
+      expect ann.client.put(path, body).status() == 204
+      expect ann.client.get(path).text_at("at") == at
+    }
+  })
+}
