@@ -1,0 +1,82 @@
+// Scores vans by how many past jobs their free stock could have completed, and ranks them.
+import ./places { Meters }
+import ./stock { Count, Kit, Quantity, Stock }
+
+// The parts that some closed jobs each used, and how many of those jobs there were.
+pub data Combination { parts: Kit, jobs: Quantity }
+
+// The spec's rule: the van has every part, in full quantity, besides any that are held.
+pub spec fn could_complete(stock: Stock, parts: Kit) -> Bool {
+  every part, quantity in parts {
+    stock.levels.get(part) is some(level) and level.on_hand >= level.held + quantity
+  }
+}
+
+pub spec fn jobs_credited(stock: Stock, history: [Combination]) -> Int {
+  history.sum(past => if could_complete(stock, past.parts) { past.jobs } else { 0 })
+}
+
+pub fn covers(stock: Stock, parts: Kit) -> Bool {
+  claim result == could_complete(stock, parts)
+
+  parts.all((part, quantity) => stock.level(part).free() >= quantity)
+}
+
+// Each past job is judged alone, since the van only has to do one of them.
+pub fn score(stock: Stock, history: [Combination]) -> Count {
+  claim result == jobs_credited(stock, history)
+
+  // The odds are never over 100%.
+  claim result <= history.sum(past => past.jobs)
+
+  history.sum(past => if covers(stock, past.parts) { past.jobs } else { 0 })
+}
+
+// Setting parts aside never makes a van look better, and nor does losing some.
+pub proof fn less_free_stock_never_scores_more(less: Stock, more: Stock, history: [Combination]) {
+  require every part, level in less.levels {
+    more.levels.get(part) is some(other)
+      and other.on_hand >= level.on_hand
+      and other.held <= level.held
+  }
+
+  claim jobs_credited(less, history) <= jobs_credited(more, history)
+}
+
+// A van, and how far it is from the call.
+pub data Candidate { van_id: Int, distance: Meters, stock: Stock }
+
+// `index` is a candidate's place in the list that was ranked.
+pub data Standing { index: Size, score: Count, distance: Meters }
+
+// Ranks the vans that are within `radius`: by score, then the nearest, and then in the order given.
+pub fn rank(vans: [Candidate], history: [Combination], radius: Meters) -> List<Standing> {
+  claim every standing in result {
+    vans.get(standing.index) is some(van)
+      and standing.distance == van.distance
+      and van.distance <= radius
+      and standing.score == jobs_credited(van.stock, history)
+  }
+
+  // Every nearby van is there, once.
+  claim result.size == vans.count(van => van.distance <= radius)
+  claim every index in 0..vans.size {
+    if vans[index].distance <= radius { result.any(standing => standing.index == index) }
+  }
+
+  claim every at in 1..result.size {
+    result[at - 1].score > result[at].score
+      or (result[at - 1].score == result[at].score
+        and result[at - 1].distance <= result[at].distance)
+  }
+
+  var standings = List<Standing>()
+  for index, van in vans {
+    if van.distance <= radius {
+      standings.push(Standing { index, score: score(van.stock, history), distance: van.distance })
+    }
+  }
+
+  standings.sort_by(standing => (-standing.score, standing.distance))
+  standings
+}
