@@ -54,7 +54,12 @@ fn name_symptom(manager: Manager, edit tx: Tx, code: Code, naming: Naming) {
     """)
 }
 
+pub fn has_symptom(edit tx: Tx, code: Str) -> Bool {
+  tx.one<Text>("select code from {access.symptoms()} where code = {code}") is not none
+}
+
 pub fn check_symptom(edit tx: Tx, code: Str) {
-  found = tx.one<Text>("select code from {access.symptoms()} where code = {code}")
-  _ = error.check_field("symptom", found, "isn't in the catalog")
+  if not has_symptom(edit tx, code) {
+    fail error.with_field(error.bad_request("isn't in the catalog"), "symptom")
+  }
 }

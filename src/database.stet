@@ -167,5 +167,11 @@ pub Migrations is db.Schema {
       "job",
       "status = 'open' or not exists (select 1 from return_visit where job_id = job.id)",
     ),
+    db.step(
+      "index_closed_jobs",
+      """
+        create index closed_job_by_symptom on job (symptom) where status = 'closed'
+        """,
+    ),
   ]
 }

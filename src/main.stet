@@ -13,6 +13,7 @@ import ./accounts
 import ./catalog
 import ./database
 import ./depots
+import ./history
 import ./jobs
 import ./movements
 import ./repairs
@@ -28,6 +29,7 @@ fn add_routes(edit router: http.Router<Text>) {
   jobs.add_routes(edit router)
   repairs.add_routes(edit router)
   return_visits.add_routes(edit router)
+  history.add_routes(edit router)
   router.health("/healthz", () => true)
 }
 

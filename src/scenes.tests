@@ -103,3 +103,13 @@ pub fn TestVan.book(self, job_id: Int, parts: [(Str, Int)]) -> Reply {
   body = json.object().put("at", "2027-03-04T09:00:00Z").put("parts", kit(parts)).finish()
   @client.put("/jobs/{job_id}/return-visit", body)
 }
+
+// Adds a closed job to the history, and leaves the van's stock as it was.
+pub fn TestVan.repair(self, symptom: Str, parts: [(Str, Int)]) {
+  id = @take_job(symptom)
+  if not parts.is_empty() {
+    expect @load(parts).status() == 201 and @fit(id, parts).status() == 201
+  }
+
+  expect @close(id).status() == 204
+}

@@ -1,0 +1,36 @@
+// The combinations of parts that each symptom's closed jobs really needed.
+import error
+import json { Json }
+import sql { Row }
+import server/db { Page, Tx }
+import server/http
+import server/verbs { Verbs }
+import ./access { Office }
+import ./catalog
+import ./fields { Code, Paging }
+import ./scores { Combination }
+import ./stock { Kit, Quantity }
+
+pub fn add_routes(edit router: http.Router<Text>) {
+  router.query("GET /symptoms/:code/combinations", list_combinations)
+}
+
+data Tally is Json, Row { parts: json.AsText<Kit>, jobs: Quantity, latest_job_id: Int }
+
+fn tallies(office: Office, symptom: Str) -> sql.Rows<Tally> {
+  """
+    select parts, count(*) as jobs, max(id) as latest_job_id from {access.managed_jobs(office)}
+    where symptom = {symptom} and status = 'closed' group by parts
+    """
+}
+
+// The commonest come first.
+pub fn of_symptom(edit tx: Tx, office: Office, symptom: Str) -> List<Combination> {
+  tx.all<Tally>("select * from {tallies(office, symptom)} order by jobs desc, latest_job_id desc")
+    .map(tally => Combination { parts: tally.parts.value, jobs: tally.jobs })
+}
+
+fn list_combinations(office: Office, edit tx: Tx, code: Code, paging: Paging) -> Page<Tally> {
+  if not catalog.has_symptom(edit tx, code) { fail error.not_found() }
+  tx.page<Tally>(tallies(office, code), "jobs desc, latest_job_id desc", paging.page())
+}
