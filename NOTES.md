@@ -21,3 +21,5 @@
 - A hold follows its job to another van. The first van's parts are then free, so that they can be handed over, and the new van is short until it has them.
 - A part that's taken out of a job is held again, up to what the job's return visit booked.
 - A count is the only movement that can remove a held part, and it leaves the van short.
+- A van is ranked however old its position is. The ranking shows when it was reported.
+- A closed job that used no parts counts for every van.

@@ -48,18 +48,31 @@ pub fn record(edit tx: Tx, caller: Employee, transfer: Transfer, parts: Kit) -> 
     """)
 }
 
-data LevelRow is Row { part: Text, on_hand: Count, held: Count }
+data LevelRow is Row { van_id: Int, part: Text, on_hand: Count, held: Count }
+
+// A van is left out if it has nothing on hand or held.
+pub fn stocks_of(edit tx: Tx, van_ids: [Int]) -> Map<Int, Stock> {
+  rows = tx.all<LevelRow>("""
+    select van_id, part, sum(on_hand)::bigint as on_hand, sum(held)::bigint as held
+    from (
+      select van_id, part, on_hand, 0 as held from {access.stock()} where on_hand > 0
+      union all
+      select van_id, part, 0, held from {access.holds()} where held > 0) amounts
+    where van_id = any({van_ids})
+    group by van_id, part order by van_id, part
+    """)
+
+  var stocks = Map<Int, Stock>()
+  for row in rows {
+    edit aboard = stocks.get_or_insert(row.van_id, Stock {})
+    aboard.levels[row.part] = Level { on_hand: row.on_hand, held: row.held }
+  }
+
+  stocks
+}
 
 pub fn stock_of(edit tx: Tx, van_id: Int) -> Stock {
-  rows = tx.all<LevelRow>("""
-    select part, sum(on_hand)::bigint as on_hand, sum(held)::bigint as held
-    from (
-      select part, on_hand, 0 as held from {access.stock()} where van_id = {van_id} and on_hand > 0
-      union all
-      select part, 0, held from {access.holds()} where van_id = {van_id} and held > 0) amounts
-    group by part order by part
-    """)
-  Stock { levels: Map.of(rows, row => (row.part, Level { on_hand: row.on_hand, held: row.held })) }
+  stocks_of(edit tx, [van_id]).get(van_id) else Stock {}
 }
 
 data StockRow is Row { van_id: Int, part: Text, on_hand: Count }

@@ -16,6 +16,7 @@ import ./depots
 import ./history
 import ./jobs
 import ./movements
+import ./ranking
 import ./repairs
 import ./return_visits
 import ./vans
@@ -30,6 +31,7 @@ fn add_routes(edit router: http.Router<Text>) {
   repairs.add_routes(edit router)
   return_visits.add_routes(edit router)
   history.add_routes(edit router)
+  ranking.add_routes(edit router)
   router.health("/healthz", () => true)
 }
 

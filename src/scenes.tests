@@ -74,6 +74,11 @@ pub fn TestVan.on_hand(self, part: Str) -> Int {
 }
 
 // Tests put everything on the equator, where a tenth of a degree is about 11 km.
+pub fn TestVan.drive_to(self, longitude: F64) {
+  body = json.object().put("latitude", 0).put("longitude", longitude).finish()
+  expect @client.put("{@path()}/position", body).status() == 204
+}
+
 pub fn open_depot(longitude: F64, parts: [Text]) -> Int {
   body = json.object().put("name", "Depot").put("latitude", 0).put("longitude", longitude)
   admin().post("/depots", body.put("parts", parts).finish()).int_at("id")

@@ -39,6 +39,24 @@ fn show_van(caller: Employee, edit tx: Tx, id: Int) -> Van {
   error.found(tx.find<Van>(access.vans(caller), id))
 }
 
+pub data WorkingVan is Row {
+  id: Int,
+  name: Text,
+  technician_id: Int,
+  position: Position,
+  located_at: Moment,
+}
+
+// The vans that could be sent somewhere now, oldest first.
+pub fn working(edit tx: Tx, office: Office) -> List<WorkingVan> {
+  tx.all<WorkingVan>("""
+    select * from {access.managed_vans(office)}
+    where on_duty and technician_id is not null
+      and latitude is not null and longitude is not null and located_at is not null
+    order by id
+    """)
+}
+
 // Fails with 404 unless the caller may see and act for this van.
 pub fn check_reach(edit tx: Tx, caller: Employee, id: Int) {
   _ = error.found(tx.one<Int>("select id from {access.vans(caller)} where id = {id}"))

@@ -1,0 +1,91 @@
+import keys
+import server/scenarios { Reply }
+import ./scenes { TestVan, admin, staff_van, test_keys, with_catalog }
+
+with scenarios
+with Keys, keys.KeyChecks = test_keys()
+
+fn van_at(name: Str, longitude: F64, parts: [(Str, Int)]) -> TestVan {
+  van = staff_van(name)
+  van.drive_to(longitude)
+  if not parts.is_empty() { expect van.load(parts).status() == 201 }
+  van
+}
+
+// Three leaks needed a pump and two seals, and one needed a seal. The van that mended them has no
+// position, so it's never ranked.
+fn add_history() {
+  old = staff_van("old")
+  for _ in 0..3 { old.repair("leak", [("pump", 1), ("seal", 2)]) }
+  old.repair("leak", [("seal", 1)])
+}
+
+fn ask(more: Str = "") -> Reply {
+  admin().get("/ranking?symptom=leak&latitude=0&longitude=0{more}")
+}
+
+// Each van's id and score.
+fn order(reply: Reply) -> List<(Int, Int)> {
+  List.filled_by(reply.int_at("vans.size"), at => {
+    (reply.int_at("vans.{at}.van_id"), reply.int_at("vans.{at}.score"))
+  })
+}
+
+test "the van with the parts comes before a nearer one" {
+  with_catalog(() => {
+    add_history()
+    near = van_at("ann", 0.01, [("pump", 1), ("seal", 1)])
+    stocked = van_at("bo", 0.2, [("pump", 1), ("seal", 2)])
+    far = van_at("cy", -0.3, [("pump", 1), ("seal", 2)])
+
+    reply = ask()
+    expect order(reply) == [(stocked.id, 4), (near.id, 1)] and reply.int_at("past_jobs") == 4
+    expect reply.json_at("vans.1.odds") == "0.25" and reply.int_at("vans.1.distance_m") == 1112
+    expect order(ask("&radius_m=40000")) == [(stocked.id, 4), (far.id, 4), (near.id, 1)]
+    expect order(ask("&limit=1")) == [(stocked.id, 4)]
+      and ask("&limit=1").int_at("nearby_vans") == 2
+  })
+}
+
+test "parts that are held for a return visit earn no credit" {
+  with_catalog(() => {
+    add_history()
+    ann = van_at("ann", 0.01, [("pump", 1), ("seal", 2)])
+    id = ann.take_job("leak")
+    _ = ann.book(id, [("seal", 1)])
+    expect order(ask()) == [(ann.id, 1)]
+    _ = admin().post("/jobs/{id}/cancel", "")
+    expect order(ask()) == [(ann.id, 4)]
+  })
+}
+
+test "a van is only ranked while it's on duty and has a technician" {
+  with_catalog(() => {
+    (ann, bo, cy) = (van_at("ann", 0.01, []), van_at("bo", 0.01, []), van_at("cy", 0.01, []))
+    _ = ann.client.put("{ann.path()}/duty", `{"on_duty":false}`)
+    _ = admin().put(bo.path(), `{"name":"Parked"}`)
+    expect order(ask()) == [(cy.id, 0)]
+  })
+}
+
+test "a symptom with no history has no odds, and the nearest van comes first" {
+  with_catalog(() => {
+    (ann, bo) = (van_at("ann", 0.02, [("pump", 1)]), van_at("bo", 0.01, []))
+    expect order(ask()) == [(bo.id, 0), (ann.id, 0)] and ask().json_at("vans.0.odds") == "null"
+  })
+}
+
+test "only the office asks, about a known symptom and a real place" {
+  with_catalog(() => {
+    expect staff_van("ann").client.get("/ranking?symptom=leak&latitude=0&longitude=0").status()
+      == 403
+    queries = [
+      "symptom=leek&latitude=0&longitude=0",
+      "symptom=leak&latitude=91&longitude=0",
+      "symptom=leak&latitude=NaN&longitude=0",
+      "symptom=leak&latitude=0",
+      "symptom=leak&latitude=0&longitude=0&radius_m=-1",
+    ]
+    for query in queries { expect admin().get("/ranking?{query}").status() == 400 }
+  })
+}
