@@ -1,17 +1,4 @@
-import ./stock { Level }
-
-// Each part has how many are on hand, and how many are held.
-fn van_with(levels: [(Str, Count, Count)]) -> Stock {
-  Stock { levels: Map.of(levels, ((part, on_hand, held)) => (Text(part), Level { on_hand, held })) }
-}
-
-fn used(jobs: Quantity, parts: [(Str, Quantity)]) -> Combination {
-  Combination { jobs, parts: Map.of(parts, ((part, quantity)) => (Text(part), quantity)) }
-}
-
-fn leaks() -> List<Combination> {
-  [used(5, [("pump", 1), ("seal", 2)]), used(3, [("seal", 1)]), used(1, [])]
-}
+import ./samples { leaks, van_with }
 
 test "credit needs every part, free and in full" {
   expect score(van_with([("pump", 1, 0), ("seal", 2, 0)]), leaks()) == 9
