@@ -23,3 +23,5 @@
 - A count is the only movement that can remove a held part, and it leaves the van short.
 - A van is ranked however old its position is. The ranking shows when it was reported.
 - A closed job that used no parts counts for every van.
+- A suggestion reserves nothing, and each stands alone. Two vans may be pointed to the same part, and a van's depot stop and handoff are alternatives.
+- A van that's short of a part is told to pick up its shortfall too, since the first to arrive are held.

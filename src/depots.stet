@@ -9,7 +9,8 @@ import server/verbs { Verbs }
 import ./access { Employee, Manager }
 import ./catalog
 import ./fields { Added, Code, Name, Paging }
-import ./places { Latitude, Longitude }
+import ./places { Latitude, Longitude, Position }
+import ./stops { Source }
 
 pub fn add_routes(edit router: http.Router<Text>) {
   router.read("GET /depots", list_depots)
@@ -36,6 +37,14 @@ fn show_depot(_: Employee, edit tx: Tx, id: Int) -> Depot {
 pub fn check_exists(edit tx: Tx, id: Int) {
   found = tx.one<Int>("select id from {access.depots()} where id = {id}")
   _ = error.check_field("depot_id", found, "isn't a depot")
+}
+
+data Site is Row { id: Int, name: Text, position: Position, parts: Set<Text> }
+
+pub fn sources(edit tx: Tx) -> List<Source> {
+  tx.all<Site>("select * from {access.depots()} order by id").map(site => {
+    Source { id: site.id, name: site.name, position: site.position, supply: :depot(site.parts) }
+  })
 }
 
 data Details is Json { name: Name, latitude: Latitude, longitude: Longitude, parts: List<Code> }

@@ -1,6 +1,7 @@
 import keys
+import tasks
 import server/scenarios { Reply }
-import ./scenes { TestVan, admin, staff_van, test_keys, with_catalog }
+import ./scenes { TestVan, admin, open_depot, staff_van, test_keys, with_catalog }
 
 with scenarios
 with Keys, keys.KeyChecks = test_keys()
@@ -87,5 +88,60 @@ test "only the office asks, about a known symptom and a real place" {
       "symptom=leak&latitude=0&longitude=0&radius_m=-1",
     ]
     for query in queries { expect admin().get("/ranking?{query}").status() == 400 }
+  })
+}
+
+test "the depot that helps most is suggested, and then the one that's least out of the way" {
+  with_catalog(() => {
+    add_history()
+    ann = van_at("ann", 0.1, [])
+    on_the_way = open_depot(0.05, ["seal"])
+    _ = open_depot(0.16, ["pump", "seal"])
+    behind = open_depot(0.15, ["pump", "seal"])
+
+    stop = ask().json_at("vans.0.depot_stop")
+    expect stop
+      == "\{\"id\":{behind},"
+        + `"name":"Depot","detour_m":11119,"parts":{"pump":1,"seal":2},"score":4,"odds":1}`
+    expect ask("&max_detour_m=11118").int_at("vans.0.depot_stop.id") == on_the_way
+
+    _ = ann.load([("pump", 1), ("seal", 2)])
+    expect order(ask()) == [(ann.id, 4)] and ask().json_at("vans.0.depot_stop") == "null"
+  })
+}
+
+test "a handoff is suggested from a van's free parts, even if it's too far away to be sent" {
+  with_catalog(() => {
+    add_history()
+    (ann, bo) = (van_at("ann", 0.26, [("seal", 2)]), van_at("bo", 0.28, [("pump", 1)]))
+    expect ask().int_at("vans.0.handoff.id") == bo.id and ask().int_at("vans.0.handoff.score") == 4
+    expect ask().json_at("vans.0.handoff.parts") == `{"pump":1}`
+
+    id = bo.take_job("leak")
+    _ = bo.book(id, [("pump", 1)])
+    expect ask().json_at("vans.0.handoff") == "null"
+
+    _ = bo.client.delete("/jobs/{id}/return-visit")
+    expect bo.hand(ann.id, [("pump", 1)]).status() == 201 and order(ask()) == [(ann.id, 4)]
+  })
+}
+
+test "a van isn't told to hand parts to itself" {
+  with_catalog(() => {
+    add_history()
+    _ = van_at("ann", 0.01, [("pump", 1), ("seal", 1)])
+    expect ask().json_at("vans.0.handoff") == "null"
+  })
+}
+
+test "a ranking that's made during a handoff sees the parts on just one van" {
+  with_catalog(() => {
+    add_history()
+    (ann, bo) = (van_at("ann", 0.01, [("seal", 1)]), van_at("bo", 0.02, []))
+    replies = simulate(only: [], () => {
+      tasks.map_index(2, i => if i == 0 { ann.hand(bo.id, [("seal", 1)]) } else { ask() })
+    })
+
+    expect order(replies[1]).map(((_, score)) => score) == [1, 0]
   })
 }
