@@ -1,0 +1,229 @@
+// Runs generated days on the server and on a plain model, which is written from SPEC.md and
+// NOTES.md and calls none of the server's code.
+import json
+import keys
+import server/scenarios { Reply }
+import ./scenes {
+  TestVan, admin, assign_job, open_depot, parts_body, staff_van, test_keys, with_catalog,
+}
+
+with scenarios
+with Keys, keys.KeyChecks = test_keys()
+
+type Van = Int where 0 <= it <= 1
+type Slot = Int where 0 <= it <= 1  // There are always two open jobs.
+type Few = Int where 0 <= it <= 2
+
+// A number for each of these parts.
+type Amounts = [Int; 2]
+const part_codes: List<Text> = ["pump", "seal"]
+
+type Action =
+  | load(Van, Few, Few)
+  | unload(Van, Few, Few)
+  | hand(Van, Few, Few)
+  | count(Van, Few, Few)
+  | fit(Slot, Few, Few)
+  | take_out(Slot, Few, Few)
+  | book(Slot, Few, Few)
+  | repair(Few, Few)
+  | reassign(Slot)
+  | close(Slot)
+  | cancel(Slot)
+
+type Actions = List<Action> where it.size <= 14
+
+data ModelJob {
+  id: Int,
+  van: Int,
+  fitted: Amounts = [0, 0],
+  booked: Amounts = [0, 0],
+  held: Amounts = [0, 0],
+}
+
+data Model { on_hand: [Amounts; 2], jobs: List<ModelJob>, closed: List<Amounts> = [] }
+
+fn Model.held(self, van: Int, part: Int) -> Int {
+  @jobs.filter(job => job.van == van).sum(job => job.held[part])
+}
+
+fn Model.free(self, van: Int, part: Int) -> Int { max(@on_hand[van][part] - @held(van, part), 0) }
+
+fn Model.has_free(self, van: Int, wanted: Amounts) -> Bool {
+  [0, 1].all(part => wanted[part] <= @free(van, part))
+}
+
+fn Model.score(self, van: Int) -> Int { @closed.count(used => @has_free(van, used)) }
+
+fn Model.add(edit self, van: Int, amounts: Amounts, sign: Int) {
+  for part in 0..2 { @on_hand[van][part] += sign * amounts[part] }
+}
+
+fn listed(amounts: Amounts) -> List<(Str, Int)> {
+  [0, 1].filter(part => amounts[part] > 0).map(part => (part_codes[part][..], amounts[part]))
+}
+
+// Checks the reply to a request that should be taken if `is_allowed`, and returns whether it was.
+fn is_taken(reply: Reply, amounts: Amounts, is_allowed: Bool) -> Bool {
+  if amounts == [0, 0] {
+    expect reply.status() == 400
+    return false
+  }
+
+  if is_allowed { expect reply.status() is 201 | 204 } else { expect reply.status() == 409 }
+  is_allowed
+}
+
+fn Model.take_action(edit self, fleet: [TestVan], action: Action) {
+  match action {
+    :load(van, a, b) => {
+      if is_taken(fleet[van].load(listed([a, b])), [a, b], true) { @add(van, [a, b], 1) }
+    }
+    :unload(van, a, b) => {
+      reply = fleet[van].client.post("{fleet[van].path()}/unloads", parts_body(listed([a, b])))
+      if is_taken(reply, [a, b], @has_free(van, [a, b])) { @add(van, [a, b], -1) }
+    }
+    :hand(van, a, b) => @hand(fleet, van, [a, b])
+    :count(van, a, b) => {
+      body = parts_body([("pump", a), ("seal", b)])
+      expect admin().post("{fleet[van].path()}/counts", body).status() == 201
+      @on_hand[van] = [a, b]
+    }
+    :fit(slot, a, b) => @fit(fleet, slot, [a, b])
+    :take_out(slot, a, b) => @take_out(fleet, slot, [a, b])
+    :book(slot, a, b) => {
+      edit job = @jobs[slot]
+      if is_taken(fleet[job.van].book(job.id, listed([a, b])), [a, b], true) {
+        job.booked = [a, b]
+        job.held = [a, b]
+      }
+    }
+    :repair(a, b) => {
+      fleet[2].repair("leak", listed([a, b]))
+      @closed.push([a, b])
+    }
+    :reassign(slot) => {
+      edit job = @jobs[slot]
+      job.van = 1 - job.van
+      expect assign_job(job.id, fleet[job.van].id).status() == 204
+    }
+    :close(slot) => {
+      @closed.push(@jobs[slot].fitted)
+      @end_job(fleet, slot, "close")
+    }
+    :cancel(slot) => @end_job(fleet, slot, "cancel")
+  }
+}
+
+fn Model.hand(edit self, fleet: [TestVan], van: Int, amounts: Amounts) {
+  reply = fleet[van].hand(fleet[1 - van].id, listed(amounts))
+  if is_taken(reply, amounts, @has_free(van, amounts)) {
+    @add(van, amounts, -1)
+    @add(1 - van, amounts, 1)
+  }
+}
+
+fn Model.fit(edit self, fleet: [TestVan], slot: Int, amounts: Amounts) {
+  var job = @jobs[slot]
+  is_allowed = [0, 1].all(part => {
+    amounts[part] <= @on_hand[job.van][part]
+      and amounts[part] <= job.held[part] + @free(job.van, part)
+  })
+
+  if not is_taken(fleet[job.van].fit(job.id, listed(amounts)), amounts, is_allowed) { return }
+
+  @add(job.van, amounts, -1)
+  for part in 0..2 {
+    job.fitted[part] += amounts[part]
+    job.held[part] = max(job.held[part] - amounts[part], 0)
+  }
+
+  @jobs[slot] = job
+}
+
+fn Model.take_out(edit self, fleet: [TestVan], slot: Int, amounts: Amounts) {
+  var job = @jobs[slot]
+  is_allowed = [0, 1].all(part => amounts[part] <= job.fitted[part])
+  if not is_taken(fleet[job.van].take_out(job.id, listed(amounts)), amounts, is_allowed) { return }
+
+  @add(job.van, amounts, 1)
+  for part in 0..2 {
+    job.fitted[part] -= amounts[part]
+    job.held[part] = min(job.held[part] + amounts[part], job.booked[part])
+  }
+
+  @jobs[slot] = job
+}
+
+fn Model.end_job(edit self, fleet: [TestVan], slot: Int, ending: Str) {
+  expect admin().post("/jobs/{@jobs[slot].id}/{ending}", "").status() == 204
+  @jobs[slot] = ModelJob { id: fleet[0].take_job("leak"), van: 0 }
+}
+
+// The van's entry in the ranking, as JSON.
+fn ranked(van: TestVan) -> Text {
+  reply = admin().get("/ranking?symptom=leak&latitude=0&longitude=0")
+  expect reply.int_at("vans.0.score") >= reply.int_at("vans.1.score")
+  reply.json_at(if reply.int_at("vans.0.van_id") == van.id { "vans.0" } else { "vans.1" })
+}
+
+fn Model.compare(self, fleet: [TestVan]) {
+  for van in 0..2 {
+    shown = json.parse(fleet[van].stock())
+    for part, code in part_codes {
+      level = ["on_hand", "held", "free"].map(name => shown.at(code).at(name).opt_int() else 0)
+      expect level == [@on_hand[van][part], @held(van, part), @free(van, part)]
+    }
+  }
+}
+
+// Has the first van follow a suggestion, which has to work and to give the score that it promised.
+fn Model.follow_advice(edit self, fleet: [TestVan], kind: Str) {
+  choice = json.parse(ranked(fleet[0]))
+  before = @score(0)
+  expect choice.at("score").int() == before
+
+  // The depot only carries pumps.
+  var ideal = copy self
+  ideal.add(0, if kind == "handoff" { [@free(1, 0), @free(1, 1)] } else { [99, 0] }, 1)
+  promised = choice.at(kind).at("score").opt_int()
+  if ideal.score(0) == before {
+    expect promised is none
+    return
+  }
+
+  parts = choice.at(kind).at("parts")
+  amounts = [parts.at("pump").opt_int() else 0, parts.at("seal").opt_int() else 0]
+  if kind == "handoff" {
+    expect @has_free(1, amounts)
+    @hand(fleet, 1, amounts)
+  } else {
+    expect amounts[1] == 0 and fleet[0].load(listed(amounts)).status() == 201
+    @add(0, amounts, 1)
+  }
+
+  expect promised == @score(0) and promised == ideal.score(0)
+  expect promised == json.parse(ranked(fleet[0])).at("score").int()
+}
+
+test "the server agrees with a plain model, and its advice works" (actions: Actions) {
+  set_time_limit(10m)
+  with_catalog(() => {
+    // The third van has no position, and only adds to the history.
+    fleet = [staff_van("ann"), staff_van("bo"), staff_van("old")]
+    for van in fleet[..2] { van.drive_to(0.01) }
+    _ = open_depot(0.0, ["pump"])
+
+    jobs = List.filled_by(2, _ => ModelJob { id: fleet[0].take_job("leak"), van: 0 })
+    var model = Model { on_hand: [[0, 0], [0, 0]], jobs }
+    start: [Action] = [:load(0, 1, 2), :load(1, 2, 2), :repair(2, 1)]
+    for action in start + actions {
+      model.take_action(fleet, action)
+      model.compare(fleet)
+    }
+
+    expect json.parse(ranked(fleet[1])).at("score").int() == model.score(1)
+    for kind in ["handoff", "depot_stop"] { model.follow_advice(fleet, kind) }
+    model.compare(fleet)
+  })
+}
