@@ -2,7 +2,7 @@ import keys
 import server/access_test { Customer }
 import server/request_search
 import server/scenarios
-import ./scenes { admin, hire, open_depot, staff_van, test_keys, with_catalog }
+import ./scenes { admin, hire, open_depot, parts_body, staff_van, test_keys, with_catalog }
 
 with scenarios
 with Keys, keys.KeyChecks = test_keys()
@@ -14,14 +14,16 @@ fn set_up_technician(name: Str) -> Customer {
   van.drive_to(0.01)
   van.repair("leak", [("pump", 1)])
   id = van.take_job("leak")
-  _ = van.load([("pump", 9), ("seal", 9)])
-  _ = van.client.post("{van.path()}/unloads", `{"parts":{"seal":1}}`)
-  _ = van.hand(spare.id, [("seal", 1)])
-  _ = van.book(id, [("pump", 2)])
-  _ = van.fit(id, [("seal", 3)])
-  _ = van.take_out(id, [("seal", 1)])
+  both = [("pump", 1), ("seal", 1)]
+  _ = van.load([("pump", 99), ("seal", 99)])
+  _ = van.client.post("{van.path()}/unloads", parts_body(both))
+  _ = van.hand(spare.id, both)
+  _ = van.client.get("/jobs?status=open")
+  _ = van.fit(id, [("pump", 40), ("seal", 40)])
+  _ = van.take_out(id, both)
+  _ = van.book(id, both)
   _ = van.client.get("/jobs/{id}/return-visit")
-  _ = admin().post("{van.path()}/counts", `{"parts":{"belt":2}}`)
+  _ = admin().post("{van.path()}/counts", `{"parts":{"belt":2,"seal":50}}`)
   _ = admin().get("/ranking?symptom=leak&latitude=0&longitude=0")
   Customer {
     people: [van.client],
