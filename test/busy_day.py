@@ -1,0 +1,133 @@
+#!/usr/bin/env python3
+"""Runs two copies of the built server on one database. Technicians race each other on both, and
+then the largest request that fits goes through each route that takes parts."""
+import json
+import os
+import random
+import subprocess
+import time
+import urllib.error
+import urllib.request
+import uuid
+from collections import Counter
+from concurrent.futures import ThreadPoolExecutor
+
+TOKEN = uuid.uuid4().hex
+PORTS = [int(os.environ["PORT"]) + n for n in range(2)]
+
+
+def call(method, path, body=None, copy=0):
+    request = urllib.request.Request(
+        f"http://127.0.0.1:{PORTS[copy]}{path}",
+        method=method,
+        data=None if body is None else json.dumps(body, separators=(",", ":")).encode(),
+        headers={"authorization": f"Bearer {TOKEN}", "content-type": "application/json"},
+    )
+    try:
+        with urllib.request.urlopen(request, timeout=60) as reply:
+            text = reply.read()
+            return reply.status, json.loads(text) if text.startswith(b"{") else None
+    except urllib.error.HTTPError as refusal:
+        return refusal.code, json.loads(refusal.read())
+
+
+def must(method, path, body=None):
+    status, reply = call(method, path, body)
+    assert status < 300, (method, path, status, reply)
+    return reply
+
+
+def wait_until_up(copy):
+    for _ in range(300):
+        try:
+            if call("GET", "/healthz", copy=copy)[0] == 200:
+                return
+        except OSError:
+            pass
+        time.sleep(0.1)
+    raise AssertionError("the server didn't start")
+
+
+def add_van(name):
+    technician = must("POST", "/accounts", {"name": name, "role": "technician"})["id"]
+    van = must("POST", "/vans", {"name": name, "technician_id": technician})["id"]
+    must("PUT", f"/vans/{van}/position", {"latitude": 0, "longitude": 0})
+    return van
+
+
+def open_job(van):
+    return must("POST", "/jobs", {"symptom": "leak", "latitude": 0, "longitude": 0, "van_id": van})["id"]
+
+
+def race_handoffs():
+    """Each van has five pumps, and two of them are held."""
+    must("PUT", "/parts/pump", {"name": "Pump"})
+    vans = [add_van(f"van {n}") for n in range(6)]
+    for van in vans:
+        must("POST", f"/vans/{van}/loads", {"parts": {"pump": 5}})
+        visit = {"at": "2030-01-01T09:00:00Z", "parts": {"pump": 2}}
+        must("PUT", f"/jobs/{open_job(van)}/return-visit", visit)
+
+    def hand_off(seed):
+        chance = random.Random(seed)
+        (giver, taker), quantity = chance.sample(vans, 2), chance.randint(1, 3)
+        body = {"to_van_id": taker, "parts": {"pump": quantity}}
+        status, reply = call("POST", f"/vans/{giver}/handoffs", body, copy=seed % 2)
+        assert status == 201 or (status, reply.get("code")) == (409, "not_free"), (status, reply)
+        return giver, taker, quantity if status == 201 else 0
+
+    expected = Counter({van: 5 for van in vans})
+    with ThreadPoolExecutor(8) as pool:
+        handoffs = list(pool.map(hand_off, range(400)))
+    assert sum(1 for _, _, quantity in handoffs if quantity) > 50
+    for giver, taker, quantity in handoffs:
+        expected[giver] -= quantity
+        expected[taker] += quantity
+    for van in vans:
+        level = must("GET", f"/vans/{van}/stock")["parts"]["pump"]
+        assert level == {"on_hand": expected[van], "held": 2, "free": expected[van] - 2, "short": 0}
+
+
+def send_largest_requests():
+    """A body holds 64 KiB, which is about 5,000 parts with short codes."""
+    codes = [f"{n:x}" for n in range(5000)]
+    with ThreadPoolExecutor(4) as pool:
+        list(pool.map(lambda code: must("PUT", f"/parts/{code}", {"name": code}), codes))
+
+    def each(quantity):
+        return {"parts": dict.fromkeys(codes, quantity)}
+
+    giver, taker = add_van("giver"), add_van("taker")
+    job = open_job(taker)
+    must("POST", "/depots", {"name": "All", "latitude": 0, "longitude": 0, "parts": codes})
+    must("POST", f"/vans/{giver}/counts", each(1))
+    must("POST", f"/vans/{giver}/loads", each(99_999))
+    must("POST", f"/vans/{giver}/unloads", each(10_000))
+    must("POST", f"/vans/{giver}/handoffs", {"to_van_id": taker, **each(30_000)})
+    must("PUT", f"/jobs/{job}/return-visit", {"at": "2030-01-01T09:00:00Z", **each(20_000)})
+    must("POST", f"/jobs/{job}/fittings", each(30_000))
+    must("POST", f"/jobs/{job}/removals", each(10_000))
+    must("POST", f"/jobs/{job}/close")
+
+    best, *others = must("GET", "/ranking?symptom=leak&latitude=0&longitude=0&limit=50")["vans"]
+    assert (best["van_id"], best["odds"]) == (giver, 1)
+    (behind,) = [choice for choice in others if choice["van_id"] == taker]
+    assert behind["score"] == 0
+    assert behind["handoff"]["parts"] == behind["depot_stop"]["parts"] == each(10_000)["parts"]
+
+
+servers = [
+    subprocess.Popen([os.environ["PROGRAM"]], env={**os.environ, "PORT": str(port), "ADMIN_TOKEN": TOKEN})
+    for port in PORTS
+]
+try:
+    for copy in range(len(servers)):
+        wait_until_up(copy)
+    must("PUT", "/symptoms/leak", {"name": "Leak"})
+    race_handoffs()
+    send_largest_requests()
+finally:
+    for server in servers:
+        server.terminate()
+    for server in servers:
+        server.wait()
