@@ -50,15 +50,21 @@ pub fn record(edit tx: Tx, caller: Employee, transfer: Transfer, parts: Kit) -> 
 
 data LevelRow is Row { van_id: Int, part: Text, on_hand: Count, held: Count }
 
-// A van is left out if it has nothing on hand or held.
-pub fn stocks_of(edit tx: Tx, van_ids: [Int]) -> Map<Int, Stock> {
+// Reads just `parts`, if they're given. A van is left out if it has none of them on hand or held.
+pub fn stocks_of(edit tx: Tx, van_ids: [Int], parts: List<Text>? = none) -> Map<Int, Stock> {
+  is_wanted: sql.Fragment<LevelRow> = if parts is some(codes) {
+    "part = any({codes})"
+  } else {
+    "true"
+  }
+
   rows = tx.all<LevelRow>("""
     select van_id, part, sum(on_hand)::bigint as on_hand, sum(held)::bigint as held
     from (
       select van_id, part, on_hand, 0 as held from {access.stock()} where on_hand > 0
       union all
       select van_id, part, 0, held from {access.holds()} where held > 0) amounts
-    where van_id = any({van_ids})
+    where van_id = any({van_ids}) and {is_wanted}
     group by van_id, part order by van_id, part
     """)
 

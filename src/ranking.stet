@@ -79,7 +79,8 @@ fn read_facts(edit tx: Tx, office: Office, call: Call) -> Facts {
     vans: vans.working(edit tx, office).filter(van => call.meters_from(van) <= reach),
   }
 
-  stocks = ledger.stocks_of(edit tx, facts.vans.map(van => van.id))
+  ever_needed = Set.of(facts.history.flat_map(past => past.parts.keys())).keys()
+  stocks = ledger.stocks_of(edit tx, facts.vans.map(van => van.id), ever_needed)
   for van in facts.vans {
     stock = stocks.get(van.id) else Stock {}
     facts.candidates.push(Candidate { van_id: van.id, distance: call.meters_from(van), stock })
