@@ -5,7 +5,7 @@ import ./stock { Count, Kit, Stock, amount_in }
 // A depot has enough of each part that it carries. A van can only give what's free.
 pub type Supply = depot(Set<Text>) | van(Stock)
 
-spec fn can_spare(supply: Supply, part: Str, quantity: Int) -> Bool {
+pub spec fn can_spare(supply: Supply, part: Str, quantity: Int) -> Bool {
   match supply {
     :depot(carried) => carried.has(part)
     :van(giver) => giver.levels.get(part) is some(level) and level.on_hand >= level.held + quantity
@@ -21,9 +21,26 @@ fn Supply.has_all(self, parts: Kit) -> Bool {
   }
 }
 
+spec fn could_complete_after(stock: Stock, picked_up: Kit, parts: Kit) -> Bool {
+  every part, quantity in parts {
+    stock.level(part).on_hand + (picked_up.get(part) else 0) >= stock.level(part).held + quantity
+  }
+}
+
+// Picking these up would earn the van credit for a past job that it has none for now.
+spec fn helps(stock: Stock, picked_up: Kit, history: [Combination]) -> Bool {
+  any past in history {
+    not scores.could_complete(stock, past.parts)
+      and could_complete_after(stock, picked_up, past.parts)
+  }
+}
+
 // What the van has to pick up before it has all of `parts` free. If it's short of a part for a
 // return visit, that includes the shortfall, since the first to arrive are held.
 fn lacking(stock: Stock, parts: Kit) -> Kit {
+  claim could_complete_after(stock, result, parts)
+  claim result.is_empty() == scores.could_complete(stock, parts)
+
   var lacked: Kit = Map()
   for part, quantity in parts {
     level = stock.level(part)
@@ -37,6 +54,8 @@ fn lacking(stock: Stock, parts: Kit) -> Kit {
 // Each different set of parts that the van lacks for a past job, with how many jobs it lacks just
 // that for. Those that cost it the most jobs come first.
 pub fn gaps(stock: Stock, history: [Combination]) -> List<Combination> {
+  claim every gap in result { helps(stock, gap.parts, history) }
+
   var tally = Map<List<(Text, Int)>, Combination>()
   for past in history {
     parts = lacking(stock, past.parts)
@@ -53,6 +72,22 @@ pub fn gaps(stock: Stock, history: [Combination]) -> List<Combination> {
   tally.values().sorted_by(gap => (-gap.jobs, gap.parts.size))
 }
 
+spec fn includes(whole: Kit, parts: Kit) -> Bool {
+  every part, quantity in parts { (whole.get(part) else 0) >= quantity }
+}
+
+// Takes the larger amount of each part and not the sum, since the van only has one job to do.
+fn include(edit whole: Kit, parts: Kit) {
+  claim includes(whole, parts)
+  claim every part, quantity in whole {
+    (old whole).get(part) == quantity or parts.get(part) == quantity
+  }
+
+  for part, quantity in parts {
+    if quantity > amount_in(whole, part) { whole[part] = quantity }
+  }
+}
+
 // Without a limit, the advice would be to load every part that the symptom has ever needed.
 const most_kinds_of_part = 5
 
@@ -60,6 +95,7 @@ const most_kinds_of_part = 5
 // that keeps the list short.
 fn fill(gaps: [Combination], supply: Supply) -> Kit {
   claim every part, quantity in result { can_spare(supply, part, quantity) }
+  claim result.is_empty() or any gap in gaps { includes(result, gap.parts) }
 
   var chosen: Kit = Map()
   for gap in gaps {
@@ -67,22 +103,14 @@ fn fill(gaps: [Combination], supply: Supply) -> Kit {
 
     new_kinds = gap.parts.count((part, _) => not chosen.has(part))
     if chosen.is_empty() or new_kinds == 0 or chosen.size + new_kinds <= most_kinds_of_part {
-      for part, quantity in gap.parts {
-        if quantity > amount_in(chosen, part) { chosen[part] = quantity }
-      }
+      include(edit chosen, gap.parts)
     }
   }
 
   chosen
 }
 
-spec fn could_complete_after(stock: Stock, picked_up: Kit, parts: Kit) -> Bool {
-  every part, quantity in parts {
-    stock.level(part).on_hand + (picked_up.get(part) else 0) >= stock.level(part).held + quantity
-  }
-}
-
-spec fn jobs_credited_after(stock: Stock, picked_up: Kit, history: [Combination]) -> Int {
+pub spec fn jobs_credited_after(stock: Stock, picked_up: Kit, history: [Combination]) -> Int {
   history.sum(past => if could_complete_after(stock, picked_up, past.parts) {
     past.jobs
   } else {
@@ -119,6 +147,10 @@ pub data Pickup { parts: Kit, score: Count }
 // Returns none if `supply` can't fill any of the van's `gaps`. The choice is greedy, so another
 // list of the same length might score more.
 pub fn plan(stock: Stock, history: [Combination], gaps: [Combination], supply: Supply) -> Pickup? {
+  claim if result is some(pickup) and (every gap in gaps { helps(stock, gap.parts, history) }) {
+    pickup.score > scores.jobs_credited(stock, history)
+  }
+
   claim if result is some(pickup) {
     pickup.score == jobs_credited_after(stock, pickup.parts, history)
       and every part, quantity in pickup.parts { can_spare(supply, part, quantity) }

@@ -26,6 +26,20 @@ pub fn best(
   sources: [Source],
   own_id: Int? = none,
 ) -> Stop? {
+  claim if result is some(stop) {
+    stop.pickup.score == pickups.jobs_credited_after(stock, stop.pickup.parts, history)
+  }
+
+  // Nobody is sent out of their way for nothing, or for parts that they can't have.
+  claim if result is some(stop) { stop.pickup.score > scores.jobs_credited(stock, history) }
+  claim if result is some(stop) {
+    own_id != stop.id and any source in sources {
+      source.id == stop.id and every part, quantity in stop.pickup.parts {
+        pickups.can_spare(source.supply, part, quantity)
+      }
+    }
+  }
+
   gaps = pickups.gaps(stock, history)
   stops = sources.filter_map(source => {
     detour = trip.detour(source.position)
