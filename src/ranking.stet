@@ -83,7 +83,7 @@ fn read_facts(edit tx: Tx, office: Office, call: Call) -> Facts {
   stocks = ledger.stocks_of(edit tx, facts.vans.map(van => van.id), ever_needed)
   for van in facts.vans {
     stock = stocks.get(van.id) else Stock {}
-    facts.candidates.push(Candidate { van_id: van.id, distance: call.meters_from(van), stock })
+    facts.candidates.push(Candidate { distance: call.meters_from(van), stock })
     facts.givers.push(Source {
       id: van.id,
       name: van.name,

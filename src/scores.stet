@@ -44,7 +44,7 @@ pub proof fn less_free_stock_never_scores_more(less: Stock, more: Stock, history
 }
 
 // A van, and how far it is from the call.
-pub data Candidate { van_id: Int, distance: Meters, stock: Stock }
+pub data Candidate { distance: Meters, stock: Stock }
 
 // `index` is a candidate's place in the list that was ranked.
 pub data Standing { index: Size, score: Count, distance: Meters }

@@ -12,13 +12,13 @@ test "credit needs every part, free and in full" {
 test "nearby vans are ranked by score, then by distance, and then as they were listed" {
   (full, empty) = (van_with([("pump", 1, 0), ("seal", 2, 0)]), van_with([]))
   vans = [
-    Candidate { van_id: 1, distance: 500, stock: empty },
-    Candidate { van_id: 2, distance: 1000, stock: full },
-    Candidate { van_id: 3, distance: 1001, stock: full },
-    Candidate { van_id: 4, distance: 100, stock: empty },
-    Candidate { van_id: 5, distance: 500, stock: empty },
+    Candidate { distance: 500, stock: empty },
+    Candidate { distance: 1000, stock: full },
+    Candidate { distance: 1001, stock: full },
+    Candidate { distance: 100, stock: empty },
+    Candidate { distance: 500, stock: empty },
   ]
-  expect rank(vans, leaks(), 1000).map(standing => vans[standing.index].van_id) == [2, 4, 1, 5]
-  expect rank(vans, [], 1000).map(standing => vans[standing.index].van_id) == [4, 1, 5, 2]
+  expect rank(vans, leaks(), 1000).map(standing => standing.index) == [1, 3, 0, 4]
+  expect rank(vans, [], 1000).map(standing => standing.index) == [3, 0, 4, 1]
   expect rank([], leaks(), 1000).is_empty()
 }
