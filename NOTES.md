@@ -25,3 +25,6 @@
 - A closed job that used no parts counts for every van.
 - A suggestion reserves nothing, and each stands alone. Two vans may be pointed to the same part, and a van's depot stop and handoff are alternatives.
 - A van that's short of a part is told to pick up its shortfall too, since the first to arrive are held.
+- Parts that were fitted on a canceled job stay off the van. Take them out first, or correct the stock by a count.
+- Codes are case-sensitive, and the catalog refuses two that differ only in case.
+- A technician has at most one van. Vans, depots, parts, symptoms and accounts are never deleted.

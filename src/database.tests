@@ -44,3 +44,13 @@ test "the database keeps a job's parts equal to its movements, and the job as it
     expect is_refused(db.unchecked("delete from job"))
   })
 }
+
+test "the database doesn't let a job end while it holds parts" {
+  with_catalog(() => {
+    ann = staff_van("ann")
+    _ = ann.book(ann.take_job("leak"), [("pump", 1)])
+    expect is_refused(db.unchecked("update job set status = 'closed', ended_at = now()"))
+    expect not is_refused(db.unchecked("delete from return_visit"))
+    expect not is_refused(db.unchecked("update job set status = 'closed', ended_at = now()"))
+  })
+}
