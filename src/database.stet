@@ -173,5 +173,26 @@ pub Migrations is db.Schema {
         create index closed_job_by_symptom on job (symptom) where status = 'closed'
         """,
     ),
+    db.step(
+      "index_holds_by_part",
+      "create index concurrently if not exists hold_by_van_and_part on hold (van_id, part)",
+    ),
+    db.step("drop_hold_by_van", "drop index concurrently if exists hold_by_van").ignorable(),
+    // A van that isn't short afterward has given up no held part. Only a count may leave it short,
+    // or a fitting that's been taken off its own job's hold.
+    db_rules.on_insert(
+      "held_parts_stay_aboard",
+      "movement",
+      """
+        new.from_van_id is null
+        or new.kind = 'lost'
+        or (select on_hand from stock where van_id = new.from_van_id and part = new.part)
+          >= (select coalesce(sum(held), 0) from hold
+            where van_id = new.from_van_id and part = new.part)
+        or exists (select 1 from hold
+          where job_id = new.job_id and van_id = new.from_van_id and part = new.part
+            and booked - held >= new.quantity)
+        """,
+    ).ignorable(),
   ]
 }

@@ -54,3 +54,62 @@ test "the database doesn't let a job end while it holds parts" {
     expect not is_refused(db.unchecked("update job set status = 'closed', ended_at = now()"))
   })
 }
+
+// Takes a pump off the first van, and keeps every total right, as a new route might that had only
+// forgotten the holds.
+fn pump_leaves(kind: Str, to_van_id: Int? = none, job_id: Int? = none) -> sql.Statement {
+  db.unchecked("""
+    with taken as (update stock set on_hand = on_hand - 1 where van_id = 1),
+      given as (update stock set on_hand = on_hand + 1 where van_id = {to_van_id}::bigint),
+      released as (update hold set held = greatest(held - 1, 0) where job_id = {job_id}::bigint),
+      fitted as (
+        update job set parts = jsonb_build_object('pump', coalesce((parts -> 'pump')::int, 0) + 1)
+        where id = {job_id}::bigint)
+    insert into movement (kind, part, quantity, from_van_id, to_van_id, job_id, recorded_by)
+    values ({kind}, 'pump', 1, 1, {to_van_id}::bigint, {job_id}::bigint, 1)
+    """)
+}
+
+test "the database lets a free part leave its van, and not a held one" {
+  kind = each("unload", "handoff", "fit")
+  with_catalog(() => {
+    (ann, bo) = (staff_van("ann"), staff_van("bo"))
+    _ = ann.load([("pump", 3)])
+    _ = bo.load([("pump", 1)])
+    for van in [ann, ann, bo] { _ = van.book(van.take_job("leak"), [("pump", 1)]) }
+
+    to_van_id: Int? = if kind == "handoff" { bo.id } else { none }
+    job_id: Int? = if kind == "fit" { ann.take_job("leak") } else { none }
+    expect not is_refused(pump_leaves(kind, to_van_id, job_id))
+    expect is_refused(pump_leaves(kind, to_van_id, job_id))
+    expect ann.on_hand("pump") == 2
+  })
+}
+
+test "the database lets a short van fit what the job booked, or lose a part by a count" {
+  with_catalog(() => {
+    ann = staff_van("ann")
+    (first, second) = (ann.take_job("leak"), ann.take_job("leak"))
+    _ = ann.load([("pump", 2)])
+    for id in [first, second] { _ = ann.book(id, [("pump", 2)]) }
+
+    expect not is_refused(pump_leaves("fit", job_id: first))
+    expect not is_refused(pump_leaves("lost"))
+
+    // Not even a count takes it below zero.
+    expect is_refused(pump_leaves("lost"))
+  })
+}
+
+test "the database refuses a handoff that lacks either van" {
+  with_catalog(() => {
+    _ = staff_van("ann").load([("pump", 2)])
+    expect is_refused(pump_leaves("handoff"))
+    expect is_refused(db.unchecked("""
+      with given as (update stock set on_hand = on_hand + 1)
+      insert into movement (kind, part, quantity, to_van_id, recorded_by)
+      values ('handoff', 'pump', 1, 1, 1)
+      """))
+    expect not is_refused(pump_leaves("unload"))
+  })
+}
