@@ -9,7 +9,7 @@ import ./catalog
 import ./depots
 import ./fields { Paging, PartList, max_quantity }
 import ./ledger { Movement, Transfer }
-import ./stock { Kit, Level, TooFew }
+import ./stock { Kit, Level, TooFewOf }
 import ./vans
 
 pub fn add_routes(edit router: http.Router<Text>) {
@@ -42,9 +42,9 @@ fn list_movements(caller: Employee, edit tx: Tx, id: Int, paging: Paging) -> Pag
 
 pub data Recorded is Json { movements: List<Movement> }
 
-pub fn not_free(part: Str, too_few: TooFew) -> error.Error {
+pub fn not_free(too_few: TooFewOf) -> error.Error {
   refusal = error.conflict("the van can only spare {too_few.available}", code: "not_free")
-  catalog.about_part(refusal, part)
+  catalog.about_part(refusal, too_few.part)
 }
 
 // It has no depot if the parts came from a supplier, or went back to one.
@@ -60,7 +60,7 @@ fn load(caller: Employee, edit tx: Tx, id: Int, delivery: Delivery) -> Created<R
   check_delivery(edit tx, delivery)
 
   var aboard = ledger.stock_of(edit tx, id)
-  for part, quantity in delivery.parts { aboard.entry(part).receive(quantity) }
+  aboard.receive(delivery.parts)
 
   ledger.save_stock(edit tx, id, aboard, delivery.parts.keys())
   transfer = Transfer { kind: :load, to_van_id: id, depot_id: delivery.depot_id }
@@ -72,9 +72,7 @@ fn unload(caller: Employee, edit tx: Tx, id: Int, delivery: Delivery) -> Created
   check_delivery(edit tx, delivery)
 
   var aboard = ledger.stock_of(edit tx, id)
-  for part, quantity in delivery.parts {
-    aboard.entry(part).give(quantity) catch too_few { fail not_free(part, too_few) }
-  }
+  aboard.give(delivery.parts) catch too_few { fail not_free(too_few) }
 
   ledger.save_stock(edit tx, id, aboard, delivery.parts.keys())
   transfer = Transfer { kind: :unload, from_van_id: id, depot_id: delivery.depot_id }
@@ -94,11 +92,7 @@ fn hand_off(caller: Employee, edit tx: Tx, id: Int, handoff: Handoff) -> Created
   catalog.check_parts(edit tx, handoff.parts.keys())
 
   var giver = ledger.stock_of(edit tx, id), taker = ledger.stock_of(edit tx, handoff.to_van_id)
-  for part, quantity in handoff.parts {
-    stock.hand_over(edit giver.entry(part), edit taker.entry(part), quantity) catch too_few {
-      fail not_free(part, too_few)
-    }
-  }
+  giver.hand_over(edit taker, handoff.parts) catch too_few { fail not_free(too_few) }
 
   ledger.save_stock(edit tx, id, giver, handoff.parts.keys())
   ledger.save_stock(edit tx, handoff.to_van_id, taker, handoff.parts.keys())

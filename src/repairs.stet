@@ -27,13 +27,8 @@ fn fit(caller: Employee, edit tx: Tx, id: Int, work: Work) -> Created<Recorded> 
 
   var aboard = ledger.stock_of(edit tx, van_id), fitted = job.parts.value
   var booked = holds.of_job(edit tx, id)
-  for part, quantity in work.parts {
-    aboard.entry(part).fit(edit booked.get_or_insert(part, Hold {}), quantity) catch too_few {
-      fail movements.not_free(part, too_few)
-    }
-
-    stock.add_to(edit fitted, part, quantity)
-  }
+  aboard.fit(edit booked, work.parts) catch too_few { fail movements.not_free(too_few) }
+  for part, quantity in work.parts { stock.add_to(edit fitted, part, quantity) }
 
   ledger.save_stock(edit tx, van_id, aboard, work.parts.keys())
   holds.save(edit tx, id, van_id, booked)

@@ -122,3 +122,115 @@ pub fn Stock.level(self, part: Str) -> Level { @levels.get(part) else Level {} }
 
 // The part's level, to change in place.
 pub fn Stock.entry(edit self, part: Str) -> edit Level { @levels.get_or_insert(part, Level {}) }
+
+// ## Whole lists of parts
+// A refusal leaves the list half done, so the caller mustn't save anything after one.
+
+// A list is refused for the first part that there are too few of.
+pub data TooFewOf { part: Text, available: Count }
+
+pub spec fn are_free(stock: Stock, parts: Kit) -> Bool {
+  every part, quantity in parts {
+    stock.level(part).on_hand >= stock.level(part).held + quantity
+  }
+}
+
+pub fn Stock.receive(edit self, parts: Kit) {
+  claim every part: Text {
+    @level(part).on_hand == (old self).level(part).on_hand + amount_in(parts, part)
+      and @level(part).held == (old self).level(part).held
+  }
+
+  for part, quantity in parts { @entry(part).receive(quantity) }
+}
+
+pub fn Stock.give(edit self, parts: Kit) {
+  claim succeeds == are_free(old self, parts)
+  claim every part: Text {
+    if succeeds {
+      @level(part).on_hand == (old self).level(part).on_hand - amount_in(parts, part)
+        and @level(part).held == (old self).level(part).held
+    }
+  }
+
+  for part, quantity in parts {
+    invariant every other: Text {
+      if _rest.has(other) { @level(other) == (old self).level(other) }
+    }
+
+    prove @level(part) == (old self).level(part)
+    @entry(part).give(quantity) catch too_few {
+      fail TooFewOf { part, available: too_few.available }
+    }
+  }
+}
+
+pub fn Stock.hand_over(edit self, edit taker: Stock, parts: Kit) {
+  claim succeeds == are_free(old self, parts)
+  claim every part: Text {
+    if succeeds {
+      taker.level(part).on_hand == (old taker).level(part).on_hand + amount_in(parts, part)
+    }
+  }
+
+  // No part appears or vanishes, and no return visit loses one.
+  claim every part: Text {
+    @level(part).on_hand + taker.level(part).on_hand
+      == (old self).level(part).on_hand + (old taker).level(part).on_hand
+  }
+
+  claim every part: Text { @level(part).short() == (old self).level(part).short() }
+
+  for part, quantity in parts {
+    invariant every other: Text {
+      if _rest.has(other) { @level(other) == (old self).level(other) }
+    }
+
+    prove @level(part) == (old self).level(part)
+    hand_over(edit @entry(part), edit taker.entry(part), quantity) catch too_few {
+      fail TooFewOf { part, available: too_few.available }
+    }
+  }
+}
+
+// One job's holds, by part.
+pub type Holds = Map<Text, Hold>
+
+spec fn held_in(holds: Holds, part: Str) -> Int { holds.get(part)?.held else 0 }
+
+pub spec fn are_free_or_booked(stock: Stock, holds: Holds, parts: Kit) -> Bool {
+  every part, quantity in parts {
+    quantity <= stock.level(part).on_hand
+      and quantity <= held_in(holds, part) + stock.level(part).free()
+  }
+}
+
+pub fn Stock.fit(edit self, edit holds: Holds, parts: Kit) {
+  claim succeeds == are_free_or_booked(old self, old holds, parts)
+  claim every part: Text {
+    if succeeds {
+      @level(part).on_hand == (old self).level(part).on_hand - amount_in(parts, part)
+        and held_in(holds, part) == max(held_in(old holds, part) - amount_in(parts, part), 0)
+    }
+  }
+
+  // No return visit loses a part.
+  claim every part: Text { @level(part).short() <= (old self).level(part).short() }
+
+  for part, quantity in parts {
+    invariant every other: Text {
+      if _rest.has(other) or not parts.has(other) {
+        @level(other) == (old self).level(other)
+          and held_in(holds, other) == held_in(old holds, other)
+      } else {
+        held_in(holds, other) == max(held_in(old holds, other) - amount_in(parts, other), 0)
+      }
+    }
+
+    prove @level(part) == (old self).level(part)
+      and held_in(holds, part) == held_in(old holds, part)
+    @entry(part).fit(edit holds.get_or_insert(part, Hold {}), quantity) catch too_few {
+      fail TooFewOf { part, available: too_few.available }
+    }
+  }
+}

@@ -1,3 +1,5 @@
+import ./samples { used, van_with }
+
 test "held parts aren't free, even before they arrive" {
   var level = Level { on_hand: 0, held: 2 }
   expect level.free() == 0 and level.short() == 2
@@ -21,4 +23,16 @@ test "when a van is short, either visit may fit what it booked, but no other job
   expect level.fit(edit unbooked, 1) fails TooFew { available: 0 }
   level.fit(edit hold, 1)
   expect level == Level { on_hand: 0, held: 1 } and hold.held == 0
+}
+
+test "a list is refused for the part that there are too few of" {
+  parts = used(1, [("seal", 1), ("pump", 2)]).parts
+  var van = van_with([("pump", 2, 1), ("seal", 9, 0)]), taker = Stock {}, holds: Holds = Map()
+  expect van.give(parts) fails TooFewOf { part: "pump", available: 1 }
+  expect van.hand_over(edit taker, parts) fails TooFewOf { part: "pump", available: 1 }
+  expect van.fit(edit holds, parts) fails TooFewOf { part: "pump", available: 1 }
+
+  holds["pump"] = Hold { booked: 1, held: 1 }
+  van.fit(edit holds, parts)
+  expect van.level("pump") == Level {} and holds["pump"].held == 0
 }
