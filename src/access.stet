@@ -134,7 +134,8 @@ pub Movements is row_ids.Table {
   fn column() -> row_ids.Column { Movements.whole().ids_in("id") }
 }
 
-pub fn movements() -> sql.Writable<Movements, sql.Everyone> { Movements.rows() }
+pub fn movements() -> sql.Rows<Movements> { Movements.rows().read_only() }
+pub fn new_movements() -> sql.Writable<Movements, sql.Everyone> { Movements.rows() }
 
 pub type Stocks {}
 Stocks is tables.Shared { name = "stock" }

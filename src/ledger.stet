@@ -22,6 +22,9 @@ pub data Transfer {
   job_id: Int? = none,
 }
 
+// A handoff is the giver's act, and any other transfer has just one van.
+pub spec fn Transfer.acting_van(self) -> Int? { @from_van_id else @to_van_id }
+
 pub data Movement is Json, Row {
   id: Id<Movements>,
   kind: Kind,
@@ -38,7 +41,7 @@ pub data Movement is Json, Row {
 // Adds a movement for each part in `parts`.
 pub fn record(edit tx: Tx, caller: Employee, transfer: Transfer, parts: Kit) -> List<Movement> {
   tx.execute_all<Movement>("""
-    insert into {access.movements()}
+    insert into {access.new_movements()}
       (kind, part, quantity, from_van_id, to_van_id, depot_id, job_id, recorded_by)
     select {transfer.kind}, moved.part, moved.quantity, {transfer.from_van_id}::bigint,
       {transfer.to_van_id}::bigint, {transfer.depot_id}::bigint, {transfer.job_id}::bigint,

@@ -14,12 +14,53 @@ import ./catalog
 import ./database
 import ./depots
 import ./history
+import ./holds
 import ./jobs
+import ./ledger
 import ./movements
 import ./ranking
 import ./repairs
 import ./return_visits
+import ./stock
 import ./vans
+
+// These claims cover every route, including any that's added later. Only `ledger.record` writes a
+// movement, and the database doesn't let a van's stock change without one.
+claim never uses access.new_movements except [ledger.record]
+
+// A part only leaves a van if the same transaction found it free, or held for the job that it's
+// fitted on. A count is let off, since it records what's already gone.
+claim before ledger.record(_, _, transfer, parts) inside db.change {
+  if transfer.from_van_id is some(van_id) and transfer.kind != :lost {
+    any ledger.stock_of(_, id) returned aboard {
+      id == van_id
+        and if transfer.kind == :fit {
+          any holds.of_job(_, job_id) returned booked {
+            transfer.job_id == job_id and stock.are_free_or_booked(aboard, booked, parts)
+          }
+        } else {
+          stock.are_free(aboard, parts)
+        }
+    }
+  }
+}
+
+// A movement is for a van that the same transaction found among the caller's. One that's for a job
+// is on that job's van, and the job is the caller's and is still open.
+claim before ledger.record(_, _, transfer, _) inside db.change {
+  if transfer.job_id is some(job_id) {
+    any jobs.find_open(_, _, id) returned job {
+      id == job_id and job.status == :open and job.van_id == transfer.acting_van()
+    }
+  } else {
+    any vans.check_reach(_, _, id) returned _ { transfer.acting_van() == id }
+  }
+}
+
+// Only the office records a count.
+claim before ledger.record(_, caller, transfer, _) {
+  if transfer.kind is :found | :lost { caller.staff is not none }
+}
 
 fn add_routes(edit router: http.Router<Text>) {
   catalog.add_routes(edit router)
