@@ -12,8 +12,12 @@ pub spec fn can_spare(supply: Supply, part: Str, quantity: Int) -> Bool {
   }
 }
 
+pub spec fn can_spare_all(supply: Supply, parts: Kit) -> Bool {
+  every part, quantity in parts { can_spare(supply, part, quantity) }
+}
+
 fn Supply.has_all(self, parts: Kit) -> Bool {
-  claim result == every part, quantity in parts { can_spare(self, part, quantity) }
+  claim result == can_spare_all(self, parts)
 
   match self {
     :depot(carried) => parts.all((part, _) => carried.has(part))
@@ -27,18 +31,45 @@ spec fn could_complete_after(stock: Stock, picked_up: Kit, parts: Kit) -> Bool {
   }
 }
 
-// Picking these up would earn the van credit for a past job that it has none for now.
-spec fn helps(stock: Stock, picked_up: Kit, history: [Combination]) -> Bool {
-  any past in history {
-    not scores.could_complete(stock, past.parts)
-      and could_complete_after(stock, picked_up, past.parts)
+// Picking up the gap's parts would earn the van at least the gap's jobs.
+spec fn helps(stock: Stock, gap: Combination, history: [Combination]) -> Bool {
+  jobs_credited_after(stock, gap.parts, history) >= scores.jobs_credited(stock, history) + gap.jobs
+}
+
+// `supply` can spare all that the van lacks for a job that needs `parts`.
+spec fn could_make_up(supply: Supply, stock: Stock, parts: Kit) -> Bool {
+  every part, quantity in parts {
+    lacked = stock.level(part).held + quantity - stock.level(part).on_hand
+    lacked <= 0 or can_spare(supply, part, lacked)
+  }
+}
+
+// `score` has gained at least the jobs of any one combination that `supply` could make up.
+pub spec fn misses_no_gain(
+  score: Int,
+  supply: Supply,
+  stock: Stock,
+  history: [Combination],
+) -> Bool {
+  every past in history {
+    if not scores.could_complete(stock, past.parts) and could_make_up(supply, stock, past.parts) {
+      score >= scores.jobs_credited(stock, history) + past.jobs
+    }
+  }
+}
+
+// Each of `lacked` is just what the van lacks of that part, for a job that needs `parts`.
+spec fn is_lacked(lacked: Kit, stock: Stock, parts: Kit) -> Bool {
+  every part, quantity in lacked {
+    parts.get(part) is some(needed)
+      and stock.level(part).on_hand + quantity == stock.level(part).held + needed
   }
 }
 
 // What the van has to pick up before it has all of `parts` free. If it's short of a part for a
 // return visit, that includes the shortfall, since the first to arrive are held.
 fn lacking(stock: Stock, parts: Kit) -> Kit {
-  claim could_complete_after(stock, result, parts)
+  claim could_complete_after(stock, result, parts) and is_lacked(result, stock, parts)
   claim result.is_empty() == scores.could_complete(stock, parts)
 
   var lacked: Kit = Map()
@@ -51,20 +82,60 @@ fn lacking(stock: Stock, parts: Kit) -> Kit {
   lacked
 }
 
+// Kits with the same parts have the same key, whatever their order.
+fn key_of(parts: Kit) -> List<(Text, Int)> {
+  claim is_key_of(result, parts)
+
+  parts.map((part, quantity) => (part, Int(quantity))).sorted()
+}
+
+spec fn is_key_of(key: [(Text, Int)], parts: Kit) -> Bool {
+  (every entry in key { amount_in(parts, entry.0) == entry.1 and entry.1 > 0 })
+    and every part, quantity in parts {
+      any entry in key { entry.0 == part and entry.1 == quantity }
+    }
+}
+
+spec fn stands_for(gap: Combination, stock: Stock, past: Combination) -> Bool {
+  is_lacked(gap.parts, stock, past.parts) and gap.jobs >= past.jobs
+}
+
+// Each gap costs the van its jobs, each past job without credit has a gap, and the worst are first.
+pub spec fn are_gaps(gaps: [Combination], stock: Stock, history: [Combination]) -> Bool {
+  (every gap in gaps { not gap.parts.is_empty() and helps(stock, gap, history) })
+    and (every past in history {
+      scores.could_complete(stock, past.parts) or any gap in gaps { stands_for(gap, stock, past) }
+    })
+    and every later in 0..gaps.size {
+      every earlier in 0..later { gaps[earlier].jobs >= gaps[later].jobs }
+    }
+}
+
 // Each different set of parts that the van lacks for a past job, with how many jobs it lacks just
 // that for. Those that cost it the most jobs come first.
 pub fn gaps(stock: Stock, history: [Combination]) -> List<Combination> {
-  claim every gap in result { helps(stock, gap.parts, history) }
+  claim are_gaps(result, stock, history)
 
   var tally = Map<List<(Text, Int)>, Combination>()
-  for past in history {
+  for at, past in history {
+    invariant every key, gap in tally { is_key_of(key, gap.parts) and not gap.parts.is_empty() }
+    invariant every _, gap in tally { helps(stock, gap, history[..at]) }
+    invariant every done in history[..at] {
+      scores.could_complete(stock, done.parts)
+        or any _, gap in tally { stands_for(gap, stock, done) }
+    }
+
     parts = lacking(stock, past.parts)
     if parts.is_empty() { continue }
 
-    key = parts.map((part, quantity) => (part, Int(quantity))).sorted()
+    key = key_of(parts)
     if edit tally.get(key) is some(gap) {
+      prove is_lacked(gap.parts, stock, past.parts)
+      prove could_complete_after(stock, gap.parts, past.parts)
       gap.jobs += past.jobs
     } else {
+      prove jobs_credited_after(stock, parts, history[..at])
+        >= scores.jobs_credited(stock, history[..at])
       tally[key] = Combination { parts, jobs: past.jobs }
     }
   }
@@ -78,12 +149,20 @@ spec fn includes(whole: Kit, parts: Kit) -> Bool {
 
 // Takes the larger amount of each part and not the sum, since the van only has one job to do.
 fn include(edit whole: Kit, parts: Kit) {
-  claim includes(whole, parts)
+  claim includes(whole, parts) and includes(whole, old whole)
+  claim whole.size == (old whole).size + parts.count((part, _) => not (old whole).has(part))
   claim every part, quantity in whole {
     (old whole).get(part) == quantity or parts.get(part) == quantity
   }
 
   for part, quantity in parts {
+    invariant every other: Text {
+      if _rest.has(other) { whole.has(other) == (old whole).has(other) }
+    }
+
+    invariant whole.size + _rest.entry_list().count(entry => not (old whole).has(entry.key))
+      == (old whole).size + parts.count((other, _) => not (old whole).has(other))
+
     if quantity > amount_in(whole, part) { whole[part] = quantity }
   }
 }
@@ -94,11 +173,24 @@ const most_kinds_of_part = 5
 // Fills the worst gap that `supply` can, however many parts that takes, and then each further one
 // that keeps the list short.
 fn fill(gaps: [Combination], supply: Supply) -> Kit {
-  claim every part, quantity in result { can_spare(supply, part, quantity) }
-  claim result.is_empty() or any gap in gaps { includes(result, gap.parts) }
+  proved require every gap in gaps { not gap.parts.is_empty() }
+
+  claim can_spare_all(supply, result)
+  claim if gaps.first_where(gap => can_spare_all(supply, gap.parts)) is some(worst) {
+    includes(result, worst.parts) and result.size <= max(worst.parts.size, 5)
+  } else {
+    result.is_empty()
+  }
 
   var chosen: Kit = Map()
-  for gap in gaps {
+  for at, gap in gaps {
+    invariant can_spare_all(supply, chosen)
+    invariant if gaps[..at].first_where(done => can_spare_all(supply, done.parts)) is some(worst) {
+      includes(chosen, worst.parts) and chosen.size <= max(worst.parts.size, 5)
+    } else {
+      chosen.is_empty()
+    }
+
     if not supply.has_all(gap.parts) { continue }
 
     new_kinds = gap.parts.count((part, _) => not chosen.has(part))
@@ -128,6 +220,12 @@ pub proof fn promise_is_kept(before: Stock, picked_up: Kit, after: Stock, histor
   claim jobs_credited_after(before, picked_up, history) == scores.jobs_credited(after, history)
 }
 
+proof fn more_never_scores_less(stock: Stock, less: Kit, more: Kit, history: [Combination]) {
+  require includes(more, less)
+
+  claim jobs_credited_after(stock, less, history) <= jobs_credited_after(stock, more, history)
+}
+
 fn score_after(stock: Stock, picked_up: Kit, history: [Combination]) -> Count {
   claim result == jobs_credited_after(stock, picked_up, history)
 
@@ -147,16 +245,30 @@ pub data Pickup { parts: Kit, score: Count }
 // Returns none if `supply` can't fill any of the van's `gaps`. The choice is greedy, so another
 // list of the same length might score more.
 pub fn plan(stock: Stock, history: [Combination], gaps: [Combination], supply: Supply) -> Pickup? {
-  claim if result is some(pickup) and (every gap in gaps { helps(stock, gap.parts, history) }) {
-    pickup.score > scores.jobs_credited(stock, history)
-  }
+  proved require are_gaps(gaps, stock, history)
+
+  claim misses_no_gain(
+    result?.score else scores.jobs_credited(stock, history),
+    supply,
+    stock,
+    history,
+  )
+  claim if result is some(pickup) { pickup.score > scores.jobs_credited(stock, history) }
 
   claim if result is some(pickup) {
     pickup.score == jobs_credited_after(stock, pickup.parts, history)
-      and every part, quantity in pickup.parts { can_spare(supply, part, quantity) }
+      and can_spare_all(supply, pickup.parts)
   }
 
   parts = fill(gaps, supply)
+  prove every gap in gaps {
+    if includes(parts, gap.parts) {
+      jobs_credited_after(stock, parts, history) >= scores.jobs_credited(stock, history) + gap.jobs
+    }
+  } by {
+    more_never_scores_less(stock, gap.parts, parts, history)
+  }
+
   if parts.is_empty() { return none }
   Pickup { score: score_after(stock, parts, history), parts }
 }

@@ -9,13 +9,43 @@ pub data Source { id: Int, name: Text, position: Position, supply: Supply }
 
 pub data Trip { from: Position, to: Position, max_detour: Meters }
 
+spec fn Trip.extra_meters(self, stop: Position) -> Int {
+  by_stop = @from.meters_to(stop) + stop.meters_to(@to)
+  direct = @from.meters_to(@to)
+  if by_stop > direct { by_stop - direct } else { 0 }
+}
+
 // How much farther it is by way of `stop`. Rounding can make a stop that's right on the way seem
 // to save a meter.
 fn Trip.detour(self, stop: Position) -> Int {
+  claim result == @extra_meters(stop)
+
   max(@from.meters_to(stop) + stop.meters_to(@to) - @from.meters_to(@to), 0)
 }
 
 pub data Stop { id: Int, name: Text, detour: Int, pickup: Pickup }
+
+spec fn is_in_reach(source: Source, trip: Trip, own_id: Int?) -> Bool {
+  own_id != source.id and trip.extra_meters(source.position) <= trip.max_detour
+}
+
+spec fn Stop.is_at(self, source: Source, trip: Trip) -> Bool {
+  @id == source.id
+    and @name == source.name
+    and @detour == trip.extra_meters(source.position)
+    and pickups.can_spare_all(source.supply, @pickup.parts)
+}
+
+// It raises the van's score, to just what it says.
+spec fn Stop.is_worth_making(self, stock: Stock, history: [Combination]) -> Bool {
+  opaque
+  @pickup.score == pickups.jobs_credited_after(stock, @pickup.parts, history)
+    and @pickup.score > scores.jobs_credited(stock, history)
+}
+
+spec fn Stop.is_no_worse(self, score: Int, detour: Int) -> Bool {
+  @pickup.score > score or (@pickup.score == score and @detour <= detour)
+}
 
 // The best is the one that leaves the highest score, then the least out of the way, and then the
 // first. `own_id` is the van's own, if it may be among the sources.
@@ -26,17 +56,32 @@ pub fn best(
   sources: [Source],
   own_id: Int? = none,
 ) -> Stop? {
+  // Nobody is sent out of their way for nothing, too far, or for parts that they can't have.
+  claim if result is some(stop) { stop.is_worth_making(stock, history) }
   claim if result is some(stop) {
-    stop.pickup.score == pickups.jobs_credited_after(stock, stop.pickup.parts, history)
+    any source in sources {
+      is_in_reach(source, trip, own_id) and stop.is_at(source, trip)
+    }
   }
 
-  // Nobody is sent out of their way for nothing, or for parts that they can't have.
-  claim if result is some(stop) { stop.pickup.score > scores.jobs_credited(stock, history) }
-  claim if result is some(stop) {
-    own_id != stop.id and any source in sources {
-      source.id == stop.id and every part, quantity in stop.pickup.parts {
-        pickups.can_spare(source.supply, part, quantity)
-      }
+  // There's a stop whenever one would help, and it's worth at least any one combination's jobs.
+  claim every source in sources {
+    if is_in_reach(source, trip, own_id) {
+      pickups.misses_no_gain(
+        result?.pickup.score else scores.jobs_credited(stock, history),
+        source.supply,
+        stock,
+        history,
+      )
+    }
+  }
+
+  // No other source's list is better.
+  claim every source in sources {
+    if is_in_reach(source, trip, own_id)
+        and pickups.plan(stock, history, pickups.gaps(stock, history), source.supply)
+          is some(other) {
+      result is some(stop) and stop.is_no_worse(other.score, trip.extra_meters(source.position))
     }
   }
 
@@ -47,6 +92,21 @@ pub fn best(
     pickup = try pickups.plan(stock, history, gaps, source.supply)
     Stop { id: source.id, name: source.name, detour, pickup }
   })
+
+  prove every stop in stops {
+    any source in sources {
+      is_in_reach(source, trip, own_id) and stop.is_at(source, trip)
+    }
+  }
+
+  prove every source in sources {
+    if is_in_reach(source, trip, own_id)
+        and pickups.plan(stock, history, gaps, source.supply) is some(other) {
+      any stop in stops {
+        stop.pickup.score == other.score and stop.detour == trip.extra_meters(source.position)
+      }
+    }
+  }
 
   stops.min_by(stop => (-stop.pickup.score, stop.detour))
 }
