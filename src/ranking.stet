@@ -10,7 +10,7 @@ import ./fields { Code }
 import ./history
 import ./ledger
 import ./places { Latitude, Longitude, Meters, Position }
-import ./scores { Candidate, Combination }
+import ./scores { Candidate, Combination, Standing }
 import ./stock { Kit, Stock }
 import ./stops { Source, Stop, Trip }
 import ./vans { WorkingVan }
@@ -59,40 +59,43 @@ fn rank_vans(office: Office, request: http.Request, call: Call) -> Ranking {
   request.compute(() => rank(facts, call))
 }
 
-// `candidates` and `givers` each have an entry for each of `vans`, in the same order.
+// `stocks` are by van id, and only have the parts that `history` has used.
 data Facts {
   history: List<Combination>,
   depots: List<Source>,
   vans: List<WorkingVan>,
-  candidates: List<Candidate> = [],
-  givers: List<Source> = [],
+  stocks: Map<Int, Stock>,
 }
 
 fn read_facts(edit tx: Tx, office: Office, call: Call) -> Facts {
   catalog.check_symptom(edit tx, call.symptom)
+  past = history.of_symptom(edit tx, office, call.symptom)
+  sites = depots.sources(edit tx)
 
   // A van that's too far away to be sent may still be near enough to hand parts over.
   reach = call.radius_m + call.max_detour_m
-  var facts = Facts {
-    history: history.of_symptom(edit tx, office, call.symptom),
-    depots: depots.sources(edit tx),
-    vans: vans.working(edit tx, office).filter(van => call.meters_from(van) <= reach),
+  near = vans.working(edit tx, office).filter(van => call.meters_from(van) <= reach)
+  ever_needed = Set.of(past.flat_map(job => job.parts.keys())).keys()
+  stocks = ledger.stocks_of(edit tx, near.map(van => van.id), ever_needed)
+  Facts { history: past, depots: sites, vans: near, stocks }
+}
+
+fn Facts.stock_of(self, van: WorkingVan) -> Stock { @stocks.get(van.id) else Stock {} }
+
+// Each van, as a place to pick parts up.
+fn Facts.givers(self) -> List<Source> {
+  claim result.size == @vans.size
+  claim every at, van in @vans {
+    result[at].id == van.id
+      and result[at].name == van.name
+      and identical(result[at].position, van.position)
+      and result[at].supply is :van(stock)
+      and identical(stock, @stock_of(van))
   }
 
-  ever_needed = Set.of(facts.history.flat_map(past => past.parts.keys())).keys()
-  stocks = ledger.stocks_of(edit tx, facts.vans.map(van => van.id), ever_needed)
-  for van in facts.vans {
-    stock = stocks.get(van.id) else Stock {}
-    facts.candidates.push(Candidate { distance: call.meters_from(van), stock })
-    facts.givers.push(Source {
-      id: van.id,
-      name: van.name,
-      position: van.position,
-      supply: :van(stock),
-    })
-  }
-
-  facts
+  @vans.map(van => {
+    Source { id: van.id, name: van.name, position: van.position, supply: :van(@stock_of(van)) }
+  })
 }
 
 fn odds(score: Int, past_jobs: Int) -> F64? {
@@ -110,27 +113,117 @@ fn suggest(stop: Stop, past_jobs: Int) -> Suggestion {
   }
 }
 
-fn rank(facts: Facts, call: Call) -> Ranking {
-  past_jobs = facts.history.sum(past => past.jobs)
-  standings = scores.rank(facts.candidates, facts.history, call.radius_m)
-  choices = standings.first_items(call.limit).map(standing => {
-    van = facts.vans[standing.index]
-    stock = facts.candidates[standing.index].stock
-    trip = Trip { from: van.position, to: call.position(), max_detour: call.max_detour_m }
-    depot_stop = stops.best(stock, facts.history, trip, facts.depots)
-    handoff = stops.best(stock, facts.history, trip, facts.givers, own_id: van.id)
-    Choice {
-      van_id: van.id,
-      name: van.name,
-      technician_id: van.technician_id,
-      distance_m: standing.distance,
-      located_at: van.located_at,
-      score: standing.score,
-      odds: odds(standing.score, past_jobs),
-      depot_stop: depot_stop.map(stop => suggest(stop, past_jobs)),
-      handoff: handoff.map(stop => suggest(stop, past_jobs)),
-    }
-  })
+spec fn shows(suggestion: Suggestion?, stop: Stop?, past_jobs: Int) -> Bool {
+  best = stop else return suggestion is none
+  suggestion is some(shown)
+    and shown.id == best.id
+    and shown.name == best.name
+    and shown.detour_m == best.detour
+    and identical(shown.parts, best.pickup.parts)
+    and shown.score == best.pickup.score
+    and identical(shown.odds, odds(shown.score, past_jobs))
+}
 
+// The entry is this van's, and is worked out from this van's stock and position.
+spec fn Choice.describes(self, van: WorkingVan, facts: Facts, call: Call) -> Bool {
+  @van_id == van.id
+    and @name == van.name
+    and @technician_id == van.technician_id
+    and @located_at == van.located_at
+    and @distance_m == call.meters_from(van)
+    and @score == scores.jobs_credited(facts.stock_of(van), facts.history)
+}
+
+// Its odds are its score's, and its suggestions are the best stops on this van's own trip.
+spec fn Choice.advises(
+  self,
+  van: WorkingVan,
+  facts: Facts,
+  givers: [Source],
+  call: Call,
+  past_jobs: Int,
+) -> Bool {
+  trip = Trip { from: van.position, to: call.position(), max_detour: call.max_detour_m }
+  stock = facts.stock_of(van)
+  identical(@odds, odds(@score, past_jobs))
+    and shows(@depot_stop, stops.best(stock, facts.history, trip, facts.depots), past_jobs)
+    and shows(@handoff, stops.best(stock, facts.history, trip, givers, van.id), past_jobs)
+}
+
+spec fn Choice.is_no_worse(self, score: Int, distance: Int) -> Bool {
+  @score > score or (@score == score and @distance_m <= distance)
+}
+
+fn rank(facts: Facts, call: Call) -> Ranking {
+  claim result.past_jobs == facts.history.sum(past => past.jobs)
+  claim result.nearby_vans == facts.vans.count(van => call.meters_from(van) <= call.radius_m)
+  claim result.vans.size == min(result.nearby_vans, call.limit)
+  claim every choice in result.vans {
+    choice.distance_m <= call.radius_m and any van in facts.vans {
+      choice.describes(van, facts, call)
+        and choice.advises(van, facts, facts.givers(), call, result.past_jobs)
+    }
+  }
+
+  claim every later in 0..result.vans.size {
+    every earlier in 0..later {
+      result.vans[earlier].is_no_worse(result.vans[later].score, result.vans[later].distance_m)
+    }
+  }
+
+  // No van is listed twice.
+  claim if (every later in 0..facts.vans.size {
+    every earlier in 0..later { facts.vans[earlier].id != facts.vans[later].id }
+  }) {
+    every later in 0..result.vans.size {
+      every earlier in 0..later { result.vans[earlier].van_id != result.vans[later].van_id }
+    }
+  }
+
+  // The limit never cuts off a better van than one that's shown.
+  claim every van in facts.vans {
+    if call.meters_from(van) <= call.radius_m {
+      (any choice in result.vans { choice.van_id == van.id })
+        or (result.vans.size == call.limit and every choice in result.vans {
+          choice.is_no_worse(
+            scores.jobs_credited(facts.stock_of(van), facts.history),
+            call.meters_from(van),
+          )
+        })
+    }
+  }
+
+  past_jobs = facts.history.sum(past => past.jobs)
+  candidates =
+    facts.vans.map(van => Candidate { distance: call.meters_from(van), stock: facts.stock_of(van) })
+  standings = scores.rank(candidates, facts.history, call.radius_m)
+  givers = facts.givers()
+  choices = standings.first_items(call.limit)
+    .map(standing => choose(facts, givers, call, standing, past_jobs))
   Ranking { past_jobs, nearby_vans: standings.size, vans: choices }
+}
+
+fn choose(
+  facts: Facts,
+  givers: [Source],
+  call: Call,
+  standing: Standing,
+  past_jobs: Int,
+) -> Choice {
+  van = facts.vans[standing.index]
+  stock = facts.stock_of(van)
+  trip = Trip { from: van.position, to: call.position(), max_detour: call.max_detour_m }
+  depot_stop = stops.best(stock, facts.history, trip, facts.depots)
+  handoff = stops.best(stock, facts.history, trip, givers, own_id: van.id)
+  Choice {
+    van_id: van.id,
+    name: van.name,
+    technician_id: van.technician_id,
+    distance_m: standing.distance,
+    located_at: van.located_at,
+    score: standing.score,
+    odds: odds(standing.score, past_jobs),
+    depot_stop: depot_stop.map(stop => suggest(stop, past_jobs)),
+    handoff: handoff.map(stop => suggest(stop, past_jobs)),
+  }
 }

@@ -49,6 +49,12 @@ pub data Candidate { distance: Meters, stock: Stock }
 // `index` is a candidate's place in the list that was ranked.
 pub data Standing { index: Size, score: Count, distance: Meters }
 
+pub spec fn Standing.comes_before(self, other: Standing) -> Bool {
+  if @score != other.score { return @score > other.score }
+  if @distance != other.distance { return @distance < other.distance }
+  @index < other.index
+}
+
 // Ranks the vans that are within `radius`: by score, then the nearest, and then in the order given.
 pub fn rank(vans: [Candidate], history: [Combination], radius: Meters) -> List<Standing> {
   claim every standing in result {
@@ -64,14 +70,17 @@ pub fn rank(vans: [Candidate], history: [Combination], radius: Meters) -> List<S
     if vans[index].distance <= radius { result.any(standing => standing.index == index) }
   }
 
-  claim every at in 1..result.size {
-    result[at - 1].score > result[at].score
-      or (result[at - 1].score == result[at].score
-        and result[at - 1].distance <= result[at].distance)
+  claim every later in 0..result.size {
+    every earlier in 0..later { result[earlier].comes_before(result[later]) }
   }
 
   var standings = List<Standing>()
   for index, van in vans {
+    invariant every standing in standings { standing.index < index }
+    invariant every later in 0..standings.size {
+      every earlier in 0..later { standings[earlier].index < standings[later].index }
+    }
+
     if van.distance <= radius {
       standings.push(Standing { index, score: score(van.stock, history), distance: van.distance })
     }
