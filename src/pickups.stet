@@ -220,6 +220,30 @@ pub proof fn promise_is_kept(before: Stock, picked_up: Kit, after: Stock, histor
   claim jobs_credited_after(before, picked_up, history) == scores.jobs_credited(after, history)
 }
 
+// A stock that's been read for just `codes` scores as the whole does, before a pickup and after it.
+// It can spare as many of those parts, too.
+pub proof fn only_needed_parts_matter(
+  whole: Stock,
+  narrowed: Stock,
+  codes: [Text],
+  history: [Combination],
+  picked_up: Kit,
+) {
+  require scores.has_all_needed(codes, history)
+  require every part in codes { narrowed.level(part) == whole.level(part) }
+
+  claim scores.jobs_credited(narrowed, history) == scores.jobs_credited(whole, history)
+  claim jobs_credited_after(narrowed, picked_up, history)
+    == jobs_credited_after(whole, picked_up, history)
+  claim every part in codes {
+    every quantity: Int {
+      if quantity > 0 {
+        can_spare(:van(narrowed), part, quantity) == can_spare(:van(whole), part, quantity)
+      }
+    }
+  }
+}
+
 proof fn more_never_scores_less(stock: Stock, less: Kit, more: Kit, history: [Combination]) {
   require includes(more, less)
 

@@ -67,7 +67,34 @@ data Facts {
   stocks: Map<Int, Stock>,
 }
 
+// Reads no more than a ranking needs. The lemmas `stops.reach_is_bounded` and
+// `pickups.only_needed_parts_matter` show that the vans and the parts that it leaves out can't
+// change one.
 fn read_facts(edit tx: Tx, office: Office, call: Call) -> Facts {
+  claim if succeeds {
+    (any history.of_symptom(_, _, symptom) returned past {
+      symptom == call.symptom and identical(result.history, past)
+    }) and any depots.sources(_) returned sites { identical(result.depots, sites) }
+  }
+
+  claim if succeeds {
+    any vans.working(_, _) returned working {
+      identical(
+        result.vans,
+        working.filter(van => call.meters_from(van) <= call.radius_m + call.max_detour_m),
+      )
+    }
+  }
+
+  claim if succeeds {
+    any ledger.stocks_of(_, ids, parts) returned stocks {
+      identical(result.stocks, stocks)
+        and (every van in result.vans { ids.has(van.id) })
+        and parts is some(codes)
+        and scores.has_all_needed(codes, result.history)
+    }
+  }
+
   catalog.check_symptom(edit tx, call.symptom)
   past = history.of_symptom(edit tx, office, call.symptom)
   sites = depots.sources(edit tx)
@@ -75,8 +102,7 @@ fn read_facts(edit tx: Tx, office: Office, call: Call) -> Facts {
   // A van that's too far away to be sent may still be near enough to hand parts over.
   reach = call.radius_m + call.max_detour_m
   near = vans.working(edit tx, office).filter(van => call.meters_from(van) <= reach)
-  ever_needed = Set.of(past.flat_map(job => job.parts.keys())).keys()
-  stocks = ledger.stocks_of(edit tx, near.map(van => van.id), ever_needed)
+  stocks = ledger.stocks_of(edit tx, near.map(van => van.id), scores.ever_needed(past))
   Facts { history: past, depots: sites, vans: near, stocks }
 }
 

@@ -43,6 +43,18 @@ pub proof fn less_free_stock_never_scores_more(less: Stock, more: Stock, history
   claim jobs_credited(less, history) <= jobs_credited(more, history)
 }
 
+pub spec fn has_all_needed(codes: [Text], history: [Combination]) -> Bool {
+  every past in history {
+    every part, _ in past.parts { codes.has(part) }
+  }
+}
+
+pub fn ever_needed(history: [Combination]) -> List<Text> {
+  claim has_all_needed(result, history)
+
+  Set.of(history.flat_map(past => past.parts.keys())).keys()
+}
+
 // A van, and how far it is from the call.
 pub data Candidate { distance: Meters, stock: Stock }
 

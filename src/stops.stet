@@ -23,6 +23,13 @@ fn Trip.detour(self, stop: Position) -> Int {
   max(@from.meters_to(stop) + stop.meters_to(@to) - @from.meters_to(@to), 0)
 }
 
+// No stop that's farther from the call than this could be within the detour.
+pub proof fn reach_is_bounded(trip: Trip, stop: Position) {
+  claim if trip.extra_meters(stop) <= trip.max_detour {
+    stop.meters_to(trip.to) <= trip.from.meters_to(trip.to) + trip.max_detour
+  }
+}
+
 pub data Stop { id: Int, name: Text, detour: Int, pickup: Pickup }
 
 spec fn is_in_reach(source: Source, trip: Trip, own_id: Int?) -> Bool {
