@@ -1,10 +1,10 @@
 // Runs generated days on the server and on a plain model, which is written from SPEC.md and
 // NOTES.md and calls none of the server's code.
-import json
+import json { Json }
 import keys
 import server/scenarios { Reply }
 import ./scenes {
-  TestVan, admin, assign_job, open_depot, parts_body, staff_van, test_keys, with_catalog,
+  TestVan, admin, assign_job, kit, open_depot, parts_body, staff_van, test_keys, with_catalog,
 }
 
 with scenarios
@@ -26,6 +26,7 @@ type Action =
   | fit(Slot, Few, Few)
   | take_out(Slot, Few, Few)
   | book(Slot, Few, Few)
+  | unbook(Slot)
   | repair(Few, Few)
   | reassign(Slot)
   | close(Slot)
@@ -41,7 +42,23 @@ data ModelJob {
   held: Amounts = [0, 0],
 }
 
-data Model { on_hand: [Amounts; 2], jobs: List<ModelJob>, closed: List<Amounts> = [] }
+// The vans and the job are the server's ids.
+data ModelMovement is Json {
+  kind: Text,
+  part: Text = "",
+  quantity: Int = 0,
+  from_van_id: Int? = none,
+  to_van_id: Int? = none,
+  job_id: Int? = none,
+}
+
+data Model {
+  on_hand: [Amounts; 2],
+  jobs: List<ModelJob>,
+  closed: List<Amounts> = [],
+  ended: List<(ModelJob, Text)> = [],  // Each has the status that it ended with.
+  movements: List<ModelMovement> = [],
+}
 
 fn Model.held(self, van: Int, part: Int) -> Int {
   @jobs.filter(job => job.van == van).sum(job => job.held[part])
@@ -57,6 +74,12 @@ fn Model.score(self, van: Int) -> Int { @closed.count(used => @has_free(van, use
 
 fn Model.add(edit self, van: Int, amounts: Amounts, sign: Int) {
   for part in 0..2 { @on_hand[van][part] += sign * amounts[part] }
+}
+
+fn Model.record(edit self, movement: ModelMovement, amounts: Amounts) {
+  for (part, quantity) in listed(amounts) {
+    @movements.push(ModelMovement { ..movement, part, quantity })
+  }
 }
 
 fn listed(amounts: Amounts) -> List<(Str, Int)> {
@@ -76,17 +99,21 @@ fn is_taken(reply: Reply, amounts: Amounts, is_allowed: Bool) -> Bool {
 
 fn Model.take_action(edit self, fleet: [TestVan], action: Action) {
   match action {
-    :load(van, a, b) => {
-      if is_taken(fleet[van].load(listed([a, b])), [a, b], true) { @add(van, [a, b], 1) }
-    }
+    :load(van, a, b) => @load(fleet, van, [a, b])
     :unload(van, a, b) => {
       reply = fleet[van].client.post("{fleet[van].path()}/unloads", parts_body(listed([a, b])))
-      if is_taken(reply, [a, b], @has_free(van, [a, b])) { @add(van, [a, b], -1) }
+      if is_taken(reply, [a, b], @has_free(van, [a, b])) {
+        @add(van, [a, b], -1)
+        @record(ModelMovement { kind: "unload", from_van_id: fleet[van].id }, [a, b])
+      }
     }
     :hand(van, a, b) => @hand(fleet, van, [a, b])
     :count(van, a, b) => {
       body = parts_body([("pump", a), ("seal", b)])
       expect admin().post("{fleet[van].path()}/counts", body).status() == 201
+      (gain_a, gain_b) = (a - @on_hand[van][0], b - @on_hand[van][1])
+      @record(ModelMovement { kind: "found", to_van_id: fleet[van].id }, [gain_a, gain_b])
+      @record(ModelMovement { kind: "lost", from_van_id: fleet[van].id }, [-gain_a, -gain_b])
       @on_hand[van] = [a, b]
     }
     :fit(slot, a, b) => @fit(fleet, slot, [a, b])
@@ -97,6 +124,13 @@ fn Model.take_action(edit self, fleet: [TestVan], action: Action) {
         job.booked = [a, b]
         job.held = [a, b]
       }
+    }
+    :unbook(slot) => {
+      edit job = @jobs[slot]
+      status = fleet[job.van].client.delete("/jobs/{job.id}/return-visit").status()
+      expect status == if job.booked == [0, 0] { 404 } else { 204 }
+      job.booked = [0, 0]
+      job.held = [0, 0]
     }
     :repair(a, b) => {
       fleet[2].repair("leak", listed([a, b]))
@@ -109,9 +143,16 @@ fn Model.take_action(edit self, fleet: [TestVan], action: Action) {
     }
     :close(slot) => {
       @closed.push(@jobs[slot].fitted)
-      @end_job(fleet, slot, "close")
+      @end_job(fleet, slot, "close", "closed")
     }
-    :cancel(slot) => @end_job(fleet, slot, "cancel")
+    :cancel(slot) => @end_job(fleet, slot, "cancel", "canceled")
+  }
+}
+
+fn Model.load(edit self, fleet: [TestVan], van: Int, amounts: Amounts) {
+  if is_taken(fleet[van].load(listed(amounts)), amounts, true) {
+    @add(van, amounts, 1)
+    @record(ModelMovement { kind: "load", to_van_id: fleet[van].id }, amounts)
   }
 }
 
@@ -120,6 +161,8 @@ fn Model.hand(edit self, fleet: [TestVan], van: Int, amounts: Amounts) {
   if is_taken(reply, amounts, @has_free(van, amounts)) {
     @add(van, amounts, -1)
     @add(1 - van, amounts, 1)
+    (from_van_id, to_van_id) = (fleet[van].id, fleet[1 - van].id)
+    @record(ModelMovement { kind: "handoff", from_van_id, to_van_id }, amounts)
   }
 }
 
@@ -133,6 +176,7 @@ fn Model.fit(edit self, fleet: [TestVan], slot: Int, amounts: Amounts) {
   if not is_taken(fleet[job.van].fit(job.id, listed(amounts)), amounts, is_allowed) { return }
 
   @add(job.van, amounts, -1)
+  @record(ModelMovement { kind: "fit", from_van_id: fleet[job.van].id, job_id: job.id }, amounts)
   for part in 0..2 {
     job.fitted[part] += amounts[part]
     job.held[part] = max(job.held[part] - amounts[part], 0)
@@ -147,6 +191,7 @@ fn Model.take_out(edit self, fleet: [TestVan], slot: Int, amounts: Amounts) {
   if not is_taken(fleet[job.van].take_out(job.id, listed(amounts)), amounts, is_allowed) { return }
 
   @add(job.van, amounts, 1)
+  @record(ModelMovement { kind: "removal", to_van_id: fleet[job.van].id, job_id: job.id }, amounts)
   for part in 0..2 {
     job.fitted[part] -= amounts[part]
     job.held[part] = min(job.held[part] + amounts[part], job.booked[part])
@@ -155,8 +200,9 @@ fn Model.take_out(edit self, fleet: [TestVan], slot: Int, amounts: Amounts) {
   @jobs[slot] = job
 }
 
-fn Model.end_job(edit self, fleet: [TestVan], slot: Int, ending: Str) {
+fn Model.end_job(edit self, fleet: [TestVan], slot: Int, ending: Str, status: Str) {
   expect admin().post("/jobs/{@jobs[slot].id}/{ending}", "").status() == 204
+  @ended.push((ModelJob { ..@jobs[slot], booked: [0, 0], held: [0, 0] }, Text(status)))
   @jobs[slot] = ModelJob { id: fleet[0].take_job("leak"), van: 0 }
 }
 
@@ -171,9 +217,44 @@ fn Model.compare(self, fleet: [TestVan]) {
   for van in 0..2 {
     shown = json.parse(fleet[van].stock())
     for part, code in part_codes {
-      level = ["on_hand", "held", "free"].map(name => shown.at(code).at(name).opt_int() else 0)
-      expect level == [@on_hand[van][part], @held(van, part), @free(van, part)]
+      level =
+        ["on_hand", "held", "free", "short"].map(name => shown.at(code).at(name).opt_int() else 0)
+      (on_hand, held) = (@on_hand[van][part], @held(van, part))
+      expect level == [on_hand, held, @free(van, part), max(held - on_hand, 0)]
     }
+  }
+
+  for job in @jobs { job.compare(fleet, "open") }
+}
+
+data ShownHold is Json { booked: Int, held: Int }
+
+fn ModelJob.compare(self, fleet: [TestVan], status: Str) {
+  client = fleet[@van].client
+  shown = client.get("/jobs/{@id}")
+  expect shown.text_at("status") == status and shown.int_at("van_id") == fleet[@van].id
+  expect json.decode<Map<Text, Int>>(shown.json_at("parts")) == kit(listed(@fitted))
+
+  visit = client.get("/jobs/{@id}/return-visit")
+  if @booked == [0, 0] {
+    expect visit.status() == 404
+    return
+  }
+
+  holds = Map.of([0, 1].filter(part => @booked[part] > 0), part => {
+    (part_codes[part], ShownHold { booked: @booked[part], held: @held[part] })
+  })
+
+  expect json.decode<Map<Text, ShownHold>>(visit.json_at("parts")) == holds
+}
+
+// Nothing that's happened since may have changed a movement or an ended job.
+fn Model.compare_records(self, fleet: [TestVan]) {
+  for (job, status) in @ended { job.compare(fleet, status) }
+  for van in fleet[..2] {
+    shown = van.client.get("{van.path()}/movements?limit=200").json_at("items")
+    expect json.decode<List<ModelMovement>>(shown).reversed()
+      == @movements.filter(moved => moved.from_van_id == van.id or moved.to_van_id == van.id)
   }
 }
 
@@ -198,8 +279,8 @@ fn Model.follow_advice(edit self, fleet: [TestVan], kind: Str) {
     expect @has_free(1, amounts)
     @hand(fleet, 1, amounts)
   } else {
-    expect amounts[1] == 0 and fleet[0].load(listed(amounts)).status() == 201
-    @add(0, amounts, 1)
+    expect amounts[0] > 0 and amounts[1] == 0
+    @load(fleet, 0, amounts)
   }
 
   expect promised == @score(0) and promised == ideal.score(0)
@@ -225,5 +306,6 @@ test "the server agrees with a plain model, and its advice works" (actions: Acti
     expect json.parse(ranked(fleet[1])).at("score").int() == model.score(1)
     for kind in ["handoff", "depot_stop"] { model.follow_advice(fleet, kind) }
     model.compare(fleet)
+    model.compare_records(fleet)
   })
 }
