@@ -24,6 +24,8 @@
 - A van is ranked however old its position is. The ranking shows when it was reported.
 - A closed job that used no parts counts for every van.
 - A suggestion reserves nothing, and each stands alone. Two vans may be pointed to the same part, and a van's depot stop and handoff are alternatives.
+- A tie that's left between vans, depots or givers goes to the one that was added first.
+- Of two sets of lacking parts that cost a van as many jobs, the one with fewer kinds of part is suggested first, and then the one that the commoner or later combination needs.
 - A van that's short of a part is told to pick up its shortfall too, since the first to arrive are held.
 - Parts that were fitted on a canceled job stay off the van. Take them out first, or correct the stock by a count.
 - Codes are case-sensitive, and the catalog refuses two that differ only in case.
