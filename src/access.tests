@@ -12,7 +12,6 @@ fn set_up_technician(name: Str) -> Customer {
   (van, spare) = (staff_van(name), staff_van("{name}-spare"))
   _ = open_depot(0.0, ["pump"])
   van.drive_to(0.01)
-  van.repair("leak", [("pump", 1)])
   id = van.take_job("leak")
   both = [("pump", 1), ("seal", 1)]
   _ = van.load([("pump", 99), ("seal", 99)])
@@ -24,10 +23,20 @@ fn set_up_technician(name: Str) -> Customer {
   _ = van.book(id, both)
   _ = van.client.get("/jobs/{id}/return-visit")
   _ = admin().post("{van.path()}/counts", `{"parts":{"belt":2,"seal":50}}`)
+
+  // This comes last. With a job closed any earlier, the test finds no way to book a return visit.
+  van.repair("leak", [("pump", 1)])
   _ = admin().get("/ranking?symptom=leak&latitude=0&longitude=0")
+  dispatcher = hire("{name}-dispatcher", "dispatcher").client
   Customer {
     people: [van.client],
-    staff: [admin(), hire("{name}-dispatcher", "dispatcher").client],
+    staff: [admin(), dispatcher],
+    refused: [
+      (dispatcher, "POST DELETE /accounts/*"),
+      (dispatcher, "PUT /parts/:code"),
+      (dispatcher, "PUT /symptoms/:code"),
+      (dispatcher, "POST PUT /depots/*"),
+    ],
     staff_only: [
       "/accounts/*",
       "/ranking",
