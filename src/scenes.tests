@@ -62,6 +62,10 @@ pub fn TestVan.load(self, parts: [(Str, Int)]) -> Reply {
   @client.post("{@path()}/loads", parts_body(parts))
 }
 
+pub fn TestVan.unload(self, parts: [(Str, Int)]) -> Reply {
+  @client.post("{@path()}/unloads", parts_body(parts))
+}
+
 pub fn TestVan.hand(self, to_van_id: Int, parts: [(Str, Int)]) -> Reply {
   body = json.object().put("to_van_id", to_van_id).put("parts", kit(parts)).finish()
   @client.post("{@path()}/handoffs", body)
