@@ -93,6 +93,91 @@ test "a visit that's booked as its job closes leaves nothing held" {
   })
 }
 
+test "when two visits fit the van's last part at once, one gets it and the other still holds one" {
+  with_catalog(() => {
+    ann = staff_van("ann")
+    ids = [ann.take_job("leak"), ann.take_job("leak")]
+    _ = ann.load([("pump", 1)])
+    for id in ids { _ = ann.book(id, [("pump", 1)]) }
+
+    statuses =
+      simulate(only: [], () => tasks.map_index(2, i => ann.fit(ids[i], [("pump", 1)]).status()))
+    expect statuses.sorted() == [201, 409] and pumps(ann) == [0, 1, 0, 1]
+    for i, id in ids {
+      held = ann.client.get("/jobs/{id}/return-visit").int_at("parts.pump.held")
+      expect held == if statuses[i] == 201 { 0 } else { 1 }
+    }
+  })
+}
+
+test "of three requests at once for a van's one free part, one gets it, and the held part stays" {
+  with_catalog(() => {
+    (ann, bo, pump) = (staff_van("ann"), staff_van("bo"), [("pump", 1)])
+    (booked, other) = (ann.take_job("leak"), ann.take_job("leak"))
+    _ = ann.load([("pump", 2)])
+    _ = ann.book(booked, pump)
+
+    statuses = simulate(only: [], () => tasks.map_index(3, i => match i {
+      0 => ann.unload(pump).status()
+      1 => ann.hand(bo.id, pump).status()
+      else => ann.fit(other, pump).status()
+    }))
+
+    expect statuses.sorted() == [201, 409, 409] and pumps(ann) == [1, 1, 0, 0]
+    expect bo.on_hand("pump") == if statuses[1] == 201 { 1 } else { 0 }
+  })
+}
+
+test "a part that's booked as it's handed off is either held or gone, and the visit stands" {
+  with_catalog(() => {
+    (ann, bo, pump) = (staff_van("ann"), staff_van("bo"), [("pump", 1)])
+    id = ann.take_job("leak")
+    _ = ann.load(pump)
+    statuses = simulate(only: [], () => {
+      tasks.map_index(2, i => if i == 0 {
+        ann.book(id, pump).status()
+      } else {
+        ann.hand(bo.id, pump).status()
+      })
+    })
+
+    outcome = (statuses, pumps(ann), bo.on_hand("pump"))
+    expect outcome == ([204, 409], [1, 1, 0, 0], 0) or outcome == ([204, 201], [0, 1, 0, 1], 1)
+  })
+}
+
+test "a held part that's fitted as its job changes vans is either fitted or held on the new van" {
+  with_catalog(() => {
+    (ann, bo, pump) = (staff_van("ann"), staff_van("bo"), [("pump", 1)])
+    id = ann.take_job("leak")
+    _ = ann.load(pump)
+    _ = ann.book(id, pump)
+    statuses = simulate(only: [], () => {
+      tasks.map_index(2, i => if i == 0 {
+        ann.fit(id, pump).status()
+      } else {
+        assign_job(id, bo.id).status()
+      })
+    })
+
+    outcome = (statuses, pumps(ann), pumps(bo))
+    expect outcome == ([201, 204], [0, 0, 0, 0], [0, 0, 0, 0])
+      or outcome == ([404, 204], [1, 0, 1, 0], [0, 1, 0, 1])
+  })
+}
+
+test "a visit that has used what it booked can't take another's part" {
+  with_catalog(() => {
+    ann = staff_van("ann")
+    (first, second) = (ann.take_job("leak"), ann.take_job("leak"))
+    _ = ann.load([("pump", 2)])
+    for id in [first, second] { _ = ann.book(id, [("pump", 1)]) }
+    expect ann.fit(first, [("pump", 1)]).status() == 201
+    expect ann.fit(first, [("pump", 1)]).text_at("code") == "not_free"
+      and pumps(ann) == [1, 1, 0, 0]
+  })
+}
+
 test "a visit's time may be far off" {
   with_catalog(() => {
     ann = staff_van("ann")
