@@ -27,6 +27,8 @@
 - A tie that's left between vans, depots or givers goes to the one that was added first.
 - Of two sets of lacking parts that cost a van as many jobs, the one with fewer kinds of part is suggested first, and then the one that the commoner or later combination needs.
 - A van that's short of a part is told to pick up its shortfall too, since the first to arrive are held.
+- A suggestion may list more than one request can move. It's then carried out in several.
+- Ids are counted across all vans, so a technician can tell from the gaps how many jobs and movements the others have had.
 - Parts that were fitted on a canceled job stay off the van. Take them out first, or correct the stock by a count.
 - Codes are case-sensitive, and the catalog refuses two that differ only in case.
 - A technician has at most one van. Vans, depots, parts, symptoms and accounts are never deleted.

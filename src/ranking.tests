@@ -126,6 +126,20 @@ test "a handoff is suggested from a van's free parts, even if it's too far away 
   })
 }
 
+test "a suggestion that's more than one request may move is carried out in two" {
+  with_catalog(() => {
+    add_history()
+    ann = van_at("ann", 0.01, [("seal", 2)])
+    _ = open_depot(0.0, ["pump"])
+    _ = ann.book(ann.take_job("leak"), [("pump", 1_000_000)])
+    expect ask().json_at("vans.0.depot_stop.parts") == `{"pump":1000001}`
+    expect ask().int_at("vans.0.depot_stop.score") == 4
+
+    expect ann.load([("pump", 1_000_000)]).status() == 201 and order(ask()) == [(ann.id, 1)]
+    expect ann.load([("pump", 1)]).status() == 201 and order(ask()) == [(ann.id, 4)]
+  })
+}
+
 test "a van isn't told to hand parts to itself" {
   with_catalog(() => {
     add_history()
