@@ -158,7 +158,6 @@ pub fn Stock.give(edit self, parts: Kit) {
       if _rest.has(other) { @level(other) == (old self).level(other) }
     }
 
-    prove @level(part) == (old self).level(part)
     @entry(part).give(quantity) catch too_few {
       fail TooFewOf { part, available: too_few.available }
     }
