@@ -75,15 +75,36 @@ Send `Authorization: Bearer TOKEN`. A technician reaches only their own van and 
 A list has `items` and `next`, which is passed as `after` for the next page. A write that's sent again within a day under the same `Idempotency-Key` header isn't done twice. An error has `error`, and may have a `field` and a `code`: `unknown_part` (400), or `not_free`, `not_fitted`, `no_van` or `job_ended` (409).
 
 ## How it's checked
-**Proved,** of the code that decides, for any stock and history that it's given:
-- A van gets credit for a past job exactly when it has every part in full, besides those that are held.
-- The ranking has each van within the radius once, by score and then by distance.
-- A handoff adds to one van exactly what it takes from the other. It and an unload are refused exactly when too few parts are free.
-- A fitting only takes parts that are free or that its own job booked, and leaves the van no shorter for its return visits.
-- A suggestion only lists parts that the depot carries or that the other van has free. It raises the van's score, to just what it says.
+The numbers in brackets are the rules in NOTES.md. The proofs are about calls that return, and take the rows that a query gave as they are.
 
-**Checked by the database at every commit:** stock equals the sum of the movements, and is never negative. A job's parts equal what was fitted less what was taken out. Movements and ended jobs never change, and an ended job holds nothing.
+**Proved of every route,** including any that's added later (src/main.stet):
+- Apart from a count, a movement only takes parts that the same change has read to be free, or held for the job that they're fitted on [2]. Each call of `ledger.record` is judged alone, so a route that made two would be left to the database's rule.
+- A movement is only recorded after its van or its job has been found among the caller's. A fitting or a removal is on that job's van, and the job is open [5, 7]. That the lookups find only the caller's is tested.
+- Only the office records a count.
 
-**Only tested:** that the routes read the right stock, holds and history, and save and show what was decided, which is compared with a plain model. So are distances, the choice among stops, that a stop is found when one would help, who may do what, retries, and requests that race.
+**Proved of the stock,** for any list of parts (src/stock.stet):
+- A load adds just what's listed, and an unload takes just that. A handoff adds to one van exactly what it takes from the other [3]. It and an unload are refused exactly when too few of some part are free [2].
+- A fitting is refused exactly when some part isn't on the van, or is neither free nor held for its own job. It leaves the van no shorter for its return visits [2].
+
+**Proved of the ranking,** for any vans, depots and history (src/ranking.stet and src/stops.stet):
+- A van's score is the number of past jobs for which its own stock has every part in full, besides those that are held [1, 2].
+- It lists vans within the radius, once each, by score and then by distance. It leaves one out only at the limit, and never for a worse one.
+- A suggestion is within the detour, and says how long that is. It only lists parts that the depot carries or that the other van has free. It raises the van's score, to just what it says [6].
+- There's a suggestion whenever a source within the detour could make up what the van lacks for some past job. It gains at least as many jobs as used any one such combination. No other source's list scores more, or as much for a shorter detour. Those lists are the greedy ones, and aren't proved to be the best.
+- It asks for the stock of every working van that could be ranked or could give, and of every part that a past job used. Leaving out other parts changes no score.
+
+**Checked by the database at every commit,** whatever wrote to it:
+- Stock equals the sum of the movements, and is never negative [4]. A handoff is one movement, with both vans [3].
+- A movement that leaves its van short is a count, or a fitting of no more than its job has used of what it booked [2]. That can't tell a visit's last part from one more after it, which only the proof rules out.
+- A job's parts equal what was fitted less what was taken out. Movements and ended jobs never change, and an ended job holds nothing [4, 5].
+
+**Only tested:**
+- That the queries read the right stock, holds, vans and history, and that the routes save and show what was decided. Two plain models check that. One follows stock, jobs, visits and movements through generated days, and the other compares whole rankings at the edges of the radius and the detour.
+- Distances, odds, which parts go on a list and its limit of five kinds, and which of two equal stops is chosen.
+- That each kind of movement is recorded once under a key, through restarts, races and faults [4].
+- Who may call each route, and that no reply to a technician depends on another van's position, stock, holds or fitted parts [7]. Gaps in ids do show how many rows the others have added.
+- Requests that race.
 
 With 300 vans, 500,000 closed jobs and 2 million movements, a write took under 10 ms. A ranking took about 50 ms for a symptom with 5,000 past jobs, and 0.5 s for one with 100,000 jobs in 10,000 combinations. For that one, the widest radius, detour and limit took 7 s.
+
+Eight clients that sent handoffs without a pause used up the development database's memory for predicate locks (error 53200), and a quarter or more of their requests got 503. So size Postgres's `max_pred_locks_per_transaction` for your load, and have clients retry a 503 under the same key.

@@ -68,8 +68,8 @@ data Facts {
 }
 
 // Reads no more than a ranking needs. The lemmas `stops.reach_is_bounded` and
-// `pickups.only_needed_parts_matter` show that the vans and the parts that it leaves out can't
-// change one.
+// `pickups.only_needed_parts_matter` show that no van that it leaves out could give parts, and that
+// no part that it leaves out could change a score.
 fn read_facts(edit tx: Tx, office: Office, call: Call) -> Facts {
   claim if succeeds {
     (any history.of_symptom(_, _, symptom) returned past {
