@@ -39,3 +39,14 @@ test "a token stops working once it's replaced or ended" {
     expect di.client.get("/accounts").status() == 401
   })
 }
+
+test "a manager isn't told that the admin's token has been replaced or ended" {
+  with_server(() => {
+    manager = hire("max", "manager").client
+    for reply in [manager.delete("/accounts/1/token"), manager.post("/accounts/1/token", "")] {
+      expect reply.status() == 409 and reply.text_at("code") == "admin_token"
+    }
+
+    expect admin().get("/accounts").status() == 200
+  })
+}
