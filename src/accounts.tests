@@ -1,6 +1,6 @@
 import keys
 import server/scenarios { anonymous }
-import ./scenes { admin, hire, test_keys, with_server }
+import ./scenes { Person, admin, hire, test_keys, with_server }
 
 with scenarios
 with Keys, keys.KeyChecks = test_keys()
@@ -48,5 +48,19 @@ test "a manager isn't told that the admin's token has been replaced or ended" {
     }
 
     expect admin().get("/accounts").status() == 200
+  })
+}
+
+test "whoever's token it is, it stops working exactly when a manager is told that it has" {
+  method = each("POST", "DELETE")
+  with_server(() => {
+    manager = hire("max", "manager").client
+    var people: List<Person> = [Person { id: 1, client: admin() }]
+    for role in Role.all { people.push(hire(role.name, role.name)) }
+
+    for person in people {
+      is_done = manager.call(method, "/accounts/{person.id}/token", "").status() < 300
+      expect person.client.get("/vans").status() == if is_done { 401 } else { 200 }
+    }
   })
 }
