@@ -48,7 +48,7 @@ Send `Authorization: Bearer TOKEN`. A technician reaches only their own van and 
 | Route | Who | Body, or what it shows |
 |-|-|-|
 | `POST /accounts` | manager | `name`, `role`: technician, dispatcher or manager |
-| `POST`, `DELETE /accounts/:id/token` | manager | Replaces or ends the account's token |
+| `POST`, `DELETE /accounts/:id/token` | manager | Replaces or ends the account's token. To replace the admin's, change `ADMIN_TOKEN` and restart |
 | `PUT /parts/:code`, `PUT /symptoms/:code` | manager | `name` |
 | `POST /depots`, `PUT /depots/:id` | manager | `name`, `latitude`, `longitude`, and `parts` as a list of codes |
 | `GET /accounts` | office | |
@@ -72,7 +72,7 @@ Send `Authorization: Bearer TOKEN`. A technician reaches only their own van and 
 | `POST /jobs/:id/close` | all | Ends the job, and adds it to the history |
 | `GET /healthz` | no token | |
 
-A list has `items` and `next`, which is passed as `after` for the next page. A write that's sent again within a day under the same `Idempotency-Key` header isn't done twice. An error has `error`, and may have a `field` and a `code`: `unknown_part` (400), or `not_free`, `not_fitted`, `no_van` or `job_ended` (409).
+A list has `items` and `next`, which is passed as `after` for the next page. A write that's sent again within a day under the same `Idempotency-Key` header isn't done twice. An error has `error`, and may have a `field` and a `code`: `unknown_part` (400), or `not_free`, `not_fitted`, `no_van`, `job_ended` or `admin_token` (409).
 
 ## How it's checked
 The numbers in brackets are the rules in NOTES.md. The proofs are about calls that return, and take the rows that a query gave as they are.

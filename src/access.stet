@@ -31,7 +31,7 @@ pub type Office = http.Staff<Text>
 pub type Manager = verbs.HasRole<Text, manager_rank>
 
 // A migration adds this account, which is a manager's.
-const admin_id: Str = "1"
+pub const admin_id = 1
 
 data TokenOwner is Row { id: Int, role: Role }
 
@@ -42,7 +42,7 @@ pub fn sign_in(request: http.SignInRequest, admin_token: keys.Key) -> auth.SignI
   }
 
   if proof is not none {
-    return auth.by_proof_lookup(proof, _ => :found(copy admin_id, manager_rank))
+    return auth.by_proof_lookup(proof, _ => :found("{admin_id}", manager_rank))
   }
 
   auth.by_hash(request.bearer(), hash => {

@@ -1,4 +1,5 @@
 // Managers add accounts, and hand out or end their tokens.
+import error
 import json { Json }
 import sql { Row }
 import server/auth
@@ -33,8 +34,16 @@ fn add_account(manager: Manager, edit tx: Tx, new: NewAccount) -> Created<Added>
     """)))
 }
 
+// The admin's token is a setting, so no request could stop it from working.
+fn refuse_admin(id: Int) {
+  if id == access.admin_id {
+    fail error.conflict("change ADMIN_TOKEN and restart the service", code: "admin_token")
+  }
+}
+
 // The account's last token stops working.
 fn replace_token(manager: Manager, edit tx: Tx, id: Int) -> http.Response {
+  refuse_admin(id)
   token = auth.new_token()
   tx.must_change(
     "update {access.managed_accounts(manager)} set token_hash = {token.hash} where id = {id}"
@@ -43,5 +52,6 @@ fn replace_token(manager: Manager, edit tx: Tx, id: Int) -> http.Response {
 }
 
 fn end_token(manager: Manager, edit tx: Tx, id: Int) {
+  refuse_admin(id)
   tx.must_change("update {access.managed_accounts(manager)} set token_hash = null where id = {id}")
 }

@@ -194,5 +194,13 @@ pub Migrations is db.Schema {
             and booked - held >= new.quantity)
         """,
     ).ignorable(),
+    // So a change of ADMIN_TOKEN ends every way of signing in as the admin.
+    db.step(
+      "admin_has_no_stored_token",
+      """
+        update account set token_hash = null where id = 1;
+        alter table account add check (id <> 1 or token_hash is null)
+        """,
+    ).ignorable(),
   ]
 }

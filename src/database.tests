@@ -3,6 +3,7 @@ import keys
 import sql
 import server/scenarios
 import server/test_db
+import ./main
 import ./scenes { staff_van, test_keys, with_catalog }
 
 with scenarios
@@ -111,5 +112,14 @@ test "the database refuses a handoff that lacks either van" {
       values ('handoff', 'pump', 1, 1, 1)
       """))
     expect not is_refused(pump_leaves("unload"))
+  })
+}
+
+test "the database ends a token that the admin was given, and stores no other for it" {
+  steps = Migrations.steps[..22]  // Those before admin_has_no_stored_token.
+  given: [Sql] = ["update account set token_hash = sha256('token') where id = 1"]
+  test_db.run(main.main, steps, inserts: given, () => {
+    expect test_db.rows("select id from account where token_hash is not null").is_empty()
+    expect is_refused(db.unchecked("update account set token_hash = sha256('token')"))
   })
 }
