@@ -1,51 +1,11 @@
 #!/usr/bin/env python3
 """Runs two copies of the built server on one database. Technicians race each other on both, and
 then the largest request that fits goes through each route that takes parts."""
-import json
-import os
 import random
-import subprocess
-import time
-import urllib.error
-import urllib.request
-import uuid
 from collections import Counter
 from concurrent.futures import ThreadPoolExecutor
 
-TOKEN = uuid.uuid4().hex
-PORTS = [int(os.environ["PORT"]) + n for n in range(2)]
-
-
-def call(method, path, body=None, copy=0):
-    request = urllib.request.Request(
-        f"http://127.0.0.1:{PORTS[copy]}{path}",
-        method=method,
-        data=None if body is None else json.dumps(body, separators=(",", ":")).encode(),
-        headers={"authorization": f"Bearer {TOKEN}", "content-type": "application/json"},
-    )
-    try:
-        with urllib.request.urlopen(request, timeout=60) as reply:
-            text = reply.read()
-            return reply.status, json.loads(text) if text.startswith(b"{") else None
-    except urllib.error.HTTPError as refusal:
-        return refusal.code, json.loads(refusal.read())
-
-
-def must(method, path, body=None):
-    status, reply = call(method, path, body)
-    assert status < 300, (method, path, status, reply)
-    return reply
-
-
-def wait_until_up(copy):
-    for _ in range(300):
-        try:
-            if call("GET", "/healthz", copy=copy)[0] == 200:
-                return
-        except OSError:
-            pass
-        time.sleep(0.1)
-    raise AssertionError("the server didn't start")
+from service import call, must, running
 
 
 def add_van(name):
@@ -116,18 +76,7 @@ def send_largest_requests():
     assert behind["handoff"]["parts"] == behind["depot_stop"]["parts"] == each(10_000)["parts"]
 
 
-servers = [
-    subprocess.Popen([os.environ["PROGRAM"]], env={**os.environ, "PORT": str(port), "ADMIN_TOKEN": TOKEN})
-    for port in PORTS
-]
-try:
-    for copy in range(len(servers)):
-        wait_until_up(copy)
+with running(copies=2):
     must("PUT", "/symptoms/leak", {"name": "Leak"})
     race_handoffs()
     send_largest_requests()
-finally:
-    for server in servers:
-        server.terminate()
-    for server in servers:
-        server.wait()
