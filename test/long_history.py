@@ -67,9 +67,31 @@ def check_longest_ranking():
     assert all(choice["handoff"]["score"] > choice["score"] for choice in reply["vans"])
 
 
+def check_cost_of_handoffs():
+    """However the vans are stocked, weighing some 200 givers for each van shouldn't take many times
+    as long as the rest of the ranking. That's a ratio, so it holds on a slow machine too."""
+    add_history("noise", 20_000)
+    standard = draw_kit(500, 4)
+    fleets = {
+        "each has its own parts": lambda _: draw_kit(500, 4),
+        "all have much the same": lambda _: {**standard, **draw_kit(3, 4)},
+        "most are empty": lambda van: draw_kit(500, 4) if van % 10 == 0 else {},
+        "each has a few parts": lambda _: draw_kit(10, 1),
+    }
+    ratios = {}
+    for fleet, kit_of in fleets.items():
+        stock_vans(kit_of)
+        tries = ((rank("noise", limit=20)[1], rank("noise", limit=20, max_detour_m=0)[1]) for _ in range(2))
+        with_givers, without = map(min, zip(*tries))
+        ratios[fleet] = round(with_givers / without, 1)
+    print(ratios)
+    assert max(ratios.values()) < 3, ratios
+
+
 with running():
     insert("part", "code, name", zip(PARTS, PARTS))
     insert("account", "name, role", ((van, "technician") for van in VANS))
     rows = ((van, van + 1, *draw_position(), "2027-01-01") for van in VANS)
     insert("van", "name, technician_id, latitude, longitude, located_at", rows)
+    check_cost_of_handoffs()
     check_longest_ranking()
