@@ -105,6 +105,6 @@ The numbers in brackets are the rules in NOTES.md. The proofs are about calls th
 - Who may call each route, and that no reply to a technician depends on another van's position, stock, holds or fitted parts [7]. Gaps in ids do show how many rows the others have added.
 - Requests that race.
 
-With 300 vans, 500,000 closed jobs and 2 million movements, a write took under 10 ms. A ranking took about 50 ms for a symptom with 5,000 past jobs, and 0.5 s for one with 100,000 jobs in 10,000 combinations. For that one, the widest radius, detour and limit took 7 s.
+With 300 vans, 500,000 closed jobs and 2 million movements, a write took under 10 ms. With 300 vans in one city, each with some 250 kinds of part, a ranking took 0.4 s for a symptom with 5,000 past jobs. For one with 100,000 jobs in 52,000 combinations, it took 2.5 s, or 4 s at `limit=50`. That grows with the combinations times the nearby vans, and a request gets 504 after 30 s.
 
 Eight clients that sent handoffs without a pause used up the development database's memory for predicate locks (error 53200), and a quarter or more of their requests got 503. So size Postgres's `max_pred_locks_per_transaction` for your load, and have clients retry a 503 under the same key.

@@ -1,5 +1,6 @@
 // Works out what a van should pick up from a depot or another van, to improve its odds.
 import ./scores { Combination }
+import ./sieves { Sieve }
 import ./stock { Count, Kit, Stock, amount_in }
 
 // A depot has enough of each part that it carries. A van can only give what's free.
@@ -22,6 +23,18 @@ fn Supply.has_all(self, parts: Kit) -> Bool {
   match self {
     :depot(carried) => parts.all((part, _) => carried.has(part))
     :van(giver) => scores.covers(giver, parts)
+  }
+}
+
+// It may have too few of these, but has none of any other.
+fn Supply.kinds(self) -> List<Text> {
+  claim every part: Text {
+    every quantity: Int { result.has(part) or not can_spare(self, part, quantity) }
+  }
+
+  match self {
+    :depot(carried) => carried.keys()
+    :van(giver) => giver.levels.keys()
   }
 }
 
@@ -100,9 +113,22 @@ spec fn stands_for(gap: Combination, stock: Stock, past: Combination) -> Bool {
   is_lacked(gap.parts, stock, past.parts) and gap.jobs >= past.jobs
 }
 
+spec fn jobs_gained(gaps: [Combination], picked_up: Kit) -> Int {
+  gaps.sum(gap => if includes(picked_up, gap.parts) { gap.jobs } else { 0 })
+}
+
+// Whatever the van picks up, it gains just the jobs of the gaps that this fills.
+spec fn account_for(gaps: [Combination], stock: Stock, history: [Combination]) -> Bool {
+  every picked_up: Kit {
+    jobs_credited_after(stock, picked_up, history)
+      == scores.jobs_credited(stock, history) + jobs_gained(gaps, picked_up)
+  }
+}
+
 // Each gap costs the van its jobs, each past job without credit has a gap, and the worst are first.
-pub spec fn are_gaps(gaps: [Combination], stock: Stock, history: [Combination]) -> Bool {
-  (every gap in gaps { not gap.parts.is_empty() and helps(stock, gap, history) })
+spec fn are_gaps(gaps: [Combination], stock: Stock, history: [Combination]) -> Bool {
+  account_for(gaps, stock, history)
+    and (every gap in gaps { not gap.parts.is_empty() and helps(stock, gap, history) })
     and (every past in history {
       scores.could_complete(stock, past.parts) or any gap in gaps { stands_for(gap, stock, past) }
     })
@@ -113,13 +139,14 @@ pub spec fn are_gaps(gaps: [Combination], stock: Stock, history: [Combination]) 
 
 // Each different set of parts that the van lacks for a past job, with how many jobs it lacks just
 // that for. Those that cost it the most jobs come first.
-pub fn gaps(stock: Stock, history: [Combination]) -> List<Combination> {
+fn find_gaps(stock: Stock, history: [Combination]) -> List<Combination> {
   claim are_gaps(result, stock, history)
 
   var tally = Map<List<(Text, Int)>, Combination>()
   for at, past in history {
     invariant every key, gap in tally { is_key_of(key, gap.parts) and not gap.parts.is_empty() }
     invariant every _, gap in tally { helps(stock, gap, history[..at]) }
+    invariant account_for(tally.values(), stock, history[..at])
     invariant every done in history[..at] {
       scores.could_complete(stock, done.parts)
         or any _, gap in tally { stands_for(gap, stock, done) }
@@ -141,6 +168,19 @@ pub fn gaps(stock: Stock, history: [Combination]) -> List<Combination> {
   }
 
   tally.values().sorted_by(gap => (-gap.jobs, gap.parts.size))
+}
+
+// A van's score and its gaps. They're worked out once, and then weighed against each source.
+pub type Gaps { score: Count, sieve: Sieve }
+
+pub spec fn Gaps.are_of(self, stock: Stock, history: [Combination]) -> Bool {
+  @score == scores.jobs_credited(stock, history) and are_gaps(@sieve.items, stock, history)
+}
+
+pub fn gaps(stock: Stock, history: [Combination]) -> Gaps {
+  claim result.are_of(stock, history)
+
+  Gaps { score: scores.score(stock, history), sieve: Sieve(find_gaps(stock, history)) }
 }
 
 spec fn includes(whole: Kit, parts: Kit) -> Bool {
@@ -172,30 +212,41 @@ const most_kinds_of_part = 5
 
 // Fills the worst gap that `supply` can, however many parts that takes, and then each further one
 // that keeps the list short.
-fn fill(gaps: [Combination], supply: Supply) -> Kit {
-  proved require every gap in gaps { not gap.parts.is_empty() }
+fn fill(gaps: Sieve, supply: Supply) -> Kit {
+  proved require every gap in gaps.items { not gap.parts.is_empty() }
 
   claim can_spare_all(supply, result)
-  claim if gaps.first_where(gap => can_spare_all(supply, gap.parts)) is some(worst) {
+  claim if gaps.items.first_where(gap => can_spare_all(supply, gap.parts)) is some(worst) {
     includes(result, worst.parts) and result.size <= max(worst.parts.size, 5)
   } else {
     result.is_empty()
   }
 
-  var chosen: Kit = Map()
-  for at, gap in gaps {
+  var chosen: Kit = Map(), might_fit = gaps.sift(supply.kinds())
+  for at, gap in gaps.items {
+    invariant might_fit.size == gaps.items.size
+    invariant if chosen.is_empty() {
+      every other, left in gaps.items { might_fit[other] or not can_spare_all(supply, left.parts) }
+    }
+
     invariant can_spare_all(supply, chosen)
-    invariant if gaps[..at].first_where(done => can_spare_all(supply, done.parts)) is some(worst) {
+    invariant if gaps.items[..at].first_where(done => can_spare_all(supply, done.parts))
+        is some(worst) {
       includes(chosen, worst.parts) and chosen.size <= max(worst.parts.size, 5)
     } else {
       chosen.is_empty()
     }
 
-    if not supply.has_all(gap.parts) { continue }
+    if not might_fit[at] or not supply.has_all(gap.parts) { continue }
 
     new_kinds = gap.parts.count((part, _) => not chosen.has(part))
     if chosen.is_empty() or new_kinds == 0 or chosen.size + new_kinds <= most_kinds_of_part {
       include(edit chosen, gap.parts)
+
+      // A full list only takes more of the parts that it has.
+      if new_kinds > 0 and chosen.size >= most_kinds_of_part {
+        might_fit = gaps.sift(chosen.keys())
+      }
     }
   }
 
@@ -250,17 +301,20 @@ proof fn more_never_scores_less(stock: Stock, less: Kit, more: Kit, history: [Co
   claim jobs_credited_after(stock, less, history) <= jobs_credited_after(stock, more, history)
 }
 
-fn score_after(stock: Stock, picked_up: Kit, history: [Combination]) -> Count {
-  claim result == jobs_credited_after(stock, picked_up, history)
+fn gain(gaps: Sieve, picked_up: Kit) -> Count {
+  claim result == jobs_gained(gaps.items, picked_up)
 
-  history.sum(past => {
-    is_covered = past.parts.all((part, quantity) => {
-      level = stock.level(part)
-      level.on_hand + amount_in(picked_up, part) >= level.held + quantity
-    })
+  might_fit = gaps.sift(picked_up.keys())
+  var jobs: Count = 0
+  for at, gap in gaps.items {
+    invariant jobs == jobs_gained(gaps.items[..at], picked_up)
 
-    if is_covered { past.jobs } else { 0 }
-  })
+    if might_fit[at] and gap.parts.all((part, quantity) => amount_in(picked_up, part) >= quantity) {
+      jobs += gap.jobs
+    }
+  }
+
+  jobs
 }
 
 // `score` is the van's once it has picked up `parts`.
@@ -268,8 +322,8 @@ pub data Pickup { parts: Kit, score: Count }
 
 // Returns none if `supply` can't fill any of the van's `gaps`. The choice is greedy, so another
 // list of the same length might score more.
-pub fn plan(stock: Stock, history: [Combination], gaps: [Combination], supply: Supply) -> Pickup? {
-  proved require are_gaps(gaps, stock, history)
+pub fn plan(stock: Stock, history: [Combination], gaps: Gaps, supply: Supply) -> Pickup? {
+  proved require gaps.are_of(stock, history)
 
   claim misses_no_gain(
     result?.score else scores.jobs_credited(stock, history),
@@ -284,8 +338,8 @@ pub fn plan(stock: Stock, history: [Combination], gaps: [Combination], supply: S
       and can_spare_all(supply, pickup.parts)
   }
 
-  parts = fill(gaps, supply)
-  prove every gap in gaps {
+  parts = fill(gaps.sieve, supply)
+  prove every gap in gaps.sieve.items {
     if includes(parts, gap.parts) {
       jobs_credited_after(stock, parts, history) >= scores.jobs_credited(stock, history) + gap.jobs
     }
@@ -294,5 +348,5 @@ pub fn plan(stock: Stock, history: [Combination], gaps: [Combination], supply: S
   }
 
   if parts.is_empty() { return none }
-  Pickup { score: score_after(stock, parts, history), parts }
+  Pickup { score: gaps.score + gain(gaps.sieve, parts), parts }
 }
