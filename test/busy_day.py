@@ -5,7 +5,7 @@ import random
 from collections import Counter
 from concurrent.futures import ThreadPoolExecutor
 
-from service import call, must, running
+from service import call, must, run_sql, running
 
 
 def add_van(name):
@@ -80,3 +80,8 @@ with running(copies=2):
     must("PUT", "/symptoms/leak", {"name": "Leak"})
     race_handoffs()
     send_largest_requests()
+
+# Postgres takes a second to notice a deadlock, and other writes pile up behind it. A connection has
+# reported all of its own by the time that it's closed.
+deadlocks = int(run_sql("select deadlocks from pg_stat_database where datname = current_database()"))
+assert deadlocks == 0, f"{deadlocks} deadlocks"

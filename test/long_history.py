@@ -3,12 +3,10 @@
 are written straight to the database, since the routes would take minutes."""
 import itertools
 import json
-import os
 import random
-import subprocess
 import time
 
-from service import must, running
+from service import must, run_sql, running
 
 CHANCE = random.Random(1)
 VANS = range(1, 301)
@@ -24,11 +22,6 @@ def draw_kit(draws, most):
 
 def draw_position():
     return 51.5 + CHANCE.uniform(-0.15, 0.15), CHANCE.uniform(-0.25, 0.25)
-
-
-def run_sql(script):
-    psql = ["psql", "--quiet", "--set=ON_ERROR_STOP=1", os.environ["DATABASE_URL"]]
-    subprocess.run(psql, input=script, text=True, check=True)
 
 
 def insert(table, columns, rows):

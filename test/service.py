@@ -33,6 +33,11 @@ def must(method, path, body=None):
     return reply
 
 
+def run_sql(script):
+    psql = ["psql", "--quiet", "--tuples-only", "--set=ON_ERROR_STOP=1", os.environ["DATABASE_URL"]]
+    return subprocess.run(psql, input=script, stdout=subprocess.PIPE, text=True, check=True).stdout
+
+
 def wait_until_up(copy):
     for _ in range(300):
         try:
