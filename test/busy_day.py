@@ -48,6 +48,37 @@ def race_handoffs():
         assert level == {"on_hand": expected[van], "held": 2, "free": expected[van] - 2, "short": 0}
 
 
+def race_every_movement():
+    """Each request lists the same parts in an order of its own, and has a job of its own."""
+    codes = ["belt", "hose", "seal", "valve"]
+    for code in codes:
+        must("PUT", f"/parts/{code}", {"name": code})
+    vans = [add_van(f"busy {n}") for n in range(3)]
+    for van in vans:
+        must("POST", f"/vans/{van}/loads", {"parts": dict.fromkeys(codes, 1000)})
+
+    def move(seed):
+        chance = random.Random(seed)
+        van, other = chance.sample(vans, 2)
+        listed = chance.sample(codes, len(codes))
+        body = {"parts": dict.fromkeys(listed, 1)}
+        kind = chance.choice(["loads", "unloads", "handoffs", "counts", "fittings"])
+        paths = [f"/vans/{van}/{kind}"]
+        if kind == "handoffs":
+            body["to_van_id"] = other
+        elif kind == "counts":
+            body = {"parts": {code: chance.randint(900, 1100) for code in listed}}
+        elif kind == "fittings":
+            job = open_job(van)
+            paths = [f"/jobs/{job}/fittings", f"/jobs/{job}/removals"]
+        for path in paths:
+            status, reply = call("POST", path, body, copy=seed % 2)
+            assert status == 201, (path, status, reply)
+
+    with ThreadPoolExecutor(4) as pool:
+        list(pool.map(move, range(200)))
+
+
 def send_largest_requests():
     """A body holds 64 KiB, which is about 5,000 parts with short codes."""
     codes = [f"{n:x}" for n in range(5000)]
@@ -79,6 +110,7 @@ def send_largest_requests():
 with running(copies=2):
     must("PUT", "/symptoms/leak", {"name": "Leak"})
     race_handoffs()
+    race_every_movement()
     send_largest_requests()
 
 # Postgres takes a second to notice a deadlock, and other writes pile up behind it. A connection has
