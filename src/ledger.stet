@@ -86,8 +86,13 @@ pub fn stock_of(edit tx: Tx, van_id: Int) -> Stock {
 
 data StockRow is Row { van_id: Int, part: Text, on_hand: Count }
 
-// Saves how many of each of `parts` the van has on hand.
-pub fn save_stock(edit tx: Tx, van_id: Int, stock: Stock, parts: [Text]) {
-  rows = parts.map(part => StockRow { van_id, part, on_hand: stock.level(part).on_hand })
+// Saves how many of each of `parts` these vans have on hand. A change passes all of its vans in one
+// call, which locks their rows in a fixed order, so that two changes can't wait for each other.
+pub fn save_stock(edit tx: Tx, stocks: [(Int, Stock)], parts: [Text]) {
+  var rows = stocks.flat_map(((van_id, stock)) => {
+    parts.map(part => StockRow { van_id, part, on_hand: stock.level(part).on_hand })
+  })
+
+  rows.sort_by(row => (row.van_id, row.part[..]))
   _ = tx.insert_all(access.stock(), rows, "(van_id, part) do update set on_hand = excluded.on_hand")
 }

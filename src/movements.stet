@@ -62,7 +62,7 @@ fn load(caller: Employee, edit tx: Tx, id: Int, delivery: Delivery) -> Created<R
   var aboard = ledger.stock_of(edit tx, id)
   aboard.receive(delivery.parts)
 
-  ledger.save_stock(edit tx, id, aboard, delivery.parts.keys())
+  ledger.save_stock(edit tx, [(id, aboard)], delivery.parts.keys())
   transfer = Transfer { kind: :load, to_van_id: id, depot_id: delivery.depot_id }
   Created(Recorded { movements: ledger.record(edit tx, caller, transfer, delivery.parts) })
 }
@@ -74,7 +74,7 @@ fn unload(caller: Employee, edit tx: Tx, id: Int, delivery: Delivery) -> Created
   var aboard = ledger.stock_of(edit tx, id)
   aboard.give(delivery.parts) catch too_few { fail not_free(too_few) }
 
-  ledger.save_stock(edit tx, id, aboard, delivery.parts.keys())
+  ledger.save_stock(edit tx, [(id, aboard)], delivery.parts.keys())
   transfer = Transfer { kind: :unload, from_van_id: id, depot_id: delivery.depot_id }
   Created(Recorded { movements: ledger.record(edit tx, caller, transfer, delivery.parts) })
 }
@@ -94,8 +94,7 @@ fn hand_off(caller: Employee, edit tx: Tx, id: Int, handoff: Handoff) -> Created
   var giver = ledger.stock_of(edit tx, id), taker = ledger.stock_of(edit tx, handoff.to_van_id)
   giver.hand_over(edit taker, handoff.parts) catch too_few { fail not_free(too_few) }
 
-  ledger.save_stock(edit tx, id, giver, handoff.parts.keys())
-  ledger.save_stock(edit tx, handoff.to_van_id, taker, handoff.parts.keys())
+  ledger.save_stock(edit tx, [(id, giver), (handoff.to_van_id, taker)], handoff.parts.keys())
   transfer = Transfer { kind: :handoff, from_van_id: id, to_van_id: handoff.to_van_id }
   Created(Recorded { movements: ledger.record(edit tx, caller, transfer, handoff.parts) })
 }
@@ -118,7 +117,7 @@ fn count_parts(caller: Employee, edit tx: Tx, id: Int, count: StockCount) -> Cre
     level.on_hand = counted
   }
 
-  ledger.save_stock(edit tx, id, aboard, found.keys() + lost.keys())
+  ledger.save_stock(edit tx, [(id, aboard)], found.keys() + lost.keys())
   gains = ledger.record(edit tx, caller, Transfer { kind: :found, to_van_id: id }, found)
   losses = ledger.record(edit tx, caller, Transfer { kind: :lost, from_van_id: id }, lost)
   Created(Recorded { movements: gains + losses })

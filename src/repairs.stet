@@ -30,7 +30,7 @@ fn fit(caller: Employee, edit tx: Tx, id: Int, work: Work) -> Created<Recorded> 
   aboard.fit(edit booked, work.parts) catch too_few { fail movements.not_free(too_few) }
   for part, quantity in work.parts { stock.add_to(edit fitted, part, quantity) }
 
-  ledger.save_stock(edit tx, van_id, aboard, work.parts.keys())
+  ledger.save_stock(edit tx, [(van_id, aboard)], work.parts.keys())
   holds.save(edit tx, id, van_id, booked)
   jobs.save_parts(edit tx, caller, id, fitted)
   transfer = Transfer { kind: :fit, from_van_id: van_id, job_id: id }
@@ -55,7 +55,7 @@ fn remove(caller: Employee, edit tx: Tx, id: Int, work: Work) -> Created<Recorde
     aboard.entry(part).take_back(edit booked.get_or_insert(part, Hold {}), quantity)
   }
 
-  ledger.save_stock(edit tx, van_id, aboard, work.parts.keys())
+  ledger.save_stock(edit tx, [(van_id, aboard)], work.parts.keys())
   holds.save(edit tx, id, van_id, booked)
   jobs.save_parts(edit tx, caller, id, fitted)
   transfer = Transfer { kind: :removal, to_van_id: van_id, job_id: id }
