@@ -40,7 +40,7 @@ The van has used its only pump, so it's sent by way of the depot:
 
 It ranks the vans within the radius that are on duty and have a technician, by their score now and then by distance. `odds` is the score over `past_jobs`, or null if the symptom has no history.
 
-`depot_stop` and `handoff` each name the depot or the giving van, within the detour, that leaves the highest score. A tie goes to the shorter detour. Their `parts` start with those whose lack costs the van the most jobs, and others are added while the list stays within five kinds of part. That choice is greedy, so another list might score more.
+`depot_stop` and `handoff` each name the depot or the giving van, within the detour, whose list of `parts` leaves the highest score. A tie goes to the shorter detour. To make a list, past jobs are grouped by exactly which parts the van lacks for them, and how many of each. The list covers the largest group that it can, and then others while it stays within five kinds of part. That choice is greedy, so another list might score much more.
 
 ## Routes
 Send `Authorization: Bearer TOKEN`. A technician reaches only their own van and its jobs, and gets 404 for others. The *office* is the dispatchers and managers, who can do the same for any van. `parts` is an object such as `{"pump": 1, "seal": 2}`, with up to 1,000,000 of each, and is taken whole or not at all. Fields in brackets are optional.
@@ -52,7 +52,7 @@ Send `Authorization: Bearer TOKEN`. A technician reaches only their own van and 
 | `PUT /parts/:code`, `PUT /symptoms/:code` | manager | `name` |
 | `POST /depots`, `PUT /depots/:id` | manager | `name`, `latitude`, `longitude`, and `parts` as a list of codes |
 | `GET /accounts` | office | |
-| `POST /vans`, `PUT /vans/:id` | office | `name`, [`technician_id`] |
+| `POST /vans`, `PUT /vans/:id` | office | `name`, [`technician_id`]. A `PUT` without one takes the technician off the van |
 | `POST /vans/:id/counts` | office | `parts` as they were counted, which may be 0 |
 | `POST /jobs` | office | `symptom`, `latitude`, `longitude`, [`note`, `van_id`] |
 | `PUT /jobs/:id/van` | office | `van_id` |
@@ -84,7 +84,7 @@ The numbers in brackets are the rules in NOTES.md. The proofs are about calls th
 
 **Proved of the stock,** for any list of parts (src/stock.stet):
 - A load adds just what's listed, and an unload takes just that. A handoff adds to one van exactly what it takes from the other [3]. It and an unload are refused exactly when too few of some part are free [2].
-- A fitting is refused exactly when some part isn't on the van, or is neither free nor held for its own job. It leaves the van no shorter for its return visits [2].
+- A fitting is refused exactly when some part isn't on the van, or is neither free nor held for its own job. It leaves the van no shorter for its return visits [2]. That's a total: if several visits want more than the van has, any of them may take it, even the last to be booked.
 
 **Proved of the ranking,** for any vans, depots and history (src/ranking.stet and src/stops.stet):
 - A van's score is the number of past jobs for which its own stock has every part in full, besides those that are held [1, 2].
@@ -97,14 +97,18 @@ The numbers in brackets are the rules in NOTES.md. The proofs are about calls th
 - Stock equals the sum of the movements, and is never negative [4]. A handoff is one movement, with both vans [3].
 - A movement that leaves its van short is a count, or a fitting of no more than its job has used of what it booked [2]. That can't tell a visit's last part from one more after it, which only the proof rules out.
 - A job's parts equal what was fitted less what was taken out. Movements and ended jobs never change, and an ended job holds nothing [4, 5].
+- The admin has no stored token [8].
 
 **Only tested:**
 - That the queries read the right stock, holds, vans and history, and that the routes save and show what was decided. Two plain models check that. One follows stock, jobs, visits and movements through generated days, and the other compares whole rankings at the edges of the radius and the detour.
+- What a removal or a count does to the stock and the holds.
 - Distances, odds, which parts go on a list and its limit of five kinds, and which of two equal stops is chosen.
 - That each kind of movement is recorded once under a key, through restarts, races and faults [4].
 - Who may call each route, and that no reply to a technician depends on another van's position, stock, holds or fitted parts [7]. Gaps in ids do show how many rows the others have added.
-- Requests that race.
+- That a token ends when it's replaced or ended [8].
+- Requests that race, and that racing movements don't deadlock.
+- That a ranking of 300 vans and 100,000 past jobs is answered in time. That script and the races' need `psql`.
 
 With 300 vans, 500,000 closed jobs and 2 million movements, a write took under 10 ms. With 300 vans in one city, each with some 250 kinds of part, a ranking took 0.4 s for a symptom with 5,000 past jobs. For one with 100,000 jobs in 52,000 combinations, it took 2.5 s, or 4 s at `limit=50`. That grows with the combinations times the nearby vans, and a request gets 504 after 30 s.
 
-Eight clients that sent handoffs without a pause used up the development database's memory for predicate locks (error 53200), and a quarter or more of their requests got 503. So size Postgres's `max_pred_locks_per_transaction` for your load, and have clients retry a 503 under the same key.
+Under a flood of writes, some may get 503, so have clients retry one under the same key. That happens if a write keeps conflicting with others, or if Postgres runs out of memory for predicate locks (error 53200). For the second, raise its `max_pred_locks_per_transaction`.
