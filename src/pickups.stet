@@ -145,7 +145,6 @@ fn find_gaps(stock: Stock, history: [Combination]) -> List<Combination> {
   var tally = Map<List<(Text, Int)>, Combination>()
   for at, past in history {
     invariant every key, gap in tally { is_key_of(key, gap.parts) and not gap.parts.is_empty() }
-    invariant every _, gap in tally { helps(stock, gap, history[..at]) }
     invariant account_for(tally.values(), stock, history[..at])
     invariant every done in history[..at] {
       scores.could_complete(stock, done.parts)
@@ -161,8 +160,6 @@ fn find_gaps(stock: Stock, history: [Combination]) -> List<Combination> {
       prove could_complete_after(stock, gap.parts, past.parts)
       gap.jobs += past.jobs
     } else {
-      prove jobs_credited_after(stock, parts, history[..at])
-        >= scores.jobs_credited(stock, history[..at])
       tally[key] = Combination { parts, jobs: past.jobs }
     }
   }

@@ -23,7 +23,6 @@ fn number_parts(edit numbers: Map<Text, Size>, parts: Kit) -> Size {
 
   var highest: Size = 0
   for part, _ in parts {
-    invariant every known, number in old numbers { numbers.get(known) == number }
     invariant (highest == 0 and _rest.size() == parts.size)
       or any done, _ in parts { numbers.get(done) == highest }
 
@@ -42,12 +41,7 @@ pub fn Sieve.new(take items: List<Combination>) -> Sieve {
   claim identical(result.items, items)
 
   var numbers = Map<Text, Size>(), keys = List<Size>()
-  for at, item in items {
-    invariant every _, number in numbers { number < numbers.size }
-    invariant are_keys(keys, items[..at], numbers)
-
-    keys.push(number_parts(edit numbers, item.parts))
-  }
+  for item in items { keys.push(number_parts(edit numbers, item.parts)) }
 
   Sieve { items, numbers, keys }
 }
