@@ -108,8 +108,8 @@ pub fn TestVan.take_out(self, job_id: Int, parts: [(Str, Int)]) -> Reply {
 
 pub fn TestVan.close(self, job_id: Int) -> Reply { @client.post("/jobs/{job_id}/close", "") }
 
-pub fn TestVan.book(self, job_id: Int, parts: [(Str, Int)]) -> Reply {
-  body = json.object().put("at", "2027-03-04T09:00:00Z").put("parts", kit(parts)).finish()
+pub fn TestVan.book(self, job_id: Int, parts: [(Str, Int)], day: Str = "2027-03-04") -> Reply {
+  body = json.object().put("at", "{day}T09:00:00Z").put("parts", kit(parts)).finish()
   @client.put("/jobs/{job_id}/return-visit", body)
 }
 
