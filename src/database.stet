@@ -202,5 +202,30 @@ pub Migrations is db.Schema {
         alter table account add check (id <> 1 or token_hash is null)
         """,
     ).ignorable(),
+    // A van's holds of one part stand in line, by `place`. The trigger sends one to the back when
+    // it's added or changes vans. Unlike a sequence, its read makes two bookings at once conflict,
+    // so the one that commits later can't land ahead of the other.
+    db.step(
+      "put_holds_in_line",
+      """
+        alter table hold add column place bigint;
+        update hold set place = line.place
+        from (
+          select job_id, part, row_number() over (partition by van_id, part order by at, job_id) as place
+          from hold join return_visit using (job_id)) line
+        where line.job_id = hold.job_id and line.part = hold.part;
+        alter table hold alter column place set not null;
+        create function send_hold_to_back() returns trigger language plpgsql as $$
+          begin
+            select coalesce(max(place), 0) + 1 into new.place
+            from hold where van_id = new.van_id and part = new.part;
+            return new;
+          end $$;
+        create trigger hold_is_added before insert on hold
+          for each row execute function send_hold_to_back();
+        create trigger hold_changes_vans before update on hold
+          for each row when (new.van_id <> old.van_id) execute function send_hold_to_back()
+        """,
+    ),
   ]
 }

@@ -1,7 +1,11 @@
 // The line that a van's return visits stand in for each part.
 import keys
-import server/scenarios
-import ./scenes { TestVan, staff_van, test_keys, with_catalog }
+import server/db { Schema }
+import server/scenarios { Reply }
+import server/test_db
+import ./database { Migrations }
+import ./main
+import ./scenes { TestVan, admin, assign_job, staff_van, test_keys, with_catalog }
 
 with scenarios
 with Keys, keys.KeyChecks = test_keys()
@@ -16,6 +20,16 @@ fn with_two_jobs(scene: fn(TestVan, Int, Int)) {
 
 fn pumps(count: Int) -> List<(Str, Int)> { [("pump", count)] }
 
+fn visit(job_id: Int) -> Reply { admin().get("/jobs/{job_id}/return-visit") }
+
+fn aboard(job_ids: [Int], part: Str = "pump") -> List<Int> {
+  job_ids.map(id => visit(id).int_at("parts.{part}.aboard"))
+}
+
+fn cancel_visit(job_id: Int) {
+  expect admin().delete("/jobs/{job_id}/return-visit").status() == 204
+}
+
 test "a later booking can't take an earlier one's part, whatever its date" {
   day = each("2027-06-01", "2027-03-01")
   with_two_jobs((van, a, b) => {
@@ -25,7 +39,106 @@ test "a later booking can't take an earlier one's part, whatever its date" {
 
     refusal = van.fit(b, pumps(1))
     expect refusal.status() == 409 and refusal.text_at("code") == "not_free"
+    expect visit(a).json_at("parts.pump") == `{"booked":1,"held":1,"aboard":1}`
+    expect visit(b).json_at("parts.pump") == `{"booked":1,"held":1,"aboard":0}`
     expect van.stock() == `{"pump":{"on_hand":1,"held":2,"free":0,"short":1}}`
     expect van.fit(a, pumps(1)).status() == 201
+  })
+}
+
+test "parts go down the line as they arrive, and a visit that has its own needn't wait" {
+  with_two_jobs((van, a, b) => {
+    _ = van.book(a, pumps(2))
+    _ = van.book(b, pumps(1))
+    expect van.load(pumps(1)).status() == 201 and aboard([a, b]) == [1, 0]
+    expect van.load(pumps(2)).status() == 201 and aboard([a, b]) == [2, 1]
+    expect van.fit(b, pumps(1)).status() == 201 and aboard([a, b]) == [2, 0]
+  })
+}
+
+test "a visit that's replaced keeps its place for each part of which it asks no more" {
+  with_two_jobs((van, a, b) => {
+    both = [("pump", 1), ("seal", 1)]
+    _ = van.load(both)
+    for id in [a, b] { _ = van.book(id, both) }
+
+    _ = van.book(a, both, "2027-06-01")
+    expect visit(a).text_at("at") == "2027-06-01T09:00:00.000Z"
+    expect aboard([a, b]) == [1, 0] and aboard([a, b], "seal") == [1, 0]
+
+    _ = van.book(a, [("pump", 2), ("seal", 1)])
+    expect aboard([a, b]) == [0, 1] and aboard([a, b], "seal") == [1, 0]
+  })
+}
+
+test "a replaced visit is judged by what it has still to fit, and not by what it booked" {
+  (asked, expected) = each((1, [1, 0]), (2, [0, 1]))
+  with_two_jobs((van, a, b) => {
+    _ = van.load(pumps(2))
+    _ = van.book(a, pumps(2))
+    _ = van.book(b, pumps(1))
+    expect van.fit(a, pumps(1)).status() == 201 and van.book(a, pumps(asked)).status() == 204
+    expect aboard([a, b]) == expected and visit(a).int_at("parts.pump.booked") == asked
+  })
+}
+
+test "a job that changes vans goes to the back, and one that's given its own van stays" {
+  with_catalog(() => {
+    (van, other) = (staff_van("ann"), staff_van("bo"))
+    (a, b) = (other.take_job("leak"), van.take_job("leak"))
+    _ = other.book(a, pumps(1))
+    _ = van.load(pumps(1))
+    _ = van.book(b, pumps(1))
+
+    for id in [a, b] { expect assign_job(id, van.id).status() == 204 }
+    expect aboard([a, b]) == [0, 1]
+    cancel_visit(b)
+    expect aboard([a]) == [1]
+  })
+}
+
+test "a part that's taken out is held again at the visit's same place" {
+  with_two_jobs((van, a, b) => {
+    _ = van.load(pumps(1))
+    for id in [a, b] { _ = van.book(id, pumps(1)) }
+    expect van.fit(a, pumps(1)).status() == 201 and van.take_out(a, pumps(1)).status() == 201
+    expect aboard([a, b]) == [1, 0]
+  })
+}
+
+test "an urgent job goes first once the other visit is canceled and booked again" {
+  with_two_jobs((van, other, urgent) => {
+    _ = van.load(pumps(1))
+    for id in [other, urgent] { _ = van.book(id, pumps(1)) }
+    cancel_visit(other)
+    expect van.book(other, pumps(1)).status() == 204 and aboard([other, urgent]) == [0, 1]
+  })
+}
+
+test "visits from before there were lines stand ahead of new ones, by date and then by job" {
+  steps = Migrations.steps[..23]  // Those before put_holds_in_line.
+  given: [Sql] = [
+    "insert into part values ('pump', 'Pump')",
+    "insert into symptom values ('leak', 'Leak')",
+    "insert into van (name) values ('Van')",
+    """
+      insert into job (symptom, latitude, longitude, note, van_id)
+      select 'leak', 0, 0, '', 1 from generate_series(1, 3)
+      """,
+    "insert into return_visit values (3, '2027-03-09'), (1, '2027-03-09'), (2, '2027-03-08')",
+    "insert into hold select job_id, 1, 'pump', 1, 1 from return_visit",
+    """
+      with loaded as (insert into stock values (1, 'pump', 1))
+      insert into movement (kind, part, quantity, to_van_id, recorded_by)
+      values ('load', 'pump', 1, 1, 1)
+      """,
+  ]
+
+  test_db.run(main.main, steps, inserts: given, () => {
+    van = TestVan { id: 1, client: admin() }
+    expect van.book(van.take_job("leak"), pumps(1), "2027-03-01").status() == 204
+    expect aboard([1, 2, 3, 4]) == [0, 1, 0, 0]
+    expect van.load(pumps(1)).status() == 201 and aboard([1, 2, 3, 4]) == [1, 1, 0, 0]
+    expect van.load(pumps(1)).status() == 201 and aboard([1, 2, 3, 4]) == [1, 1, 1, 0]
   })
 }

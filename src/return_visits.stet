@@ -8,8 +8,8 @@ import ./access { Employee }
 import ./catalog
 import ./fields { PartList }
 import ./holds
-import ./jobs
-import ./stock { Hold }
+import ./jobs { Job }
+import ./ledger
 
 pub fn add_routes(edit router: http.Router<Text>) {
   router.query("GET /jobs/:id/return-visit", show_visit)
@@ -17,14 +17,17 @@ pub fn add_routes(edit router: http.Router<Text>) {
   router.change("DELETE /jobs/:id/return-visit", cancel_visit)
 }
 
-data HoldView is Json { booked: Int, held: Int }
+data HoldView is Json { booked: Int, held: Int, aboard: Int }
 data Visit is Json { at: Moment, parts: Map<Text, HoldView> }
 
 fn show_visit(caller: Employee, edit tx: Tx, id: Int) -> Visit {
-  _ = error.found(tx.one<Int>("select id from {access.jobs(caller)} where id = {id}"))
+  job = error.found(tx.find<Job>(access.jobs(caller), id))
   at = error.found(tx.one<Moment>("select at from {access.return_visits()} where job_id = {id}"))
-  parts = holds.of_job(edit tx, id)
-    .map((part, hold) => { (part, HoldView { booked: hold.booked, held: hold.held }) })
+  van = ledger.stock_of(edit tx, job.assigned_van())
+  parts = holds.of_job(edit tx, id).map((part, hold) => {
+    (part, HoldView { booked: hold.booked, held: hold.held, aboard: van.level(part).aboard(hold) })
+  })
+
   Visit { at, parts: Map.of_pairs(parts) }
 }
 
@@ -36,10 +39,12 @@ fn book_visit(caller: Employee, edit tx: Tx, id: Int, booking: Booking) {
   van_id = jobs.find_open(edit tx, access.jobs(caller), id).assigned_van()
   catalog.check_parts(edit tx, booking.parts.keys())
 
-  holds.end_visit(edit tx, id)
-  tx.execute("insert into {access.return_visits()} (job_id, at) values ({id}, {booking.at})")
-  booked = booking.parts.map((part, quantity) => (part, Hold { booked: quantity, held: quantity }))
-  holds.save(edit tx, id, van_id, Map.of_pairs(booked))
+  tx.execute("""
+    insert into {access.return_visits()} (job_id, at) values ({id}, {booking.at})
+    on conflict (job_id) do update set at = excluded.at
+    """)
+
+  holds.book(edit tx, id, van_id, booking.parts)
 }
 
 fn cancel_visit(caller: Employee, edit tx: Tx, id: Int) {

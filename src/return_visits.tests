@@ -26,7 +26,7 @@ test "a held part only leaves the van for the job that booked it" {
 
     expect ann.fit(booked, [("pump", 1)]).status() == 201 and pumps(ann) == [2, 1, 1, 0]
     expect ann.client.get("/jobs/{booked}/return-visit").json_at("parts")
-      == `{"pump":{"booked":2,"held":1}}`
+      == `{"pump":{"booked":2,"held":1,"aboard":1}}`
     expect ann.take_out(booked, [("pump", 1)]).status() == 201 and pumps(ann) == [3, 2, 1, 0]
     expect ann.fit(booked, [("pump", 3)]).status() == 201 and pumps(ann) == [0, 0, 0, 0]
   })

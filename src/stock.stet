@@ -76,9 +76,34 @@ pub fn hand_over(edit giver: Level, edit taker: Level, quantity: Quantity) {
   taker.receive(quantity)
 }
 
-// What one job's return visit booked of one part, and how much of that is still to be fitted. A job
-// that booked none has an empty one.
-pub data Hold { booked: Count = 0, held: Count = 0 } where held <= booked
+// What one job's return visit booked of one part, and how much of that is still to be fitted. The
+// van's visits stand in line for the part, and `ahead` is what those in front have still to fit. A
+// job that booked none has an empty one.
+pub data Hold { booked: Count = 0, held: Count = 0, ahead: Count = 0 } where held <= booked
+
+// What's on hand goes down the line, and each visit gets up to what it has still to fit.
+pub spec fn share(on_hand: Int, ahead: Int, held: Int) -> Int { min(max(on_hand - ahead, 0), held) }
+
+// How many of those on hand are this visit's.
+pub fn Level.aboard(self, hold: Hold) -> Count {
+  claim result == share(@on_hand, hold.ahead, hold.held)
+
+  (@on_hand - hold.ahead).clamp(0, hold.held)
+}
+
+// What a whole line has aboard. It lists what each visit has still to fit, from the front.
+spec fn total_aboard(on_hand: Int, line: [Count]) -> Int {
+  last = line.last() else return 0
+  in_front = line[..line.size - 1]
+  total_aboard(on_hand, in_front) + share(on_hand, in_front.sum(), last)
+}
+
+// No part is promised to two visits, and none that's held is left without one.
+pub proof fn shares_add_up(on_hand: Count, line: [Count]) {
+  claim total_aboard(on_hand, line) == line.sum() - max(line.sum() - on_hand, 0)
+
+  if line.size > 0 { shares_add_up(on_hand, line[..line.size - 1]) }
+}
 
 // Takes parts for a job, from what's held for that job first, and then from what's free.
 pub fn Level.fit(edit self, edit hold: Hold, quantity: Quantity) {

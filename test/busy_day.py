@@ -5,7 +5,7 @@ import random
 from collections import Counter
 from concurrent.futures import ThreadPoolExecutor
 
-from service import call, must, run_sql, running
+from service import call, locking, must, run_sql, running, wait_until_stalled
 
 
 def add_van(name):
@@ -79,6 +79,36 @@ def race_every_movement():
         list(pool.map(move, range(200)))
 
 
+def overtake_a_slow_request():
+    """A visit books the van's only pump, and is shown to have it aboard, while a request that began
+    earlier is stalled. That one has seen the pump as free, and mustn't get it or its place in line."""
+    pump = {"parts": {"pump": 1}}
+    visit = {"at": "2030-01-01T09:00:00Z", **pump}
+    for rival in ["booking", "move", "unload", "handoff", "fitting"]:
+        van, other = add_van(rival), add_van(f"beside {rival}")
+        elsewhere, slow, quick = open_job(other), open_job(van), open_job(van)
+        must("PUT", f"/jobs/{elsewhere}/return-visit", visit)
+        must("POST", f"/vans/{van}/loads", pump)
+        *request, expected = {
+            "booking": ("PUT", f"/jobs/{slow}/return-visit", visit, 204),
+            "move": ("PUT", f"/jobs/{elsewhere}/van", {"van_id": van}, 204),
+            "unload": ("POST", f"/vans/{van}/unloads", pump, 409),
+            "handoff": ("POST", f"/vans/{van}/handoffs", {"to_van_id": other, **pump}, 409),
+            "fitting": ("POST", f"/jobs/{slow}/fittings", pump, 409),
+        }[rival]
+
+        def aboard():
+            return must("GET", f"/jobs/{quick}/return-visit")["parts"]["pump"]["aboard"]
+
+        with ThreadPoolExecutor(1) as pool:
+            with locking(f"stock, job where stock.van_id = {van} and job.id in ({elsewhere}, {slow})"):
+                stalled = pool.submit(call, *request, copy=1)
+                wait_until_stalled()
+                must("PUT", f"/jobs/{quick}/return-visit", visit)
+                assert aboard() == 1
+            assert (stalled.result()[0], aboard()) == (expected, 1), (rival, stalled.result())
+
+
 def send_largest_requests():
     """A body holds 64 KiB, which is about 5,000 parts with short codes."""
     codes = [f"{n:x}" for n in range(5000)]
@@ -111,6 +141,7 @@ with running(copies=2):
     must("PUT", "/symptoms/leak", {"name": "Leak"})
     race_handoffs()
     race_every_movement()
+    overtake_a_slow_request()
     send_largest_requests()
 
 # Postgres takes a second to notice a deadlock, and other writes pile up behind it. A connection has

@@ -10,6 +10,7 @@ from contextlib import contextmanager
 
 TOKEN = uuid.uuid4().hex
 PORTS = [int(os.environ["PORT"]) + n for n in range(2)]
+PSQL = ["psql", "--quiet", "--tuples-only", "--set=ON_ERROR_STOP=1", os.environ["DATABASE_URL"]]
 
 
 def call(method, path, body=None, copy=0):
@@ -34,8 +35,26 @@ def must(method, path, body=None):
 
 
 def run_sql(script):
-    psql = ["psql", "--quiet", "--tuples-only", "--set=ON_ERROR_STOP=1", os.environ["DATABASE_URL"]]
-    return subprocess.run(psql, input=script, stdout=subprocess.PIPE, text=True, check=True).stdout
+    return subprocess.run(PSQL, input=script, stdout=subprocess.PIPE, text=True, check=True).stdout
+
+
+@contextmanager
+def locking(rows):
+    """Keeps `rows` locked, so that a request which writes them or refers to them has to wait."""
+    with subprocess.Popen(PSQL, stdin=subprocess.PIPE, stdout=subprocess.PIPE, text=True) as session:
+        print(f"begin; select 'locked' from {rows} for update;", file=session.stdin, flush=True)
+        assert session.stdout.readline().strip() == "locked"
+        yield
+        session.communicate("rollback;")
+
+
+def wait_until_stalled():
+    waiting = "select count(*) from pg_stat_activity where datname = current_database() and wait_event_type = 'Lock'"
+    for _ in range(300):
+        if int(run_sql(waiting)):
+            return
+        time.sleep(0.1)
+    raise AssertionError("no request is waiting for a lock")
 
 
 def wait_until_up(copy):
