@@ -227,5 +227,18 @@ pub Migrations is db.Schema {
           for each row when (new.van_id <> old.van_id) execute function send_hold_to_back()
         """,
     ),
+    // A fitting leaves enough on the van for every visit that's ahead of its job's.
+    db_rules.on_insert(
+      "fitting_waits_its_turn",
+      "movement",
+      """
+        new.kind <> 'fit'
+        or (select on_hand from stock where van_id = new.from_van_id and part = new.part)
+          >= (select coalesce(sum(other.held), 0) from hold own, hold other
+            where own.job_id = new.job_id and own.van_id = new.from_van_id and own.part = new.part
+              and other.van_id = new.from_van_id and other.part = new.part
+              and (other.place, other.job_id) < (own.place, own.job_id))
+        """,
+    ),
   ]
 }

@@ -102,6 +102,19 @@ test "the database lets a short van fit what the job booked, or lose a part by a
   })
 }
 
+test "the database doesn't let a visit fit a part that's aboard for one ahead of it" {
+  with_catalog(() => {
+    ann = staff_van("ann")
+    (second, first) = (ann.take_job("leak"), ann.take_job("leak"))
+    _ = ann.load([("pump", 3)])
+    for id in [first, second] { _ = ann.book(id, [("pump", 2)]) }
+
+    expect not is_refused(pump_leaves("fit", job_id: second))
+    expect is_refused(pump_leaves("fit", job_id: second))
+    expect ann.on_hand("pump") == 2
+  })
+}
+
 test "the database refuses a handoff that lacks either van" {
   with_catalog(() => {
     _ = staff_van("ann").load([("pump", 2)])

@@ -28,15 +28,15 @@ import ./vans
 // movement, and the database doesn't let a van's stock change without one.
 claim never uses access.new_movements except [ledger.record]
 
-// A part only leaves a van if the same transaction found it free, or held for the job that it's
-// fitted on. A count is let off, since it records what's already gone.
+// A part only leaves a van if the same transaction found it free, or aboard for the job that
+// it's fitted on. A count is let off, since it records what's already gone.
 claim before ledger.record(_, _, transfer, parts) inside db.change {
   if transfer.from_van_id is some(van_id) and transfer.kind != :lost {
     any ledger.stock_of(_, id) returned aboard {
       id == van_id
         and if transfer.kind == :fit {
           any holds.of_job(_, job_id) returned booked {
-            transfer.job_id == job_id and stock.are_free_or_booked(aboard, booked, parts)
+            transfer.job_id == job_id and stock.are_free_or_aboard(aboard, booked, parts)
           }
         } else {
           stock.are_free(aboard, parts)

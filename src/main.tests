@@ -11,7 +11,7 @@ with scenarios
 with Keys, keys.KeyChecks = test_keys()
 
 type Van = Int where 0 <= it <= 1
-type Slot = Int where 0 <= it <= 1  // There are always two open jobs.
+type Slot = Int where 0 <= it <= 1  // One of the two open jobs that actions are for.
 type Few = Int where 0 <= it <= 2
 
 // A number for each of these parts.
@@ -29,6 +29,7 @@ type Action =
   | unbook(Slot)
   | repair(Few, Few)
   | reassign(Slot)
+  | keep_van(Slot)
   | close(Slot)
   | cancel(Slot)
 
@@ -40,6 +41,7 @@ data ModelJob {
   fitted: Amounts = [0, 0],
   booked: Amounts = [0, 0],
   held: Amounts = [0, 0],
+  joined: Amounts = [0, 0],  // When it joined the line for each part, by the model's clock.
 }
 
 // The vans and the job are the server's ids.
@@ -58,6 +60,7 @@ data Model {
   closed: List<Amounts> = [],
   ended: List<(ModelJob, Text)> = [],  // Each has the status that it ended with.
   movements: List<ModelMovement> = [],
+  clock: Int = 0,
 }
 
 fn Model.held(self, van: Int, part: Int) -> Int {
@@ -65,6 +68,18 @@ fn Model.held(self, van: Int, part: Int) -> Int {
 }
 
 fn Model.free(self, van: Int, part: Int) -> Int { max(@on_hand[van][part] - @held(van, part), 0) }
+
+// Hands out the van's parts down the line, until it comes to this job.
+fn Model.aboard(self, job: ModelJob, part: Int) -> Int {
+  var left = @on_hand[job.van][part]
+  for next in @jobs.filter(other => other.van == job.van).sorted_by(other => other.joined[part]) {
+    given = min(left, next.held[part])
+    if next.id == job.id { return given }
+    left -= given
+  }
+
+  0
+}
 
 fn Model.has_free(self, van: Int, wanted: Amounts) -> Bool {
   [0, 1].all(part => wanted[part] <= @free(van, part))
@@ -118,13 +133,7 @@ fn Model.take_action(edit self, fleet: [TestVan], action: Action) {
     }
     :fit(slot, a, b) => @fit(fleet, slot, [a, b])
     :take_out(slot, a, b) => @take_out(fleet, slot, [a, b])
-    :book(slot, a, b) => {
-      edit job = @jobs[slot]
-      if is_taken(fleet[job.van].book(job.id, listed([a, b])), [a, b], true) {
-        job.booked = [a, b]
-        job.held = [a, b]
-      }
-    }
+    :book(slot, a, b) => @book(fleet, slot, [a, b])
     :unbook(slot) => {
       edit job = @jobs[slot]
       status = fleet[job.van].client.delete("/jobs/{job.id}/return-visit").status()
@@ -137,10 +146,13 @@ fn Model.take_action(edit self, fleet: [TestVan], action: Action) {
       @closed.push([a, b])
     }
     :reassign(slot) => {
+      @clock += 1
       edit job = @jobs[slot]
       job.van = 1 - job.van
+      job.joined = [@clock, @clock]
       expect assign_job(job.id, fleet[job.van].id).status() == 204
     }
+    :keep_van(slot) => expect assign_job(@jobs[slot].id, fleet[@jobs[slot].van].id).status() == 204
     :close(slot) => {
       @closed.push(@jobs[slot].fitted)
       @end_job(fleet, slot, "close", "closed")
@@ -166,13 +178,24 @@ fn Model.hand(edit self, fleet: [TestVan], van: Int, amounts: Amounts) {
   }
 }
 
+// Each booking is for an earlier day than the last, which mustn't help it.
+fn Model.book(edit self, fleet: [TestVan], slot: Int, amounts: Amounts) {
+  @clock += 1
+  edit job = @jobs[slot]
+  reply = fleet[job.van].book(job.id, listed(amounts), "{2100 - @clock}-01-01")
+  if not is_taken(reply, amounts, true) { return }
+
+  for part in 0..2 {
+    if amounts[part] > job.held[part] { job.joined[part] = @clock }
+  }
+
+  job.booked = amounts
+  job.held = amounts
+}
+
 fn Model.fit(edit self, fleet: [TestVan], slot: Int, amounts: Amounts) {
   var job = @jobs[slot]
-  is_allowed = [0, 1].all(part => {
-    amounts[part] <= @on_hand[job.van][part]
-      and amounts[part] <= job.held[part] + @free(job.van, part)
-  })
-
+  is_allowed = [0, 1].all(part => amounts[part] <= @aboard(job, part) + @free(job.van, part))
   if not is_taken(fleet[job.van].fit(job.id, listed(amounts)), amounts, is_allowed) { return }
 
   @add(job.van, amounts, -1)
@@ -224,25 +247,26 @@ fn Model.compare(self, fleet: [TestVan]) {
     }
   }
 
-  for job in @jobs { job.compare(fleet, "open") }
+  for job in @jobs { @compare_job(fleet, job, "open") }
 }
 
-data ShownHold is Json { booked: Int, held: Int }
+data ShownHold is Json { booked: Int, held: Int, aboard: Int }
 
-fn ModelJob.compare(self, fleet: [TestVan], status: Str) {
-  client = fleet[@van].client
-  shown = client.get("/jobs/{@id}")
-  expect shown.text_at("status") == status and shown.int_at("van_id") == fleet[@van].id
-  expect json.decode<Map<Text, Int>>(shown.json_at("parts")) == kit(listed(@fitted))
+fn Model.compare_job(self, fleet: [TestVan], job: ModelJob, status: Str) {
+  client = fleet[job.van].client
+  shown = client.get("/jobs/{job.id}")
+  expect shown.text_at("status") == status and shown.int_at("van_id") == fleet[job.van].id
+  expect json.decode<Map<Text, Int>>(shown.json_at("parts")) == kit(listed(job.fitted))
 
-  visit = client.get("/jobs/{@id}/return-visit")
-  if @booked == [0, 0] {
+  visit = client.get("/jobs/{job.id}/return-visit")
+  if job.booked == [0, 0] {
     expect visit.status() == 404
     return
   }
 
-  holds = Map.of([0, 1].filter(part => @booked[part] > 0), part => {
-    (part_codes[part], ShownHold { booked: @booked[part], held: @held[part] })
+  holds = Map.of([0, 1].filter(part => job.booked[part] > 0), part => {
+    (booked, held) = (job.booked[part], job.held[part])
+    (part_codes[part], ShownHold { booked, held, aboard: @aboard(job, part) })
   })
 
   expect json.decode<Map<Text, ShownHold>>(visit.json_at("parts")) == holds
@@ -250,7 +274,7 @@ fn ModelJob.compare(self, fleet: [TestVan], status: Str) {
 
 // Nothing that's happened since may have changed a movement or an ended job.
 fn Model.compare_records(self, fleet: [TestVan]) {
-  for (job, status) in @ended { job.compare(fleet, status) }
+  for (job, status) in @ended { @compare_job(fleet, job, status) }
   for van in fleet[..2] {
     shown = van.client.get("{van.path()}/movements?limit=200").json_at("items")
     expect json.decode<List<ModelMovement>>(shown).reversed()
@@ -307,5 +331,57 @@ test "the server agrees with a plain model, and its advice works" (actions: Acti
     for kind in ["handoff", "depot_stop"] { model.follow_advice(fleet, kind) }
     model.compare(fleet)
     model.compare_records(fleet)
+  })
+}
+
+// The job that an action is for, if it's for one.
+fn Action.slot(self) -> Slot? {
+  match self {
+    :fit(slot, _, _) | :take_out(slot, _, _) | :book(slot, _, _) => slot
+    :unbook(slot) | :reassign(slot) | :close(slot) | :cancel(slot) => slot
+    else => none
+  }
+}
+
+// What the server says is aboard for the job.
+fn shown_aboard(job: ModelJob) -> List<Int> {
+  visit = json.parse(admin().get("/jobs/{job.id}/return-visit").body)
+  part_codes.map(code => visit.at("parts").at(code).at("aboard").opt_int() else 0)
+}
+
+// Rules 9 and 10 are judged by what the server shows, apart from the model's lines.
+test "on a van that's short, no visit loses a part to another job" (actions: Actions) {
+  set_time_limit(10m)
+  with_catalog(() => {
+    fleet = [staff_van("ann"), staff_van("bo"), staff_van("old")]
+    jobs = List.filled_by(3, _ => ModelJob { id: fleet[0].take_job("leak"), van: 0 })
+    var model = Model { on_hand: [[0, 0], [0, 0]], jobs }
+
+    // The third job only waits, between the other two.
+    model.load(fleet, 0, [2, 4])
+    for slot in [1, 2, 0] { model.book(fleet, slot, [1, 2]) }
+
+    var before = model.jobs.map(shown_aboard)
+    for action in actions {
+      model.take_action(fleet, action)
+      after = model.jobs.map(shown_aboard)
+      for slot in 0..3 {
+        if action is :count(_, _, _) or action.slot() == slot { continue }
+        expect [0, 1].all(part => after[slot][part] >= before[slot][part])
+      }
+
+      for van in 0..2 {
+        stock = json.parse(fleet[van].stock())
+        on_van = [0, 1, 2].filter(slot => model.jobs[slot].van == van)
+        for part, code in part_codes {
+          (held, short) =
+            (stock.at(code).at("held").opt_int(), stock.at(code).at("short").opt_int())
+          expect on_van.sum(slot => after[slot][part]) == (held else 0) - (short else 0)
+        }
+      }
+
+      model.compare(fleet)
+      before = after
+    }
   })
 }

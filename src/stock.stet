@@ -57,6 +57,7 @@ pub fn Level.give(edit self, quantity: Quantity) {
 
   // No return visit loses a part.
   claim @held == old @held and @short() == (old self).short()
+  claim spares_others(old self, self, Hold {})
 
   if quantity > @free() { fail TooFew { available: @free() } }
   @on_hand -= quantity
@@ -105,11 +106,25 @@ pub proof fn shares_add_up(on_hand: Count, line: [Count]) {
   if line.size > 0 { shares_add_up(on_hand, line[..line.size - 1]) }
 }
 
-// Takes parts for a job, from what's held for that job first, and then from what's free.
-pub fn Level.fit(edit self, edit hold: Hold, quantity: Quantity) {
-  require hold.held <= @held
+// Whether a change leaves every other visit with all that it had aboard, wherever it stands in
+// line. `own` is what the job that it was for held before, so only those behind that move up or
+// back.
+spec fn spares_others(before: Level, after: Level, own: Hold) -> Bool {
+  every other: Hold {
+    had = share(before.on_hand, other.ahead, other.held)
+    if other.ahead + other.held <= own.ahead {
+      share(after.on_hand, other.ahead, other.held) >= had
+    } else if own.ahead + own.held <= other.ahead and other.ahead + other.held <= before.held {
+      share(after.on_hand, other.ahead + after.held - before.held, other.held) >= had
+    }
+  }
+}
 
-  claim fails == (quantity > old @on_hand or quantity > (old hold).held + (old self).free())
+// Takes parts for a job, from what's aboard for its visit first, and then from what's free.
+pub fn Level.fit(edit self, edit hold: Hold, quantity: Quantity) {
+  require hold.ahead + hold.held <= @held
+
+  claim fails == (quantity > (old self).aboard(old hold) + (old self).free())
   claim if fails { self == old self and hold == old hold }
   claim if succeeds {
     @on_hand == old @on_hand - quantity and hold.held == max((old hold).held - quantity, 0)
@@ -118,6 +133,7 @@ pub fn Level.fit(edit self, edit hold: Hold, quantity: Quantity) {
   // Other jobs' holds stay as they were, and the van is no further from keeping them all.
   claim @held - hold.held == old @held - (old hold).held
   claim @short() <= (old self).short()
+  claim spares_others(old self, self, old hold)
 
   available = min(@on_hand, hold.held + @free())
   if quantity > available { fail TooFew { available } }
@@ -133,6 +149,7 @@ pub fn Level.take_back(edit self, edit hold: Hold, quantity: Quantity) {
   claim @on_hand == old @on_hand + quantity
   claim hold.held == min((old hold).held + quantity, (old hold).booked)
   claim @held - hold.held == old @held - (old hold).held
+  claim spares_others(old self, self, old hold)
 
   restored = min(quantity, hold.booked - hold.held)
   hold.held += restored
@@ -220,39 +237,45 @@ pub fn Stock.hand_over(edit self, edit taker: Stock, parts: Kit) {
 // One job's holds, by part.
 pub type Holds = Map<Text, Hold>
 
-spec fn held_in(holds: Holds, part: Str) -> Int { holds.get(part)?.held else 0 }
+spec fn hold_in(holds: Holds, part: Str) -> Hold { holds.get(part) else Hold {} }
 
-pub spec fn are_free_or_booked(stock: Stock, holds: Holds, parts: Kit) -> Bool {
+pub spec fn are_free_or_aboard(stock: Stock, holds: Holds, parts: Kit) -> Bool {
   every part, quantity in parts {
-    quantity <= stock.level(part).on_hand
-      and quantity <= held_in(holds, part) + stock.level(part).free()
+    (level, hold) = (stock.level(part), hold_in(holds, part))
+    quantity <= level.on_hand
+      and quantity <= share(level.on_hand, hold.ahead, hold.held) + level.free()
   }
 }
 
 pub fn Stock.fit(edit self, edit holds: Holds, parts: Kit) {
-  claim succeeds == are_free_or_booked(old self, old holds, parts)
+  claim succeeds == are_free_or_aboard(old self, old holds, parts)
   claim every part: Text {
     if succeeds {
       @level(part).on_hand == (old self).level(part).on_hand - amount_in(parts, part)
-        and held_in(holds, part) == max(held_in(old holds, part) - amount_in(parts, part), 0)
+        and hold_in(holds, part).held
+          == max(hold_in(old holds, part).held - amount_in(parts, part), 0)
     }
   }
 
   // No return visit loses a part.
   claim every part: Text { @level(part).short() <= (old self).level(part).short() }
+  claim every part: Text {
+    spares_others((old self).level(part), @level(part), hold_in(old holds, part))
+  }
 
   for part, quantity in parts {
     invariant every other: Text {
       if _rest.has(other) or not parts.has(other) {
         @level(other) == (old self).level(other)
-          and held_in(holds, other) == held_in(old holds, other)
+          and hold_in(holds, other) == hold_in(old holds, other)
       } else {
-        held_in(holds, other) == max(held_in(old holds, other) - amount_in(parts, other), 0)
+        hold_in(holds, other).held
+          == max(hold_in(old holds, other).held - amount_in(parts, other), 0)
       }
     }
 
     prove @level(part) == (old self).level(part)
-      and held_in(holds, part) == held_in(old holds, part)
+      and hold_in(holds, part) == hold_in(old holds, part)
     @entry(part).fit(edit holds.get_or_insert(part, Hold {}), quantity) catch too_few {
       fail TooFewOf { part, available: too_few.available }
     }
