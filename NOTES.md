@@ -1,14 +1,7 @@
 # Notes
 
 ## Open questions about the spec
-- **What makes a past job "similar"?** Here it's any closed job with the same symptom code, however old. To tell makes or models apart, give them codes of their own. Counting only recent jobs would follow changes in the parts, and keep a ranking from slowing as the years pass.
-- **Is a depot's stock counted?** The spec only derives vans' stock. So a depot lists the parts that it carries, and is taken to have enough of each.
-- **Can a return visit be booked before its parts are on the van?** Here it can, since a missing part is the usual reason for one. The van is then *short*, and parts that arrive go to the hold before any are free.
-- **When a van is short, which of its return visits gets the part?** Whichever fits it first, up to what it booked. So a job that's refused the van's only pump, which is held for tomorrow, can book a visit of its own and fit that pump at once. The other way is to keep it for the earlier booking or the earlier date, and refuse to record the fitting.
-- **When a job with a return visit changes vans, do its parts stay held on the first?** Here they don't. They're free, so that they can be handed over, but until then they can also be scored or used elsewhere. The new van is short until it has them.
-- **Should a suggestion list the best five kinds of part?** Here it's greedy, and can fall well short. If 3 jobs used the same five parts, and five other parts each fixed 2 jobs alone, an empty van is told to fetch the first five. That covers 3 of the 13 jobs, and the others would cover 10. A search would do better, and take longer.
-- **Might a phone resend a write after more than a day?** Its key is forgotten by then, so the movement is recorded twice. Ruling that out would take a lasting key on each movement.
-- **What is "nearby"?** Within a radius that the dispatcher chooses, in a straight line from the van's last reported position. Roads and the van's other jobs aren't considered.
+None.
 
 ## Rules that must always hold
 1. A van gets credit for a past job only if it has every part that job used, free and in full quantity.
@@ -19,12 +12,25 @@
 6. A suggested depot stop or handoff can be carried out, and raises the van's score to just what it says.
 7. A technician sees and acts for only their own van and its jobs.
 8. A token stops working once a manager is told that it's been replaced or ended. Only `ADMIN_TOKEN` signs in as the admin.
+9. Once a part is aboard for a visit, nothing that's done for another job takes it away. Only a count, or a change to that visit or its own job, can.
+10. For each part, a van's visits together have aboard just its `held` less its `short`.
 
 ## Other rules
+The owner has decided these:
+- A past job is similar if it has the same symptom code, however old it is.
+- A depot's stock isn't counted. It's taken to have enough of each part that it lists.
+- A visit may be booked before its parts arrive. The van is then short.
+- A hold follows its job to another van, and the parts on the first are released for a handoff. A visit that's waiting for them there gets them first.
+- Pickup lists are greedy.
+- A key lasts a day, so a write that's resent later is recorded twice.
+- Nearby is measured in a straight line.
+- Visits that were booked before there were lines stand ahead of newer ones, by their `at` and then by job id.
+
+And these were chosen here:
 - A hold doesn't lapse when its visit's time passes. It ends when its parts are fitted, the visit is replaced or canceled, or the job ends.
 - A part that's taken out of a job goes on the job's present van, whichever van fitted it. It's held again, up to what the job's return visit booked.
-- A return visit's `held` is what it has still to fit, whether or not that's on the van. The van's `short` says what's missing.
-- A count is the only movement that can remove a held part, and it leaves the van short.
+- A return visit's `held` is what it has still to fit, whether or not that's on the van. Its `aboard` says what is.
+- A count is the only movement that can remove a held part, and the visits at the back of the line lose theirs first.
 - A van is ranked however old its position is. The ranking shows when it was reported.
 - A closed job that used no parts counts for every van.
 - A suggestion reserves nothing, and each stands alone. Two vans may be pointed to the same part, and a van's depot stop and handoff are alternatives.

@@ -42,6 +42,15 @@ It ranks the vans within the radius that are on duty and have a technician, by t
 
 `depot_stop` and `handoff` each name the depot or the giving van, within the detour, whose list of `parts` leaves the highest score. A tie goes to the shorter detour. To make a list, past jobs are grouped by exactly which parts the van lacks for them, and how many of each. The list covers the largest group that it can, and then others while it stays within five kinds of part. That choice is greedy, so another list might score much more.
 
+## Return visits
+On each van, the return visits stand in line for each part, in the order in which they booked it. Their dates don't matter. What's on hand goes down the line, and each visit gets up to what it has still to fit. `GET /jobs/:id/return-visit` shows that as `aboard`, beside each part's `booked` and `held`. A job may fit what it has aboard, plus what's free, and more gets 409 `not_free`. A booking is never refused for lack of parts.
+
+- A visit that's replaced keeps its place for each part of which it asks no more than its present `held`, so a new date costs it nothing. For any other part it goes to the back, with its whole quantity.
+- A job that changes vans goes to the back of the new van's lines. Giving it the van that it already has changes nothing.
+- A part that's taken out of a job is held again at the visit's same place.
+
+**To let an urgent job go first, cancel the other visit, and book it again.** Book the urgent job's visit or record its fitting before you book the other again, or the part goes back to that one. The other visit goes to the back for all of its parts, so book what it had `held`. If several visits are ahead, do that for each, until the urgent job's `aboard` is enough.
+
 ## Routes
 Send `Authorization: Bearer TOKEN`. A technician reaches only their own van and its jobs, and gets 404 for others. The *office* is the dispatchers and managers, who can do the same for any van. `parts` is an object such as `{"pump": 1, "seal": 2}`, with up to 1,000,000 of each, and is taken whole or not at all. Fields in brackets are optional.
 
@@ -68,7 +77,7 @@ Send `Authorization: Bearer TOKEN`. A technician reaches only their own van and 
 | `POST /vans/:id/handoffs` | all | `to_van_id`, `parts`. The giver records it |
 | `GET /jobs`, `/jobs/:id` | all | The list takes [`status`, `van_id`] in its query |
 | `POST /jobs/:id/fittings`, `/removals` | all | `parts`. A removal puts fitted parts back on the van |
-| `PUT`, `GET`, `DELETE /jobs/:id/return-visit` | all | `at` (RFC 3339), and the `parts` to hold |
+| `PUT`, `GET`, `DELETE /jobs/:id/return-visit` | all | `at` (RFC 3339), and the `parts` to hold. See above |
 | `POST /jobs/:id/close` | all | Ends the job, and adds it to the history |
 | `GET /healthz` | no token | |
 
@@ -78,13 +87,15 @@ A list has `items` and `next`, which is passed as `after` for the next page. A w
 The numbers in brackets are the rules in NOTES.md. The proofs are about calls that return, and take the rows that a query gave as they are.
 
 **Proved of every route,** including any that's added later (src/main.stet):
-- Apart from a count, a movement only takes parts that the same change has read to be free, or held for the job that they're fitted on [2]. Each call of `ledger.record` is judged alone, so a route that made two would be left to the database's rule.
+- Apart from a count, a movement only takes parts that the same change has read to be free, or aboard for the job that they're fitted on [2, 9]. Each call of `ledger.record` is judged alone, so a route that made two would be left to the database's rule.
 - A movement is only recorded after its van or its job has been found among the caller's. A fitting or a removal is on that job's van, and the job is open [5, 7]. That the lookups find only the caller's is tested.
 - Only the office records a count.
 
 **Proved of the stock,** for any list of parts (src/stock.stet):
 - A load adds just what's listed, and an unload takes just that. A handoff adds to one van exactly what it takes from the other [3]. It and an unload are refused exactly when too few of some part are free [2].
-- A fitting is refused exactly when some part isn't on the van, or is neither free nor held for its own job. It leaves the van no shorter for its return visits [2]. That's a total: if several visits want more than the van has, any of them may take it, even the last to be booked.
+- A fitting is refused exactly when it asks for more of some part than its visit has aboard, plus what's free [2].
+- A fitting, an unload, a handoff or a part that's taken out leaves every other visit with all that it had aboard, wherever it stands in line [9].
+- The shares of any line add up to the van's `held` less its `short` [10]. These proofs are given what's ahead of each visit. The order of the line, and the query that adds it up, are only tested.
 
 **Proved of the ranking,** for any vans, depots and history (src/ranking.stet and src/stops.stet):
 - A van's score is the number of past jobs for which its own stock has every part in full, besides those that are held [1, 2].
@@ -96,12 +107,14 @@ The numbers in brackets are the rules in NOTES.md. The proofs are about calls th
 **Checked by the database at every commit,** whatever wrote to it:
 - Stock equals the sum of the movements, and is never negative [4]. A handoff is one movement, with both vans [3].
 - A movement that leaves its van short is a count, or a fitting of no more than its job has used of what it booked [2]. That can't tell a visit's last part from one more after it, which only the proof rules out.
+- A fitting leaves enough on the van for every visit that's ahead of its job's [9]. A hold that's added, or that changes vans, is sent to the back of its line.
 - A job's parts equal what was fitted less what was taken out. Movements and ended jobs never change, and an ended job holds nothing [4, 5].
 - The admin has no stored token [8].
 
 **Only tested:**
-- That the queries read the right stock, holds, vans and history, and that the routes save and show what was decided. Two plain models check that. One follows stock, jobs, visits and movements through generated days, and the other compares whole rankings at the edges of the radius and the detour.
+- That the queries read the right stock, holds, vans and history, and that the routes save and show what was decided. Two plain models check that. One follows stock, jobs, visits, their lines and movements through generated days, and the other compares whole rankings at the edges of the radius and the detour.
 - What a removal or a count does to the stock and the holds.
+- Which places a replaced visit keeps, and that booking, moving or ending one job takes nothing from another's visit, even when requests race [9].
 - Distances, odds, which parts go on a list and its limit of five kinds, and which of two equal stops is chosen.
 - That each kind of movement is recorded once under a key, through restarts, races and faults [4].
 - Who may call each route, and that no reply to a technician depends on another van's position, stock, holds or fitted parts [7]. Gaps in ids do show how many rows the others have added.

@@ -5,7 +5,7 @@ import server/scenarios { Reply }
 import server/test_db
 import ./database { Migrations }
 import ./main
-import ./scenes { TestVan, admin, assign_job, staff_van, test_keys, with_catalog }
+import ./scenes { TestVan, admin, assign_job, parts_body, staff_van, test_keys, with_catalog }
 
 with scenarios
 with Keys, keys.KeyChecks = test_keys()
@@ -56,6 +56,20 @@ test "parts go down the line as they arrive, and a visit that has its own needn'
   })
 }
 
+test "a visit may fit just its share, and a count takes from the back of the line" {
+  with_two_jobs((van, a, b) => {
+    _ = van.load(pumps(3))
+    for id in [a, b] { _ = van.book(id, pumps(2)) }
+    expect aboard([a, b]) == [2, 1]
+    expect van.fit(b, pumps(2)).text_at("code") == "not_free" and aboard([a, b]) == [2, 1]
+    expect van.fit(b, pumps(1)).status() == 201 and aboard([a]) == [2]
+    expect visit(b).json_at("parts.pump") == `{"booked":2,"held":1,"aboard":0}`
+
+    expect admin().post("{van.path()}/counts", parts_body(pumps(1))).status() == 201
+    expect aboard([a, b]) == [1, 0]
+  })
+}
+
 test "a visit that's replaced keeps its place for each part of which it asks no more" {
   with_two_jobs((van, a, b) => {
     both = [("pump", 1), ("seal", 1)]
@@ -91,7 +105,7 @@ test "a job that changes vans goes to the back, and one that's given its own van
     _ = van.book(b, pumps(1))
 
     for id in [a, b] { expect assign_job(id, van.id).status() == 204 }
-    expect aboard([a, b]) == [0, 1]
+    expect aboard([a, b]) == [0, 1] and van.fit(a, pumps(1)).text_at("code") == "not_free"
     cancel_visit(b)
     expect aboard([a]) == [1]
   })
@@ -102,7 +116,7 @@ test "a part that's taken out is held again at the visit's same place" {
     _ = van.load(pumps(1))
     for id in [a, b] { _ = van.book(id, pumps(1)) }
     expect van.fit(a, pumps(1)).status() == 201 and van.take_out(a, pumps(1)).status() == 201
-    expect aboard([a, b]) == [1, 0]
+    expect aboard([a, b]) == [1, 0] and van.fit(b, pumps(1)).text_at("code") == "not_free"
   })
 }
 
@@ -112,6 +126,7 @@ test "an urgent job goes first once the other visit is canceled and booked again
     for id in [other, urgent] { _ = van.book(id, pumps(1)) }
     cancel_visit(other)
     expect van.book(other, pumps(1)).status() == 204 and aboard([other, urgent]) == [0, 1]
+    expect van.fit(urgent, pumps(1)).status() == 201
   })
 }
 

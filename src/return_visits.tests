@@ -93,7 +93,7 @@ test "a visit that's booked as its job closes leaves nothing held" {
   })
 }
 
-test "when two visits fit the van's last part at once, one gets it and the other still holds one" {
+test "when two visits fit the van's last part at once, the first to have booked gets it" {
   with_catalog(() => {
     ann = staff_van("ann")
     ids = [ann.take_job("leak"), ann.take_job("leak")]
@@ -102,7 +102,7 @@ test "when two visits fit the van's last part at once, one gets it and the other
 
     statuses =
       simulate(only: [], () => tasks.map_index(2, i => ann.fit(ids[i], [("pump", 1)]).status()))
-    expect statuses.sorted() == [201, 409] and pumps(ann) == [0, 1, 0, 1]
+    expect statuses == [201, 409] and pumps(ann) == [0, 1, 0, 1]
     for i, id in ids {
       held = ann.client.get("/jobs/{id}/return-visit").int_at("parts.pump.held")
       expect held == if statuses[i] == 201 { 0 } else { 1 }

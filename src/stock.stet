@@ -135,7 +135,7 @@ pub fn Level.fit(edit self, edit hold: Hold, quantity: Quantity) {
   claim @short() <= (old self).short()
   claim spares_others(old self, self, old hold)
 
-  available = min(@on_hand, hold.held + @free())
+  available = @aboard(hold) + @free()
   if quantity > available { fail TooFew { available } }
 
   released = min(quantity, hold.held)

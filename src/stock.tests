@@ -18,9 +18,11 @@ test "a handoff moves free parts, and only those" {
 
 expect Stock {}.level("pump") == Level { on_hand: 0, held: 0 }
 
-test "when a van is short, either visit may fit what it booked, but no other job" {
+test "when a van is short, the first visit may fit what it booked, but no other job" {
   var level = Level { on_hand: 1, held: 2 }, unbooked = Hold {}, hold = Hold { booked: 1, held: 1 }
+  var behind = Hold { booked: 1, held: 1, ahead: 1 }
   expect level.fit(edit unbooked, 1) fails TooFew { available: 0 }
+  expect level.fit(edit behind, 1) fails TooFew { available: 0 }
   level.fit(edit hold, 1)
   expect level == Level { on_hand: 0, held: 1 } and hold.held == 0
 }

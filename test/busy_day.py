@@ -125,7 +125,14 @@ def send_largest_requests():
     must("POST", f"/vans/{giver}/loads", each(99_999))
     must("POST", f"/vans/{giver}/unloads", each(10_000))
     must("POST", f"/vans/{giver}/handoffs", {"to_van_id": taker, **each(30_000)})
-    must("PUT", f"/jobs/{job}/return-visit", {"at": "2030-01-01T09:00:00Z", **each(20_000)})
+    visit, waiting = {"at": "2030-01-01T09:00:00Z", **each(20_000)}, open_job(giver)
+    for booked in [waiting, job, job]:
+        must("PUT", f"/jobs/{booked}/return-visit", visit)
+    must("PUT", f"/jobs/{waiting}/van", {"van_id": taker})
+    shown = must("GET", f"/jobs/{waiting}/return-visit")["parts"]
+    assert shown == dict.fromkeys(codes, {"booked": 20_000, "held": 20_000, "aboard": 10_000})
+    assert call("POST", f"/jobs/{waiting}/fittings", each(10_001))[0] == 409
+    must("POST", f"/jobs/{waiting}/cancel")
     must("POST", f"/jobs/{job}/fittings", each(30_000))
     must("POST", f"/jobs/{job}/removals", each(10_000))
     must("POST", f"/jobs/{job}/close")
