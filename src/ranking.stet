@@ -15,7 +15,11 @@ import ./stock { Kit, Stock }
 import ./stops { Source, Stop, Trip }
 import ./vans { WorkingVan }
 
-pub fn add_routes(edit router: http.Router<Text>) { router.read("GET /ranking", rank_vans) }
+// The time limit is the usual one. But a route that doesn't set its own is also stopped after 10 s
+// of CPU time, which a long history can need.
+pub fn add_routes(edit router: http.Router<Text>) {
+  router.with(http.Options { time_limit: 30s }, group => group.read("GET /ranking", rank_vans))
+}
 
 type Limit = Int where 1 <= it <= 50
 
