@@ -115,6 +115,32 @@ test "the database doesn't let a visit fit a part that's aboard for one ahead of
   })
 }
 
+// Records two fittings of a pump in one change, and keeps every total right, as a new route might
+// that had judged both by one reading of the stock and the holds.
+fn two_pumps_are_fitted(job_id: Int) -> sql.Statement {
+  db.unchecked("""
+    with taken as (update stock set on_hand = on_hand - 2),
+      released as (update hold set held = greatest(held - 2, 0) where job_id = {job_id}),
+      fitted as (
+        update job set parts = jsonb_build_object('pump', coalesce((parts -> 'pump')::int, 0) + 2)
+        where id = {job_id})
+    insert into movement (kind, part, quantity, from_van_id, job_id, recorded_by)
+    select 'fit', 'pump', 1, 1, {job_id}::bigint, 1 from generate_series(1, 2)
+    """)
+}
+
+test "the database refuses a change that fits a visit's last part, and then another visit's" {
+  with_catalog(() => {
+    ann = staff_van("ann")
+    (first, second) = (ann.take_job("leak"), ann.take_job("leak"))
+    _ = ann.load([("pump", 2)])
+    for id in [first, second] { _ = ann.book(id, [("pump", 1)]) }
+
+    expect is_refused(two_pumps_are_fitted(first))
+    expect ann.client.get("/jobs/{second}/return-visit").int_at("parts.pump.aboard") == 1
+  })
+}
+
 test "the database refuses a handoff that lacks either van" {
   with_catalog(() => {
     _ = staff_van("ann").load([("pump", 2)])
