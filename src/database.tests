@@ -141,6 +141,45 @@ test "the database refuses a change that fits a visit's last part, and then anot
   })
 }
 
+// A savepoint gives its rows a transaction id of their own, but they're still the same change's.
+fn are_refused_together(first: sql.Statement, second: sql.Statement) -> Bool {
+  with db.Pool = db.new_pool(), db.Db = test_db.of_scene() {
+    db.transaction(tx => {
+      tx.execute(first)
+      tx.savepoint(nested => nested.execute(second))
+    }) catch _ {
+      return true
+    }
+  }
+
+  false
+}
+
+// Each is a kind of movement, and its job. Jobs 1 and 2 have visits, and job 3 doesn't.
+const takers: List<(Text, Int?)> = [("unload", none), ("fit", 1), ("fit", 2), ("fit", 3)]
+
+test "the database lets one change take a part twice only if every visit still has its own" {
+  (first, second) = (each(takers + [("lost", none)]), each(takers))
+  on_hand = each(2..=4)
+  with_catalog(() => {
+    ann = staff_van("ann")
+    ids = List.filled_by(3, _ => ann.take_job("leak"))
+    _ = ann.load([("pump", on_hand + 2)])
+
+    // Each visit has used one already, so the totals can't tell its last pump from one more.
+    for id in ids[..2] {
+      expect ann.book(id, [("pump", 2)]).status() == 204
+      expect ann.fit(id, [("pump", 1)]).status() == 201
+    }
+
+    still_waiting = ids[..2].count(id => first.1 != id and second.1 != id)
+    expect are_refused_together(
+      pump_leaves(first.0, job_id: first.1),
+      pump_leaves(second.0, job_id: second.1),
+    ) == (on_hand - 2 < still_waiting)
+  })
+}
+
 test "the database refuses a handoff that lacks either van" {
   with_catalog(() => {
     _ = staff_van("ann").load([("pump", 2)])
