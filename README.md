@@ -87,7 +87,7 @@ A list has `items` and `next`, which is passed as `after` for the next page. A w
 The numbers in brackets are the rules in NOTES.md. The proofs are about calls that return, and take the rows that a query gave as they are.
 
 **Proved of every route,** including any that's added later (src/main.stet):
-- Apart from a count, a movement only takes parts that the same change has read to be free, or aboard for the job that they're fitted on [2, 9]. Each call of `ledger.record` is judged alone, so a route that made two would be left to the database's rule.
+- Apart from a count, a movement only takes parts that the same change has read to be free, or aboard for the job that they're fitted on [2, 9]. Each call of `ledger.record` is judged alone, so a route that made two is caught by the database, as below.
 - A movement is only recorded after its van or its job has been found among the caller's. A fitting or a removal is on that job's van, and the job is open [5, 7]. That the lookups find only the caller's is tested.
 - Only the office records a count.
 
@@ -106,7 +106,7 @@ The numbers in brackets are the rules in NOTES.md. The proofs are about calls th
 
 **Checked by the database at every commit,** whatever wrote to it:
 - Stock equals the sum of the movements, and is never negative [4]. A handoff is one movement, with both vans [3].
-- A movement that leaves its van short is a count, or a fitting of no more than its job has used of what it booked [2]. That can't tell a visit's last part from one more after it, which only the proof rules out.
+- A movement that leaves its van short is a count, or a fitting of no more than its job has used of what it booked [2]. Such a fitting is the only movement in its change that takes that part off that van, so a route can't spend one reading of the stock twice [2, 9]. The database can't tell a visit's last part from one more in a later change, which only the proof rules out.
 - A fitting leaves enough on the van for every visit that's ahead of its job's [9]. A hold that's added, or that changes vans, is sent to the back of its line.
 - A job's parts equal what was fitted less what was taken out. Movements and ended jobs never change, and an ended job holds nothing [4, 5].
 - The admin has no stored token [8].

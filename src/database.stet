@@ -227,17 +227,37 @@ pub Migrations is db.Schema {
           for each row when (new.van_id <> old.van_id) execute function send_hold_to_back()
         """,
     ),
-    // A fitting leaves enough on the van for every visit that's ahead of its job's.
-    db_rules.on_insert(
+    // A fitting that leaves its van short has to leave enough for the visits ahead of its job's.
+    // The claims in main.stet judge each movement alone, so it also has to be the only one in its
+    // change that takes that part. A change's rows have its start time, and an `xmin` that's no
+    // older than its transaction. As db_rules these would slow every booking and movement, and
+    // held_parts_stay_aboard already has the writers of one van's part take turns.
+    db.step(
       "fitting_waits_its_turn",
-      "movement",
       """
-        new.kind <> 'fit'
-        or (select on_hand from stock where van_id = new.from_van_id and part = new.part)
-          >= (select coalesce(sum(other.held), 0) from hold own, hold other
-            where own.job_id = new.job_id and own.van_id = new.from_van_id and own.part = new.part
-              and other.van_id = new.from_van_id and other.part = new.part
-              and (other.place, other.job_id) < (own.place, own.job_id))
+        create function check_fitting() returns trigger language plpgsql as $$
+          declare
+            remaining bigint := (select on_hand from stock
+              where van_id = new.from_van_id and part = new.part);
+          begin
+            if remaining >= (select coalesce(sum(held), 0) from hold
+              where van_id = new.from_van_id and part = new.part)
+            then return null; end if;
+
+            if remaining < (select sum(other.held) from hold own join hold other using (van_id, part)
+              where own.job_id = new.job_id and own.part = new.part
+                and (other.place, other.job_id) < (own.place, own.job_id))
+            then raise 'a fitting took a part from a visit that is ahead of its own'; end if;
+
+            if exists (select 1 from movement
+              where from_van_id = new.from_van_id and part = new.part and id <> new.id
+                and recorded_at = new.recorded_at and age(xmin) <= 0)
+            then raise 'one change took a part twice, and left the van short'; end if;
+            return null;
+          end $$;
+        create constraint trigger fitting_waits_its_turn after insert on movement
+          deferrable initially deferred
+          for each row when (new.kind = 'fit') execute function check_fitting()
         """,
     ),
   ]

@@ -29,7 +29,8 @@ import ./vans
 claim never uses access.new_movements except [ledger.record]
 
 // A part only leaves a van if the same transaction found it free, or aboard for the job that
-// it's fitted on. A count is let off, since it records what's already gone.
+// it's fitted on. A count is let off, since it records what's already gone. Each call is judged
+// alone, so it's the database's fitting_waits_its_turn that stops two from taking the same part.
 claim before ledger.record(_, _, transfer, parts) inside db.change {
   if transfer.from_van_id is some(van_id) and transfer.kind != :lost {
     any ledger.stock_of(_, id) returned aboard {
