@@ -94,7 +94,7 @@ The numbers in brackets are the rules in NOTES.md. The proofs are about calls th
 **Proved of the stock,** for any list of parts (src/stock.stet):
 - A load adds just what's listed, and an unload takes just that. A handoff adds to one van exactly what it takes from the other [3]. It and an unload are refused exactly when too few of some part are free [2].
 - A fitting is refused exactly when it asks for more of some part than its visit has aboard, plus what's free [2].
-- A fitting, an unload, a handoff or a part that's taken out leaves every other visit with all that it had aboard, wherever it stands in line [9].
+- A fitting, an unload or a handoff leaves every other visit on the van with all that it had aboard, wherever it stands in line [9]. So does taking one kind of part out of a job.
 - The shares of any line add up to the van's `held` less its `short` [10]. These proofs are given what's ahead of each visit. The order of the line, and the query that adds it up, are only tested.
 
 **Proved of the ranking,** for any vans, depots and history (src/ranking.stet and src/stops.stet):
@@ -113,7 +113,7 @@ The numbers in brackets are the rules in NOTES.md. The proofs are about calls th
 
 **Only tested:**
 - That the queries read the right stock, holds, vans and history, and that the routes save and show what was decided. Two plain models check that. One follows stock, jobs, visits, their lines and movements through generated days, and the other compares whole rankings at the edges of the radius and the detour.
-- What a removal or a count does to the stock and the holds.
+- What a whole removal or a count does to the stock and the holds.
 - Which places a replaced visit keeps, and that booking, moving or ending one job takes nothing from another's visit, even when requests race [9].
 - Distances, odds, which parts go on a list and its limit of five kinds, and which of two equal stops is chosen.
 - That each kind of movement is recorded once under a key, through restarts, races and faults [4].

@@ -195,6 +195,8 @@ pub fn Stock.give(edit self, parts: Kit) {
     }
   }
 
+  claim every part: Text { spares_others((old self).level(part), @level(part), Hold {}) }
+
   for part, quantity in parts {
     invariant every other: Text {
       if _rest.has(other) { @level(other) == (old self).level(other) }
@@ -221,6 +223,7 @@ pub fn Stock.hand_over(edit self, edit taker: Stock, parts: Kit) {
   }
 
   claim every part: Text { @level(part).short() == (old self).level(part).short() }
+  claim every part: Text { spares_others((old self).level(part), @level(part), Hold {}) }
 
   for part, quantity in parts {
     invariant every other: Text {
