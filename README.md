@@ -120,7 +120,7 @@ The numbers in brackets are the rules in NOTES.md. The proofs are about calls th
 - Who may call each route, and that no reply to a technician depends on another van's position, stock, holds or fitted parts [7]. Gaps in ids do show how many rows the others have added.
 - That a token ends when it's replaced or ended [8].
 - Requests that race, and that racing movements don't deadlock.
-- That a ranking of 300 vans and 100,000 past jobs is answered in time. That script and the races' need `psql`.
+- That a ranking of 300 vans and 100,000 past jobs is answered in time, and that weighing handoffs doesn't multiply its cost. That script reads Linux's `/proc`, and both it and the races' need `psql`.
 
 With 300 vans, 500,000 closed jobs and 2 million movements, a write took under 10 ms. With 300 vans in one city, each with some 250 kinds of part, a ranking took 0.4 s for a symptom with 5,000 past jobs. For one with 100,000 jobs in 52,000 combinations, it took 2.5 s, or 4 s at `limit=50`. That grows with the combinations times the nearby vans, and a request gets 504 after 30 s.
 

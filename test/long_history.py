@@ -4,9 +4,10 @@ are written straight to the database, since the routes would take minutes."""
 import itertools
 import json
 import random
+import statistics
 import time
 
-from service import must, run_sql, running
+from service import cpu_ticks, must, run_sql, running
 
 CHANCE = random.Random(1)
 VANS = range(1, 301)
@@ -44,25 +45,30 @@ def stock_vans(kit_of):
 
 
 def rank(symptom, **limits):
-    """Returns the reply, and how many seconds it took."""
     query = "".join(f"&{name}={value}" for name, value in limits.items())
-    start = time.monotonic()
-    reply = must("GET", f"/ranking?symptom={symptom}&latitude=51.5&longitude=0{query}")
-    return reply, time.monotonic() - start
+    return must("GET", f"/ranking?symptom={symptom}&latitude=51.5&longitude=0{query}")
 
 
 def check_longest_ranking():
     add_history("leak", 100_000)
     stock_vans(lambda _: draw_kit(500, 4))
-    reply, seconds = rank("leak", limit=50)
-    print(f"the longest ranking took {seconds:.1f} s")
+    start = time.monotonic()
+    reply = rank("leak", limit=50)
+    print(f"the longest ranking took {time.monotonic() - start:.1f} s")
     assert (reply["past_jobs"], reply["nearby_vans"], len(reply["vans"])) == (100_000, 300, 50)
     assert all(choice["handoff"]["score"] > choice["score"] for choice in reply["vans"])
 
 
-def check_cost_of_handoffs():
-    """However the vans are stocked, weighing some 200 givers for each van shouldn't take many times
-    as long as the rest of the ranking. That's a ratio, so it holds on a slow machine too."""
+def cost_of_ranking(server, symptom, **limits):
+    before = cpu_ticks(server)
+    rank(symptom, **limits)
+    return cpu_ticks(server) - before
+
+
+def check_cost_of_handoffs(server):
+    """However the vans are stocked, weighing some 200 givers for each van shouldn't cost many times
+    as much as the rest of the ranking. That's a ratio of CPU times, so it holds on a slow or busy
+    machine too. A machine's speed drifts, so each ranking is compared with the very next one."""
     add_history("noise", 20_000)
     standard = draw_kit(500, 4)
     fleets = {
@@ -74,17 +80,20 @@ def check_cost_of_handoffs():
     ratios = {}
     for fleet, kit_of in fleets.items():
         stock_vans(kit_of)
-        tries = ((rank("noise", limit=20)[1], rank("noise", limit=20, max_detour_m=0)[1]) for _ in range(2))
-        with_givers, without = map(min, zip(*tries))
-        ratios[fleet] = round(with_givers / without, 1)
+        tries = []
+        for _ in range(5):
+            with_givers = cost_of_ranking(server, "noise", limit=20)
+            without = cost_of_ranking(server, "noise", limit=20, max_detour_m=0)
+            tries.append(with_givers / without)
+        ratios[fleet] = round(statistics.median(tries), 1)
     print(ratios)
     assert max(ratios.values()) < 3, ratios
 
 
-with running():
+with running() as [server]:
     insert("part", "code, name", zip(PARTS, PARTS))
     insert("account", "name, role", ((van, "technician") for van in VANS))
     rows = ((van, van + 1, *draw_position(), "2027-01-01") for van in VANS)
     insert("van", "name, technician_id, latitude, longitude, located_at", rows)
-    check_cost_of_handoffs()
+    check_cost_of_handoffs(server)
     check_longest_ranking()

@@ -57,6 +57,13 @@ def wait_until_stalled():
     raise AssertionError("no request is waiting for a lock")
 
 
+def cpu_ticks(server):
+    """How long `server` has spent computing. Time that it spent waiting doesn't count."""
+    with open(f"/proc/{server.pid}/stat") as stat:
+        user, system = stat.read().rpartition(")")[2].split()[11:13]
+    return int(user) + int(system)
+
+
 def wait_until_up(copy):
     for _ in range(300):
         try:
@@ -77,7 +84,7 @@ def running(copies=1):
     try:
         for copy in range(copies):
             wait_until_up(copy)
-        yield
+        yield servers
     finally:
         for server in servers:
             server.terminate()
