@@ -4,7 +4,7 @@
 None.
 
 ## Rules that must always hold
-1. A van gets credit for a past job only if it has every part that job used, free and in full quantity.
+1. A van gets credit for a past job only if it has every part that job used, in full quantity: spare for its `score`, and free for its `free_score`.
 2. Parts held for a booked return visit never count as free. They aren't scored, offered, handed off, unloaded or fitted on a job that didn't book them.
 3. A handoff adds to one van exactly what it takes from the other.
 4. A van's stock is the sum of its recorded movements, and is never below zero. A movement is never changed or erased, and a retry under the same key within a day isn't recorded twice.
@@ -14,6 +14,9 @@ None.
 8. A token stops working once a manager is told that it's been replaced or ended. Only `ADMIN_TOKEN` signs in as the admin.
 9. Once a part is aboard for a visit, nothing that's done for another job takes it away. Only a count, or a change to that visit or its own job, can.
 10. For each part, a van's visits together have aboard just its `held` less its `short`.
+11. A part that's held, or expected for a van's own jobs, is never counted in its `score` or suggested as a handoff from it.
+12. An expectation is only a guess. It refuses no fitting, unload, handoff or booking, and doesn't show in the stock.
+13. A full van is never given another active job, even when dispatchers act at the same moment. Its limit refuses nothing else, and never takes a job from it.
 
 ## Other rules
 The owner has decided these:
@@ -36,7 +39,11 @@ And these were chosen here:
 - A suggestion reserves nothing, and each stands alone. Two vans may be pointed to the same part, and a van's depot stop and handoff are alternatives.
 - A tie that's left between vans, depots or givers goes to the one that was added first.
 - Of two sets of lacking parts that cost a van as many jobs, the one with fewer kinds of part is suggested first, and then the one that the commoner or later combination needs.
-- A van that's short of a part is told to pick up its shortfall too, since the first to arrive are held.
+- A suggestion that lists a part includes what the van lacks of it for its visits and its other jobs, since the first to arrive go to those.
+- A job whose visit is overdue is active, and so is one whose visit is exactly 12 hours ahead.
+- Giving a job its first van counts as moving it there.
+- A job expects nothing for as long as it has a visit, even one whose time has passed or whose parts have all been fitted.
+- `full_vans` counts every full van that's working and within the radius, whatever the ranking's `limit`.
 - A suggestion may list more than one request can move. It's then carried out in several.
 - Ids are counted across all vans, so a technician can tell from the gaps how many jobs and movements the others have had.
 - Parts that were fitted on a canceled job stay off the van. Take them out first, or correct the stock by a count.
