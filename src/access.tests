@@ -13,6 +13,7 @@ fn set_up_technician(name: Str) -> Customer {
   (van, spare) = (staff_van(name), staff_van("{name}-spare"))
   _ = open_depot(0.0, ["pump"])
   van.drive_to(0.01)
+  van.limit_to(100)
   id = van.take_job("leak")
   both = [("pump", 1), ("seal", 1)]
   _ = van.load([("pump", 99), ("seal", 99)])
@@ -48,6 +49,7 @@ fn set_up_technician(name: Str) -> Customer {
       "POST /vans",
       "PUT /vans/:id",
       "/vans/:id/counts",
+      "/vans/:id/limit",
       "POST /jobs",
       "/jobs/:id/van",
       "/jobs/:id/cancel",

@@ -260,5 +260,9 @@ pub Migrations is db.Schema {
           for each row when (new.kind = 'fit') execute function check_fitting()
         """,
     ),
+    db.step(
+      "add_van_limit",
+      "alter table van add column max_jobs integer check (max_jobs between 1 and 100)",
+    ),
   ]
 }

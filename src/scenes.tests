@@ -83,6 +83,11 @@ pub fn TestVan.drive_to(self, longitude: F64) {
   expect @client.put("{@path()}/position", body).status() == 204
 }
 
+pub fn TestVan.limit_to(self, max_jobs: Int?) {
+  body = "\{\"max_jobs\":{json.encode(max_jobs)}}"
+  expect admin().put("{@path()}/limit", body).status() == 204
+}
+
 pub fn open_depot(longitude: F64, parts: [Text]) -> Int {
   body = json.object().put("name", "Depot").put("latitude", 0).put("longitude", longitude)
   admin().post("/depots", body.put("parts", parts).finish()).int_at("id")

@@ -17,7 +17,11 @@ pub fn add_routes(edit router: http.Router<Text>) {
   router.change("PUT /vans/:id", replace_van)
   router.change("PUT /vans/:id/position", report_position)
   router.change("PUT /vans/:id/duty", set_duty)
+  router.change("PUT /vans/:id/limit", set_limit)
 }
+
+// A van is full once it has this many active jobs.
+pub type MaxJobs = Int where 1 <= it <= 100
 
 data Van is Row {
   id: Int,
@@ -27,6 +31,7 @@ data Van is Row {
   latitude: F64?,
   longitude: F64?,
   located_at: Moment?,
+  max_jobs: MaxJobs?,
 }
 
 Van is Json { writes_null = true }
@@ -101,4 +106,12 @@ data Duty is Json { on_duty: Bool }
 
 fn set_duty(caller: Employee, edit tx: Tx, id: Int, duty: Duty) {
   tx.must_change("update {access.vans(caller)} set on_duty = {duty.on_duty} where id = {id}")
+}
+
+// The field has to be sent, and null means no limit.
+data Limit is Json { max_jobs: MaxJobs?? }
+
+fn set_limit(office: Office, edit tx: Tx, id: Int, limit: Limit) {
+  max_jobs = error.check_field("max_jobs", limit.max_jobs, "is needed")
+  tx.must_change("update {access.managed_vans(office)} set max_jobs = {max_jobs} where id = {id}")
 }

@@ -50,3 +50,32 @@ test "a van's driver is a technician with no other van" {
     expect dee.client.post("/vans", spare).status() == 201
   })
 }
+
+test "a van has no limit until the office sets one, which outlasts a new name" {
+  with_server(() => {
+    ann = staff_van("ann")
+    expect ann.client.get(ann.path()).json_at("max_jobs") == "null"
+    ann.limit_to(100)
+    expect ann.client.get("/vans").int_at("items.0.max_jobs") == 100
+    expect ann.client.put("{ann.path()}/limit", `{"max_jobs":5}`).status() == 403
+    expect admin().put("/vans/99/limit", `{"max_jobs":5}`).status() == 404
+
+    expect admin().put(ann.path(), `{"name":"Renamed"}`).status() == 204
+    expect admin().get(ann.path()).int_at("max_jobs") == 100
+    ann.limit_to(none)
+    expect admin().get(ann.path()).json_at("max_jobs") == "null"
+  })
+}
+
+test "a limit is null or a whole number from 1 to 100, and can't be left out" {
+  with_server(() => {
+    ann = staff_van("ann")
+    ann.limit_to(1)
+    values = ["0", "101", "-1", "1.5", `"2"`, "true", "[2]"]
+    for body in values.map(value => "\{\"max_jobs\":{value}}") + ["\{}", "null", ""] {
+      expect admin().put("{ann.path()}/limit", body).status() == 400
+    }
+
+    expect admin().get(ann.path()).int_at("max_jobs") == 1
+  })
+}
