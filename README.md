@@ -42,6 +42,11 @@ It ranks the vans within the radius that are on duty and have a technician, by t
 
 `depot_stop` and `handoff` each name the depot or the giving van, within the detour, whose list of `parts` leaves the highest score. A tie goes to the shorter detour. To make a list, past jobs are grouped by exactly which parts the van lacks for them, and how many of each. The list covers the largest group that it can, and then others while it stays within five kinds of part. That choice is greedy, so another list might score much more.
 
+## A limit on jobs
+A van's *active* jobs are its open ones, except those whose return visit is more than 12 hours ahead. The office may give a van a `max_jobs`, and it's *full* while it has that many active jobs or more.
+
+Opening a job on a full van, or moving an active job to it, gets 409 `van_full` and changes nothing. Nothing else is refused, so a van can pass its limit when that's lowered, or when a visit is canceled or draws near. It keeps its jobs.
+
 ## Return visits
 On each van, the return visits stand in line for each part, in the order in which they booked it. Their dates don't matter. What's on hand goes down the line, and each visit gets up to what it has still to fit. `GET /jobs/:id/return-visit` shows that as `aboard`, beside each part's `booked` and `held`. A job may fit what it has aboard, plus what's free, and more gets 409 `not_free`. A booking is never refused for lack of parts.
 
@@ -82,7 +87,7 @@ Send `Authorization: Bearer TOKEN`. A technician reaches only their own van and 
 | `POST /jobs/:id/close` | all | Ends the job, and adds it to the history |
 | `GET /healthz` | no token | |
 
-A list has `items` and `next`, which is passed as `after` for the next page. A write that's sent again within a day under the same `Idempotency-Key` header isn't done twice. An error has `error`, and may have a `field` and a `code`: `unknown_part` (400), or `not_free`, `not_fitted`, `no_van`, `job_ended` or `admin_token` (409).
+A list has `items` and `next`, which is passed as `after` for the next page. A write that's sent again within a day under the same `Idempotency-Key` header isn't done twice. An error has `error`, and may have a `field` and a `code`: `unknown_part` (400), or `not_free`, `not_fitted`, `no_van`, `job_ended`, `van_full` or `admin_token` (409).
 
 ## How it's checked
 The numbers in brackets are the rules in NOTES.md. The proofs are about calls that return, and take the rows that a query gave as they are.

@@ -264,5 +264,9 @@ pub Migrations is db.Schema {
       "add_van_limit",
       "alter table van add column max_jobs integer check (max_jobs between 1 and 100)",
     ),
+    db.step(
+      "index_open_jobs",
+      "create index concurrently if not exists open_job_by_van on job (van_id) where status = 'open'",
+    ),
   ]
 }

@@ -13,6 +13,7 @@ import ./fields { Added, Code, Paging }
 import ./holds
 import ./places { Latitude, Longitude }
 import ./stock { Kit }
+import ./workloads
 
 pub fn add_routes(edit router: http.Router<Text>) {
   router.read("GET /jobs", list_jobs)
@@ -92,7 +93,11 @@ data Call is Json {
 
 fn open_job(office: Office, edit tx: Tx, call: Call) -> Created<Added> {
   catalog.check_symptom(edit tx, call.symptom)
-  if call.van_id is some(van_id) { check_van(edit tx, van_id) }
+  if call.van_id is some(van_id) {
+    check_van(edit tx, van_id)
+    workloads.check_room(edit tx, office, van_id)
+  }
+
   Created(row.required(tx.execute_one<Added>("""
     insert into {access.managed_jobs(office)} (symptom, latitude, longitude, note, van_id)
     values ({call.symptom}, {call.latitude}, {call.longitude}, {call.note}, {call.van_id})
@@ -104,8 +109,12 @@ data Assignment is Json { van_id: Int }
 
 fn assign(office: Office, edit tx: Tx, id: Int, assignment: Assignment) {
   rows = access.managed_jobs(office)
-  _ = find_open(edit tx, rows, id)
+  job = find_open(edit tx, rows, id)
   check_van(edit tx, assignment.van_id)
+  if job.van_id != assignment.van_id and workloads.is_active(edit tx, office, id) {
+    workloads.check_room(edit tx, office, assignment.van_id)
+  }
+
   tx.must_change("update {rows} set van_id = {assignment.van_id} where id = {id}")
 }
 

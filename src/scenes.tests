@@ -93,11 +93,13 @@ pub fn open_depot(longitude: F64, parts: [Text]) -> Int {
   admin().post("/depots", body.put("parts", parts).finish()).int_at("id")
 }
 
-// Opens a job for this van, and returns its id.
-pub fn TestVan.take_job(self, symptom: Str) -> Int {
+pub fn TestVan.offer_job(self, symptom: Str) -> Reply {
   body = json.object().put("symptom", symptom).put("latitude", 0).put("longitude", 0)
-  admin().post("/jobs", body.put("van_id", @id).finish()).int_at("id")
+  admin().post("/jobs", body.put("van_id", @id).finish())
 }
+
+// Opens a job for this van, and returns its id.
+pub fn TestVan.take_job(self, symptom: Str) -> Int { @offer_job(symptom).int_at("id") }
 
 pub fn assign_job(job_id: Int, van_id: Int) -> Reply {
   admin().put("/jobs/{job_id}/van", json.object().put("van_id", van_id).finish())
@@ -115,6 +117,11 @@ pub fn TestVan.close(self, job_id: Int) -> Reply { @client.post("/jobs/{job_id}/
 
 pub fn TestVan.book(self, job_id: Int, parts: [(Str, Int)], day: Str = "2027-03-04") -> Reply {
   body = json.object().put("at", "{day}T09:00:00Z").put("parts", kit(parts)).finish()
+  @client.put("/jobs/{job_id}/return-visit", body)
+}
+
+pub fn TestVan.book_in(self, job_id: Int, parts: [(Str, Int)], delay: Duration) -> Reply {
+  body = json.object().put("at", "{Clock.now() + delay}").put("parts", kit(parts)).finish()
   @client.put("/jobs/{job_id}/return-visit", body)
 }
 

@@ -67,6 +67,10 @@ pub fn check_reach(edit tx: Tx, caller: Employee, id: Int) {
   _ = error.found(tx.one<Int>("select id from {access.vans(caller)} where id = {id}"))
 }
 
+pub fn limit_of(edit tx: Tx, office: Office, id: Int) -> MaxJobs? {
+  error.found(tx.find<Van>(access.managed_vans(office), id)).max_jobs
+}
+
 data Details is Json { name: Name, technician_id: Int? = none }
 
 fn add_van(office: Office, edit tx: Tx, new: Details) -> Created<Added> {

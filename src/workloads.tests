@@ -1,0 +1,107 @@
+import keys
+import tasks
+import server/scenarios { Reply, move_clock }
+import ./scenes { TestVan, admin, assign_job, staff_van, test_keys, with_catalog }
+
+with scenarios
+with Keys, keys.KeyChecks = test_keys()
+
+const next_month: Str = "2027-04-01"
+
+fn is_van_full(reply: Reply) -> Bool {
+  reply.status() == 409 and reply.text_at("code") == "van_full"
+}
+
+fn jobs_on(van: TestVan) -> Int { van.client.get("/jobs?status=open").int_at("items.size") }
+
+test "a full van is given no new job, until one of its own ends or its limit is lifted" {
+  relief = each("close", "cancel", "move", "raise", "lift")
+  with_catalog(() => {
+    (ann, bo) = (staff_van("ann"), staff_van("bo"))
+    ann.limit_to(1)
+    id = ann.take_job("leak")
+    expect is_van_full(ann.offer_job("noise")) and admin().get("/jobs").int_at("items.size") == 1
+    expect assign_job(id, ann.id).status() == 204
+
+    match relief {
+      "move" => expect assign_job(id, bo.id).status() == 204
+      "raise" => ann.limit_to(2)
+      "lift" => ann.limit_to(none)
+      else => expect admin().post("/jobs/{id}/{relief}", "").status() == 204
+    }
+
+    expect ann.offer_job("noise").status() == 201
+  })
+}
+
+test "a job that has no van yet can't be given to a full one" {
+  with_catalog(() => {
+    ann = staff_van("ann")
+    ann.limit_to(1)
+    _ = ann.take_job("leak")
+    id = admin().post("/jobs", `{"symptom":"leak","latitude":0,"longitude":0}`).int_at("id")
+    expect is_van_full(assign_job(id, ann.id))
+    expect admin().get("/jobs/{id}").json_at("van_id") == "null"
+  })
+}
+
+test "a full van takes a job whose visit is far off, and keeps it when that's canceled" {
+  with_catalog(() => {
+    (ann, bo) = (staff_van("ann"), staff_van("bo"))
+    (_, moved) = (ann.take_job("leak"), bo.take_job("leak"))
+    ann.limit_to(1)
+    expect is_van_full(assign_job(moved, ann.id)) and jobs_on(bo) == 1
+
+    _ = bo.book(moved, [("seal", 1)], next_month)
+    expect assign_job(moved, ann.id).status() == 204
+    expect ann.client.delete("/jobs/{moved}/return-visit").status() == 204 and jobs_on(ann) == 2
+  })
+}
+
+test "a job is active from 12 hours before its visit, however overdue that gets" {
+  with_catalog(() => {
+    (ann, bo) = (staff_van("ann"), staff_van("bo"))
+    (booked, other) = (ann.take_job("leak"), bo.take_job("leak"))
+    ann.limit_to(1)
+    _ = ann.book_in(booked, [("seal", 1)], 12h + 1m)
+    for van in [ann, bo] { expect assign_job(other, van.id).status() == 204 }
+
+    for later in [1m, 1000h] {
+      move_clock(later)
+      expect is_van_full(assign_job(other, ann.id))
+    }
+  })
+}
+
+test "a van that's past its limit keeps its jobs, and works on them as before" {
+  with_catalog(() => {
+    (ann, pump) = (staff_van("ann"), [("pump", 1)])
+    ids = List.filled_by(3, _ => ann.take_job("leak"))
+    ann.limit_to(1)
+    expect jobs_on(ann) == 3 and assign_job(ids[0], ann.id).status() == 204
+
+    expect ann.load(pump).status() == 201 and ann.book(ids[0], pump, next_month).status() == 204
+    expect ann.book_in(ids[0], pump, 1h).status() == 204 and ann.fit(ids[0], pump).status() == 201
+    expect ann.take_out(ids[0], pump).status() == 201 and ann.close(ids[0]).status() == 204
+    expect is_van_full(ann.offer_job("leak"))
+  })
+}
+
+test "of ten requests at once to open or move a job, a van takes just as many as its limit" {
+  set_time_limit(10m)
+  with_catalog(() => {
+    (ann, bo) = (staff_van("ann"), staff_van("bo"))
+    ids = List.filled_by(5, _ => bo.take_job("leak"))
+    ann.limit_to(3)
+    replies = simulate(only: [], () => {
+      tasks.map_index(10, i => if i % 2 == 0 {
+        ann.offer_job("leak")
+      } else {
+        assign_job(ids[i / 2], ann.id)
+      })
+    })
+
+    expect replies.count(reply => reply.status() is 201 | 204) == 3
+    expect replies.count(is_van_full) == 7 and jobs_on(ann) == 3
+  })
+}
