@@ -42,6 +42,7 @@ And these were chosen here:
 - A suggestion that lists a part includes what the van lacks of it for its visits and its other jobs, since the first to arrive go to those.
 - A job whose visit is overdue is active, and so is one whose visit is exactly 12 hours ahead.
 - Giving a job its first van counts as moving it there.
+- A job that's given to a van just as its limit is lowered, or as one of its visits is canceled, may count as having come first.
 - A job expects nothing for as long as it has a visit, even one whose time has passed or whose parts have all been fitted.
 - `full_vans` counts every full van that's working and within the radius, whatever the ranking's `limit`.
 - A suggestion may list more than one request can move. It's then carried out in several.

@@ -268,5 +268,28 @@ pub Migrations is db.Schema {
       "index_open_jobs",
       "create index concurrently if not exists open_job_by_van on job (van_id) where status = 'open'",
     ),
+    // An active job may not take its new van past its limit. As db_rules this would also slow the
+    // writes that give a van no job, and those for a van that has no limit.
+    db.step(
+      "full_van_gets_no_job",
+      """
+        create function check_room() returns trigger language plpgsql as $$
+          declare
+            most integer := (select max_jobs from van where id = new.van_id);
+          begin
+            if most is null then return null; end if;
+
+            if (select count(*) > most and bool_or(id = new.id) from job
+              where van_id = new.van_id and status = 'open' and not exists (select 1 from return_visit
+                where job_id = job.id and at > now() + interval '12 hours'))
+            then raise 'a full van was given an active job'; end if;
+            return null;
+          end $$;
+        create trigger job_is_opened after insert on job
+          for each row execute function check_room();
+        create trigger job_changes_vans after update on job
+          for each row when (new.van_id is distinct from old.van_id) execute function check_room()
+        """,
+    ),
   ]
 }

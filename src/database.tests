@@ -193,6 +193,33 @@ test "the database refuses a handoff that lacks either van" {
   })
 }
 
+test "the database gives a full van no active job, and refuses nothing else for it" {
+  with_catalog(() => {
+    (ann, bo) = (staff_van("ann"), staff_van("bo"))
+    (near, far) = (bo.take_job("leak"), bo.take_job("leak"))
+    _ = bo.book_in(near, [("pump", 1)], 12h)
+    _ = bo.book_in(far, [("pump", 1)], 12h + 1m)
+    ann.limit_to(1)
+
+    opening: sql.Statement = db.unchecked("""
+      insert into job (symptom, latitude, longitude, note, van_id) values ('leak', 0, 0, '', 1)
+      """)
+    expect not is_refused(opening)
+    expect is_refused(opening)
+    expect is_refused(db.unchecked("update job set van_id = 1 where id = {near}"))
+    expect not is_refused(db.unchecked("update job set van_id = 1 where id = {far}"))
+    expect not is_refused(db.unchecked("delete from return_visit"))
+    expect not is_refused(db.unchecked("update job set van_id = 1 where van_id = 1"))
+  })
+}
+
+test "a van from before there were limits has none" {
+  steps = Migrations.steps[..25]  // Those before add_van_limit.
+  test_db.run(main.main, steps, inserts: ["insert into van (name) values ('Van')"], () => {
+    expect scenes.admin().get("/vans/1").json_at("max_jobs") == "null"
+  })
+}
+
 test "the database ends a token that the admin was given, and stores no other for it" {
   steps = Migrations.steps[..22]  // Those before admin_has_no_stored_token.
   given: [Sql] = ["update account set token_hash = sha256('token') where id = 1"]

@@ -109,6 +109,41 @@ def overtake_a_slow_request():
             assert (stalled.result()[0], aboard()) == (expected, 1), (rival, stalled.result())
 
 
+def race_for_room():
+    """Ten requests race for each van's three places. Half open a job, and half move one."""
+    other = add_van("unlimited")
+    vans = [add_van(f"limited {n}") for n in range(20)]
+    requests = []
+    for van in vans:
+        must("PUT", f"/vans/{van}/limit", {"max_jobs": 3})
+        for _ in range(5):
+            requests.append(("POST", "/jobs", {"symptom": "leak", "latitude": 0, "longitude": 0, "van_id": van}))
+            requests.append(("PUT", f"/jobs/{open_job(other)}/van", {"van_id": van}))
+
+    with ThreadPoolExecutor(10) as pool:
+        replies = list(pool.map(lambda n: call(*requests[n], copy=n // 2 % 2), range(len(requests))))
+    outcomes = Counter("taken" if status < 300 else (status, reply.get("code")) for status, reply in replies)
+    assert outcomes == {"taken": 3 * len(vans), (409, "van_full"): 7 * len(vans)}, outcomes
+    for van in vans:
+        assert len(must("GET", f"/jobs?van_id={van}")["items"]) == 3
+
+
+def fill_a_van_during_a_slow_move():
+    """The move has found room, or no limit at all, and is stalled while another job fills the van."""
+    for limit_at_first in [1, None]:
+        van, slow = add_van("filling"), open_job(None)
+        must("PUT", f"/vans/{van}/limit", {"max_jobs": limit_at_first})
+        with ThreadPoolExecutor(1) as pool:
+            with locking(f"job where id = {slow}"):
+                stalled = pool.submit(call, "PUT", f"/jobs/{slow}/van", {"van_id": van}, copy=1)
+                wait_until_stalled()
+                if limit_at_first is None:
+                    must("PUT", f"/vans/{van}/limit", {"max_jobs": 1})
+                open_job(van)
+            status, reply = stalled.result()
+            assert status == 409 and reply["code"] == "van_full", (limit_at_first, status, reply)
+
+
 def send_largest_requests():
     """A body holds 64 KiB, which is about 5,000 parts with short codes."""
     codes = [f"{n:x}" for n in range(5000)]
@@ -149,6 +184,8 @@ with running(copies=2):
     race_handoffs()
     race_every_movement()
     overtake_a_slow_request()
+    race_for_room()
+    fill_a_van_during_a_slow_move()
     send_largest_requests()
 
 # Postgres takes a second to notice a deadlock, and other writes pile up behind it. A connection has
