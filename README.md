@@ -68,6 +68,7 @@ Send `Authorization: Bearer TOKEN`. A technician reaches only their own van and 
 | `GET /accounts` | office | |
 | `POST /vans`, `PUT /vans/:id` | office | `name`, [`technician_id`]. A `PUT` without one takes the technician off the van |
 | `PUT /vans/:id/limit` | office | `max_jobs`, from 1 to 100, or null for no limit. The van shows it, and `PUT /vans/:id` leaves it alone |
+| `GET /vans/:id/workload` | office | `active_jobs`, each open job's `id` and what it `expects`, and the parts `to_load` |
 | `POST /vans/:id/counts` | office | `parts` as they were counted, which may be 0 |
 | `POST /jobs` | office | `symptom`, `latitude`, `longitude`, [`note`, `van_id`] |
 | `PUT /jobs/:id/van` | office | `van_id` |

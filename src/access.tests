@@ -50,6 +50,7 @@ fn set_up_technician(name: Str) -> Customer {
       "PUT /vans/:id",
       "/vans/:id/counts",
       "/vans/:id/limit",
+      "/vans/:id/workload",
       "POST /jobs",
       "/jobs/:id/van",
       "/jobs/:id/cancel",

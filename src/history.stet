@@ -30,6 +30,26 @@ pub fn of_symptom(edit tx: Tx, office: Office, symptom: Str) -> List<Combination
     .map(tally => Combination { parts: tally.parts.value, jobs: tally.jobs })
 }
 
+data Usual is Row { symptom: Text, parts: json.AsText<Kit> }
+
+// Each symptom's commonest combination that has any parts. A symptom is left out if it has no
+// closed jobs, or more than half of them used no parts.
+pub fn usual_parts(edit tx: Tx, office: Office, symptoms: [Text]) -> Map<Text, Frozen<Kit>> {
+  rows = tx.all<Usual>("""
+    with tally as (
+      select symptom, parts, parts <> '\{}' as has_parts, count(*) as jobs, max(id) as latest_job_id
+      from {access.managed_jobs(office)}
+      where symptom = any({symptoms}) and status = 'closed' group by symptom, parts)
+    select distinct on (symptom) symptom, parts from tally
+    where has_parts and symptom in (
+      select symptom from tally group by symptom
+      having 2 * sum(jobs) filter (where has_parts) >= sum(jobs))
+    order by symptom, jobs desc, latest_job_id desc
+    """)
+
+  Map.of(rows, row => (row.symptom, Frozen.of(row.parts.value)))
+}
+
 fn list_combinations(office: Office, edit tx: Tx, code: Code, paging: Paging) -> Page<Tally> {
   if not catalog.has_symptom(edit tx, code) { fail error.not_found() }
   tx.page<Tally>(tallies(office, code), "jobs desc, latest_job_id desc", paging.page())

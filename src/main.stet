@@ -23,6 +23,7 @@ import ./repairs
 import ./return_visits
 import ./stock
 import ./vans
+import ./workloads
 
 // These claims cover every route, including any that's added later. Only `ledger.record` writes a
 // movement, and the database doesn't let a van's stock change without one.
@@ -73,6 +74,7 @@ fn add_routes(edit router: http.Router<Text>) {
   repairs.add_routes(edit router)
   return_visits.add_routes(edit router)
   history.add_routes(edit router)
+  workloads.add_routes(edit router)
   ranking.add_routes(edit router)
   router.health("/healthz", () => true)
 }

@@ -88,6 +88,8 @@ pub fn TestVan.limit_to(self, max_jobs: Int?) {
   expect admin().put("{@path()}/limit", body).status() == 204
 }
 
+pub fn TestVan.workload(self) -> Reply { admin().get("{@path()}/workload") }
+
 pub fn open_depot(longitude: F64, parts: [Text]) -> Int {
   body = json.object().put("name", "Depot").put("latitude", 0).put("longitude", longitude)
   admin().post("/depots", body.put("parts", parts).finish()).int_at("id")

@@ -165,6 +165,22 @@ pub fn Stock.level(self, part: Str) -> Level { @levels.get(part) else Level {} }
 // The part's level, to change in place.
 pub fn Stock.entry(edit self, part: Str) -> edit Level { @levels.get_or_insert(part, Level {}) }
 
+// Counts `parts` as held too, so that what's left free is spare. That's for advice alone, and no
+// movement is judged by it.
+pub fn Stock.set_aside(edit self, parts: Kit) {
+  for part, quantity in parts { @entry(part).held += quantity }
+}
+
+// What it would have to load to be short of nothing.
+pub fn Stock.shortfall(self) -> Kit {
+  var lacked: Kit = Map()
+  for part, level in @levels {
+    if level.short() > 0 { lacked[part] = level.short() }
+  }
+
+  lacked
+}
+
 // ## Whole lists of parts
 // A refusal leaves the list half done, so the caller mustn't save anything after one.
 

@@ -1,22 +1,86 @@
-// The open jobs that a van already has, and whether it has room for another.
+// The open jobs that a van already has, the parts that they're expected to use, and whether it has
+// room for another.
 import error
+import json { Json }
 import sql { Row }
 import server/db { Tx }
+import server/http
 import server/row
+import server/verbs { Verbs }
 import ./access { Office }
-import ./vans { MaxJobs }
+import ./history
+import ./ledger
+import ./stock { Kit, Stock }
+import ./vans
 
-// A job isn't active while its return visit is further ahead than this.
+pub fn add_routes(edit router: http.Router<Text>) {
+  router.query("GET /vans/:id/workload", show_workload)
+}
+
+// The jobs of one symptom share their `expects`.
+pub data OpenJob { id: Int, is_active: Bool, expects: Frozen<Kit> }
+
+// One van's open jobs, by id.
+pub data Workload { jobs: List<OpenJob> = [] }
+
+pub fn Workload.active_jobs(self) -> Int { @jobs.count(job => job.is_active) }
+
+// The van's stock, as if all that its jobs expect were held. Its free parts are the spare ones.
+pub fn Workload.set_aside_from(self, take stock: Stock) -> Stock {
+  var spare = stock
+  for job in @jobs { spare.set_aside(job.expects.value) }
+
+  spare
+}
+
+// A job isn't active while its return visit is further ahead than this. The database's check_room
+// has the same time.
 const active_within = 12h
 
-data OpenJobRow is Row { id: Int, van_id: Int?, is_active: Bool }
+// A job is unstarted while it has no return visit and no part fitted.
+data OpenJobRow is Row { id: Int, van_id: Int, symptom: Text, is_active: Bool, is_unstarted: Bool }
 
 fn open_jobs(office: Office) -> sql.Rows<OpenJobRow> {
   """
-    select id, van_id, coalesce(at <= now() + {active_within}, true) as is_active
+    select id, van_id, symptom, coalesce(at <= now() + {active_within}, true) as is_active,
+      at is null and parts = '\{}' as is_unstarted
     from {access.managed_jobs(office)} left join {access.return_visits()} on job_id = id
     where status = 'open'
     """
+}
+
+// A van is left out if it has no open jobs.
+pub fn of_vans(edit tx: Tx, office: Office, van_ids: [Int]) -> Map<Int, Workload> {
+  rows = tx.all<OpenJobRow>(
+    "select * from {open_jobs(office)} where van_id = any({van_ids}) order by id"
+  )
+  symptoms = Set.of(rows.filter(job => job.is_unstarted).map(job => job.symptom))
+  usual = history.usual_parts(edit tx, office, symptoms.keys())
+
+  nothing: Frozen<Kit> = Frozen.of(Map())
+  var workloads = Map<Int, Workload>()
+  for job in rows {
+    expects = if job.is_unstarted { usual.get(job.symptom) else nothing } else { nothing }
+    edit workload = workloads.get_or_insert(job.van_id, Workload {})
+    workload.jobs.push(OpenJob { id: job.id, is_active: job.is_active, expects })
+  }
+
+  workloads
+}
+
+data JobView is Json { id: Int, expects: Frozen<Kit> }
+data WorkloadView is Json { active_jobs: Int, jobs: List<JobView>, to_load: Kit }
+
+fn show_workload(office: Office, edit tx: Tx, id: Int) -> WorkloadView {
+  if not access.van_exists(edit tx, id) { fail error.not_found() }
+
+  workload = of_vans(edit tx, office, [id]).get(id) else Workload {}
+  to_load = workload.set_aside_from(ledger.stock_of(edit tx, id)).shortfall()
+  WorkloadView {
+    active_jobs: workload.active_jobs(),
+    jobs: workload.jobs.map(job => JobView { id: job.id, expects: job.expects }),
+    to_load: Map.of_pairs(to_load.map((part, quantity) => (part, quantity)).sorted()),
+  }
 }
 
 pub fn is_active(edit tx: Tx, office: Office, job_id: Int) -> Bool {

@@ -105,3 +105,95 @@ test "of ten requests at once to open or move a job, a van takes just as many as
     expect replies.count(is_van_full) == 7 and jobs_on(ann) == 3
   })
 }
+
+fn first_expects(van: TestVan) -> Text { van.workload().json_at("jobs.0.expects") }
+
+test "only the office sees a van's workload" {
+  with_catalog(() => {
+    ann = staff_van("ann")
+    expect ann.workload().body == `{"active_jobs":0,"jobs":[],"to_load":{}}`
+    expect ann.client.get("{ann.path()}/workload").status() == 403
+    expect admin().get("/vans/99/workload").status() == 404
+  })
+}
+
+test "a job expects its symptom's commonest parts, unless more than half of its jobs used none" {
+  with_catalog(() => {
+    (ann, bo) = (staff_van("ann"), staff_van("bo"))
+    _ = ann.take_job("noise")
+    for _ in 0..3 { bo.repair("leak", [("seal", 1)]) }
+
+    // A canceled job isn't history, whatever it had fitted.
+    canceled = bo.take_job("noise")
+    expect bo.load([("belt", 1)]).status() == 201
+      and bo.fit(canceled, [("belt", 1)]).status() == 201
+    _ = admin().post("/jobs/{canceled}/cancel", "")
+    expect first_expects(ann) == "\{}"
+
+    closings: List<(List<(Str, Int)>, Str)> = [
+      ([], `{}`),
+      ([("belt", 2)], `{"belt":2}`),
+      ([], `{}`),
+      ([("pump", 1), ("seal", 1)], `{"pump":1,"seal":1}`),  // The later wins a tie.
+      ([("belt", 2)], `{"belt":2}`),
+      ([("belt", 1)], `{"belt":2}`),
+    ]
+    for (used, expected) in closings {
+      bo.repair("noise", used)
+      expect first_expects(ann) == expected
+    }
+  })
+}
+
+test "a tie goes to the highest job id, and not to the job that was closed last" {
+  with_catalog(() => {
+    (ann, bo) = (staff_van("ann"), staff_van("bo"))
+    (_, early) = (ann.take_job("leak"), bo.take_job("leak"))
+    bo.repair("leak", [("pump", 1)])
+    expect bo.load([("seal", 1)]).status() == 201 and bo.fit(early, [("seal", 1)]).status() == 201
+    expect bo.close(early).status() == 204 and first_expects(ann) == `{"pump":1}`
+  })
+}
+
+test "a job expects nothing while it has a part fitted or a visit, even one that holds no more" {
+  with_catalog(() => {
+    (ann, seal) = (staff_van("ann"), [("seal", 1)])
+    ann.repair("leak", [("pump", 1)])
+    id = ann.take_job("leak")
+    _ = ann.load(seal)
+    expect ann.fit(id, seal).status() == 201 and first_expects(ann) == "\{}"
+    expect ann.take_out(id, seal).status() == 201 and first_expects(ann) == `{"pump":1}`
+    expect ann.book_in(id, seal, -1h).status() == 204 and first_expects(ann) == "\{}"
+    expect ann.fit(id, seal).status() == 201 and first_expects(ann) == "\{}"
+  })
+}
+
+test "a van is told to load what's held and expected, less what it has" {
+  with_catalog(() => {
+    ann = staff_van("ann")
+    ann.repair("leak", [("belt", 2), ("pump", 1)])
+    ids = List.filled_by(3, _ => ann.take_job("leak"))
+    _ = ann.book(ids[0], [("pump", 2), ("seal", 1)], next_month)
+    _ = ann.load([("pump", 1)])
+    expect ann.workload().body
+      == `{"active_jobs":2,"jobs":[{"id":2,"expects":{}},{"id":3,"expects":{"belt":2,"pump":1}},`
+        + `{"id":4,"expects":{"belt":2,"pump":1}}],"to_load":{"belt":4,"pump":3,"seal":1}}`
+
+    _ = ann.load([("belt", 4), ("pump", 9), ("seal", 1)])
+    expect ann.workload().json_at("to_load") == "\{}"
+  })
+}
+
+test "an expected part is still free to unload, hand off, book or fit on another job" {
+  with_catalog(() => {
+    (ann, bo, pump) = (staff_van("ann"), staff_van("bo"), [("pump", 1)])
+    ann.repair("leak", [("pump", 4)])
+    (_, booked, fitted) = (ann.take_job("leak"), ann.take_job("noise"), ann.take_job("noise"))
+    _ = ann.load([("pump", 4)])
+    expect ann.stock() == `{"pump":{"on_hand":4,"held":0,"free":4,"short":0}}`
+
+    expect ann.unload(pump).status() == 201 and ann.hand(bo.id, pump).status() == 201
+    expect ann.book(booked, pump).status() == 204 and ann.fit(fitted, pump).status() == 201
+    expect ann.client.get("/jobs/{booked}/return-visit").int_at("parts.pump.aboard") == 1
+  })
+}
