@@ -38,7 +38,7 @@ The van has used its only pump, so it's sent by way of the depot:
 ## The ranking
 `GET /ranking` takes `symptom`, `latitude` and `longitude`. It may also have `radius_m` (30,000), `max_detour_m` (15,000) and `limit` (10, and at most 50). Distances are meters in a straight line.
 
-It ranks the vans within the radius that are on duty and have a technician, by their score now and then by distance. `odds` is the score over `past_jobs`, or null if the symptom has no history.
+It ranks the vans within the radius that are on duty, have a technician and aren't full, by their score now and then by distance. `nearby_vans` counts those, and `full_vans` counts the ones that were left out only for being full, which may still give parts. Each entry shows the van's `active_jobs`. `odds` is the score over `past_jobs`, or null if the symptom has no history.
 
 `depot_stop` and `handoff` each name the depot or the giving van, within the detour, whose list of `parts` leaves the highest score. A tie goes to the shorter detour. To make a list, past jobs are grouped by exactly which parts the van lacks for them, and how many of each. The list covers the largest group that it can, and then others while it stays within five kinds of part. That choice is greedy, so another list might score much more.
 

@@ -14,6 +14,7 @@ import ./scores { Candidate, Combination, Standing }
 import ./stock { Kit, Stock }
 import ./stops { Source, Stop, Trip }
 import ./vans { WorkingVan }
+import ./workloads { Workload }
 
 // The time limit is the usual one. But a route that doesn't set its own is also stopped after 10 s
 // of CPU time, which a long history can need.
@@ -46,6 +47,7 @@ data Choice {
   technician_id: Int,
   distance_m: Int,
   located_at: Moment,
+  active_jobs: Int,
   score: Int,
   odds: F64?,
   depot_stop: Suggestion?,
@@ -54,7 +56,8 @@ data Choice {
 
 Choice is Json { writes_null = true }
 
-data Ranking is Json { past_jobs: Int, nearby_vans: Int, vans: List<Choice> }
+// `full_vans` would be among the `nearby_vans` if they had room.
+data Ranking is Json { past_jobs: Int, nearby_vans: Int, full_vans: Int, vans: List<Choice> }
 
 // All is read at one moment, so a part that's being handed over is on just one van. The work is
 // done once the connection is given back.
@@ -63,12 +66,13 @@ fn rank_vans(office: Office, request: http.Request, call: Call) -> Ranking {
   request.compute(() => rank(facts, call))
 }
 
-// `stocks` are by van id, and only have the parts that `history` has used.
+// The Maps are by van id. `stocks` only have the parts that `history` has used.
 data Facts {
   history: List<Combination>,
   depots: List<Source>,
   vans: List<WorkingVan>,
   stocks: Map<Int, Stock>,
+  workloads: Map<Int, Workload>,
 }
 
 // Reads no more than a ranking needs. The lemmas `stops.reach_is_bounded` and
@@ -99,6 +103,12 @@ fn read_facts(edit tx: Tx, office: Office, call: Call) -> Facts {
     }
   }
 
+  claim if succeeds {
+    any workloads.of_vans(_, _, ids) returned work {
+      identical(result.workloads, work) and every van in result.vans { ids.has(van.id) }
+    }
+  }
+
   catalog.check_symptom(edit tx, call.symptom)
   past = history.of_symptom(edit tx, office, call.symptom)
   sites = depots.sources(edit tx)
@@ -106,11 +116,18 @@ fn read_facts(edit tx: Tx, office: Office, call: Call) -> Facts {
   // A van that's too far away to be sent may still be near enough to hand parts over.
   reach = call.radius_m + call.max_detour_m
   near = vans.working(edit tx, office).filter(van => call.meters_from(van) <= reach)
-  stocks = ledger.stocks_of(edit tx, near.map(van => van.id), scores.ever_needed(past))
-  Facts { history: past, depots: sites, vans: near, stocks }
+  ids = near.map(van => van.id)
+  stocks = ledger.stocks_of(edit tx, ids, scores.ever_needed(past))
+  work = workloads.of_vans(edit tx, office, ids)
+  Facts { history: past, depots: sites, vans: near, stocks, workloads: work }
 }
 
 fn Facts.stock_of(self, van: WorkingVan) -> Stock { @stocks.get(van.id) else Stock {} }
+fn Facts.workload_of(self, van: WorkingVan) -> Workload { @workloads.get(van.id) else Workload {} }
+
+fn Facts.is_full(self, van: WorkingVan) -> Bool {
+  van.max_jobs is some(max_jobs) and @workload_of(van).active_jobs() >= max_jobs
+}
 
 // Each van, as a place to pick parts up.
 fn Facts.givers(self) -> List<Source> {
@@ -161,6 +178,7 @@ spec fn Choice.describes(self, van: WorkingVan, facts: Facts, call: Call) -> Boo
     and @technician_id == van.technician_id
     and @located_at == van.located_at
     and @distance_m == call.meters_from(van)
+    and @active_jobs == facts.workload_of(van).jobs.count(job => job.is_active)
     and @score == scores.jobs_credited(facts.stock_of(van), facts.history)
 }
 
@@ -186,11 +204,15 @@ spec fn Choice.is_no_worse(self, score: Int, distance: Int) -> Bool {
 
 fn rank(facts: Facts, call: Call) -> Ranking {
   claim result.past_jobs == facts.history.sum(past => past.jobs)
-  claim result.nearby_vans == facts.vans.count(van => call.meters_from(van) <= call.radius_m)
+  claim result.nearby_vans
+    == facts.vans.count(van => call.meters_from(van) <= call.radius_m and not facts.is_full(van))
+  claim result.nearby_vans + result.full_vans
+    == facts.vans.count(van => call.meters_from(van) <= call.radius_m)
   claim result.vans.size == min(result.nearby_vans, call.limit)
   claim every choice in result.vans {
     choice.distance_m <= call.radius_m and any van in facts.vans {
       choice.describes(van, facts, call)
+        and (if van.max_jobs is some(max_jobs) { choice.active_jobs < max_jobs })
         and choice.advises(van, facts, facts.givers(), call, result.past_jobs)
     }
   }
@@ -212,7 +234,7 @@ fn rank(facts: Facts, call: Call) -> Ranking {
 
   // The limit never cuts off a better van than one that's shown.
   claim every van in facts.vans {
-    if call.meters_from(van) <= call.radius_m {
+    if call.meters_from(van) <= call.radius_m and not facts.is_full(van) {
       (any choice in result.vans { choice.van_id == van.id })
         or (result.vans.size == call.limit and every choice in result.vans {
           choice.is_no_worse(
@@ -224,13 +246,18 @@ fn rank(facts: Facts, call: Call) -> Ranking {
   }
 
   past_jobs = facts.history.sum(past => past.jobs)
-  candidates =
-    facts.vans.map(van => Candidate { distance: call.meters_from(van), stock: facts.stock_of(van) })
+  candidates = facts.vans.map(van => Candidate {
+    distance: call.meters_from(van),
+    stock: facts.stock_of(van),
+    is_full: facts.is_full(van),
+  })
+
+  full_vans = candidates.count(van => van.distance <= call.radius_m and van.is_full)
   standings = scores.rank(candidates, facts.history, call.radius_m)
   givers = facts.givers()
   choices = standings.first_items(call.limit)
     .map(standing => choose(facts, givers, call, standing, past_jobs))
-  Ranking { past_jobs, nearby_vans: standings.size, vans: choices }
+  Ranking { past_jobs, nearby_vans: standings.size, full_vans, vans: choices }
 }
 
 fn choose(
@@ -251,6 +278,7 @@ fn choose(
     technician_id: van.technician_id,
     distance_m: standing.distance,
     located_at: van.located_at,
+    active_jobs: facts.workload_of(van).active_jobs(),
     score: standing.score,
     odds: odds(standing.score, past_jobs),
     depot_stop: depot_stop.map(stop => suggest(stop, past_jobs)),

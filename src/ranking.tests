@@ -1,6 +1,6 @@
 import keys
 import tasks
-import server/scenarios { Reply }
+import server/scenarios { Reply, move_clock }
 import ./scenes { TestVan, admin, open_depot, staff_van, test_keys, with_catalog }
 
 with scenarios
@@ -66,6 +66,35 @@ test "a van is only ranked while it's on duty and has a technician" {
     _ = ann.client.put("{ann.path()}/duty", `{"on_duty":false}`)
     _ = admin().put(bo.path(), `{"name":"Parked"}`)
     expect order(ask()) == [(cy.id, 0)]
+  })
+}
+
+test "a full van isn't ranked, and is counted if nothing else keeps it out" {
+  with_catalog(() => {
+    (ann, bo) = (van_at("ann", 0.01, []), van_at("bo", 0.02, []))
+    (far, resting) = (van_at("cy", 0.3, []), van_at("di", 0.01, []))
+    _ = resting.client.put("{resting.path()}/duty", `{"on_duty":false}`)
+    for van in [bo, far, resting] {
+      _ = van.take_job("leak")
+      van.limit_to(1)
+    }
+
+    reply = ask("&limit=1")
+    expect reply.int_at("nearby_vans") == 1 and reply.int_at("full_vans") == 1
+    expect order(ask()) == [(ann.id, 0)]
+    bo.limit_to(2)
+    expect ask().int_at("full_vans") == 0 and ask().int_at("vans.1.active_jobs") == 1
+  })
+}
+
+test "a van is full from the moment that a visit draws near" {
+  with_catalog(() => {
+    ann = van_at("ann", 0.01, [])
+    ann.limit_to(1)
+    _ = ann.book_in(ann.take_job("leak"), [("seal", 1)], 12h + 1s)
+    expect ask().int_at("vans.0.active_jobs") == 0
+    move_clock(1s)
+    expect order(ask()).is_empty() and ask().int_at("full_vans") == 1
   })
 }
 

@@ -44,7 +44,17 @@ fn detour(from: Spot, by: Spot, to: Spot) -> Int {
 }
 
 // A depot, or a van. `net` is what it has less what's held, which is negative if it's short.
-data Place { id: Int, name: Text, spot: Spot, net: Amounts, is_working: Bool = true }
+data Place {
+  id: Int,
+  name: Text,
+  spot: Spot,
+  net: Amounts,
+  is_working: Bool = true,
+  active_jobs: Int = 0,
+  max_jobs: Int? = none,
+}
+
+fn Place.is_full(self) -> Bool { @max_jobs is some(most) and @active_jobs >= most }
 
 fn free(net: Amounts) -> Amounts { amounts(at => max(net[at], 0)) }
 
@@ -70,13 +80,14 @@ data Choice is Json {
   van_id: Int,
   name: Text,
   distance_m: Int,
+  active_jobs: Int,
   score: Int,
   odds: F64?,
   depot_stop: Suggestion?,
   handoff: Suggestion?,
 }
 
-data Ranking is Json { past_jobs: Int, nearby_vans: Int, vans: List<Choice> }
+data Ranking is Json { past_jobs: Int, nearby_vans: Int, full_vans: Int, vans: List<Choice> }
 
 fn score(net: Amounts, jobs: [Amounts]) -> Int { jobs.count(used => covers(free(net), used)) }
 
@@ -124,19 +135,26 @@ fn suggest(van: Place, sources: [Place], jobs: [Amounts], call: Call) -> Suggest
 fn Town.ranking(self, call: Call) -> Ranking {
   jobs = @closed[call.symptom]
   working = @vans.filter(van => van.is_working)
-  choices = working
+  nearby = working.filter(van => van.spot.meters_to(call.spot) <= call.radius)
+  choices = nearby
+    .filter(van => not van.is_full())
     .map(van => Choice {
       van_id: van.id,
       name: van.name,
       distance_m: van.spot.meters_to(call.spot),
+      active_jobs: van.active_jobs,
       score: score(van.net, jobs),
       odds: odds(score(van.net, jobs), jobs),
       depot_stop: suggest(van, @depots, jobs, call),
       handoff: suggest(van, working.filter(other => other.id != van.id), jobs, call),
     })
-    .filter(choice => choice.distance_m <= call.radius)
     .sorted_by(choice => (-choice.score, choice.distance_m, choice.van_id))
-  Ranking { past_jobs: jobs.size, nearby_vans: choices.size, vans: choices.first_items(call.limit) }
+  Ranking {
+    past_jobs: jobs.size,
+    nearby_vans: choices.size,
+    full_vans: nearby.count(van => van.is_full()),
+    vans: choices.first_items(call.limit),
+  }
 }
 
 fn ask(call: Call) -> Ranking {
@@ -167,12 +185,26 @@ fn Town.add_van(edit self, edit rng: Rng, name: Str) {
   share = rng.float()
   (loaded, held) = (draw_parts(edit rng, share, 3), draw_parts(edit rng, 0.2, 2))
   if kinds(loaded) > 0 { expect van.load(listed(loaded)).status() == 201 }
+  var active_jobs = 0
   if kinds(held) > 0 {
-    expect van.book(van.take_job("leak"), listed(held)).status() == 204
+    hours_ahead = rng.between(11, 13)
+    expect van.book_in(van.take_job("leak"), listed(held), 1h * hours_ahead).status() == 204
+    if hours_ahead <= 12 { active_jobs += 1 }
   }
 
+  max_jobs: Int? = if rng.chance(0.4) { rng.between(1, 3) } else { none }
+  van.limit_to(max_jobs)
+
   net = amounts(at => loaded[at] - held[at])
-  @vans.push(Place { id: van.id, name: "{name}'s van", spot, net, is_working })
+  @vans.push(Place {
+    id: van.id,
+    name: "{name}'s van",
+    spot,
+    net,
+    is_working,
+    active_jobs,
+    max_jobs,
+  })
 }
 
 fn Town.add_depot(edit self, edit rng: Rng, name: Str) {

@@ -56,7 +56,7 @@ pub fn ever_needed(history: [Combination]) -> List<Text> {
 }
 
 // A van, and how far it is from the call.
-pub data Candidate { distance: Meters, stock: Stock }
+pub data Candidate { distance: Meters, stock: Stock, is_full: Bool = false }
 
 // `index` is a candidate's place in the list that was ranked.
 pub data Standing { index: Size, score: Count, distance: Meters }
@@ -67,19 +67,23 @@ pub spec fn Standing.comes_before(self, other: Standing) -> Bool {
   @index < other.index
 }
 
-// Ranks the vans that are within `radius`: by score, then the nearest, and then in the order given.
+// Ranks the vans that are within `radius` and aren't full: by score, then the nearest, and then in
+// the order given.
 pub fn rank(vans: [Candidate], history: [Combination], radius: Meters) -> List<Standing> {
   claim every standing in result {
     vans.get(standing.index) is some(van)
       and standing.distance == van.distance
       and van.distance <= radius
+      and not van.is_full
       and standing.score == jobs_credited(van.stock, history)
   }
 
-  // Every nearby van is there, once.
-  claim result.size == vans.count(van => van.distance <= radius)
+  // Every nearby van that has room is there, once.
+  claim result.size == vans.count(van => van.distance <= radius and not van.is_full)
   claim every index in 0..vans.size {
-    if vans[index].distance <= radius { result.any(standing => standing.index == index) }
+    if vans[index].distance <= radius and not vans[index].is_full {
+      result.any(standing => standing.index == index)
+    }
   }
 
   claim every later in 0..result.size {
@@ -93,7 +97,7 @@ pub fn rank(vans: [Candidate], history: [Combination], radius: Meters) -> List<S
       every earlier in 0..later { standings[earlier].index < standings[later].index }
     }
 
-    if van.distance <= radius {
+    if van.distance <= radius and not van.is_full {
       standings.push(Standing { index, score: score(van.stock, history), distance: van.distance })
     }
   }

@@ -50,9 +50,10 @@ pub data WorkingVan is Row {
   technician_id: Int,
   position: Position,
   located_at: Moment,
+  max_jobs: MaxJobs?,
 }
 
-// The vans that could be sent somewhere now, oldest first.
+// The vans that could be sent somewhere now if they have room, oldest first.
 pub fn working(edit tx: Tx, office: Office) -> List<WorkingVan> {
   tx.all<WorkingVan>("""
     select * from {access.managed_vans(office)}
