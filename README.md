@@ -2,7 +2,7 @@
 
 An HTTP service on Postgres that derives each repair van's stock, and tells dispatchers who is likeliest to finish a job in one visit.
 
-Technicians record the parts that they load, fit and hand to one another. For a new call, each nearby van is scored by how many closed jobs with the same symptom its free stock could have completed. Where it helps, a van's entry also has a depot stop and a handoff that would raise its score. NOTES.md has the choices that were made where SPEC.md is silent.
+Technicians record the parts that they load, fit and hand to one another. For a new call, each nearby van is scored by how many closed jobs with the same symptom its spare parts could have completed. Where it helps, a van's entry also has a depot stop and a handoff that would raise its score. NOTES.md has the choices that were made where SPEC.md is silent.
 
 ## Running it
 `stet build` writes the program to tmp/main. It needs Postgres 14 or later, and creates its own tables.
@@ -29,18 +29,36 @@ This sets up a van and a depot, closes one job, and asks about the next call lik
 
 The van has used its only pump, so it's sent by way of the depot:
 
-    {"past_jobs": 1, "nearby_vans": 1, "vans": [
+    {"past_jobs": 1, "nearby_vans": 1, "full_vans": 0, "vans": [
       {"van_id": 1, "name": "Van 1", "technician_id": 2, "distance_m": 5729, "located_at": "…",
-       "score": 0, "odds": 0,
+       "active_jobs": 0, "score": 0, "odds": 0, "free_score": 0,
        "depot_stop": {"id": 1, "name": "North", "detour_m": 226, "parts": {"pump": 1}, "score": 1, "odds": 1},
        "handoff": null}]}
+
+## Held, expected, free and spare parts
+Some of what's on a van is already spoken for.
+
+- **Held** parts are booked for a return visit. That's a promise, so they can't be unloaded, handed off or fitted on another job.
+- **Free** parts are those on hand that aren't held. A technician may use them for anything.
+- **Expected** parts are those that the van's open jobs will probably use, whether or not it has them. That's only a guess, so it stops nobody from using a part, and the van's stock doesn't show it.
+- **Spare** parts are the free ones less the expected ones, and never below 0. They're what the van can bring to a new call, so the ranking goes by them.
+
+Say that a van has four pumps, a return visit holds one, and two open jobs each expect one. Three are free, and one is spare.
+
+An open job is expected to use the commonest combination of parts among its own symptom's closed jobs, leaving aside those that used none. A tie goes to the combination with the highest job id. It expects nothing while it has a return visit or a part fitted, or if its symptom has no closed jobs, or more than half of them used no parts.
+
+To see why a van scores as it does, ask for `GET /vans/:id/workload`. It lists all of the van's open jobs by id. `to_load` is what's held plus what's expected, less what's on hand, for each part where that's above 0:
+
+    {"active_jobs": 1, "jobs": [{"id": 5, "expects": {"pump": 1}}], "to_load": {"pump": 1}}
 
 ## The ranking
 `GET /ranking` takes `symptom`, `latitude` and `longitude`. It may also have `radius_m` (30,000), `max_detour_m` (15,000) and `limit` (10, and at most 50). Distances are meters in a straight line.
 
-It ranks the vans within the radius that are on duty, have a technician and aren't full, by their score now and then by distance. `nearby_vans` counts those, and `full_vans` counts the ones that were left out only for being full, which may still give parts. Each entry shows the van's `active_jobs`. `odds` is the score over `past_jobs`, or null if the symptom has no history.
+It ranks the vans within the radius that are on duty, have a technician and aren't full, by their score now and then by distance. `nearby_vans` counts those, and `full_vans` counts the ones that were left out only for being full, which may still give parts. Each entry shows the van's `active_jobs`.
 
-`depot_stop` and `handoff` each name the depot or the giving van, within the detour, whose list of `parts` leaves the highest score. A tie goes to the shorter detour. To make a list, past jobs are grouped by exactly which parts the van lacks for them, and how many of each. The list covers the largest group that it can, and then others while it stays within five kinds of part. That choice is greedy, so another list might score much more.
+`score` is the number of past jobs that the van's spare parts could have completed, and `odds` is that over `past_jobs`, or null if the symptom has no history. `free_score` counts its free parts instead, so it's what the van would score if its jobs expected nothing.
+
+`depot_stop` and `handoff` each name the depot or the giving van, within the detour, whose list of `parts` leaves the highest score. A tie goes to the shorter detour. A van only gives its spare parts, and each amount on a list includes what the taker lacks of that part for its own visits and jobs. To make a list, past jobs are grouped by exactly which parts the van lacks for them, and how many of each. The list covers the largest group that it can, and then others while it stays within five kinds of part. That choice is greedy, so another list might score much more.
 
 ## A limit on jobs
 A van's *active* jobs are its open ones, except those whose return visit is more than 12 hours ahead. The office may give a van a `max_jobs`, and it's *full* while it has that many active jobs or more.

@@ -57,7 +57,7 @@ data ModelMovement is Json {
 data Model {
   on_hand: [Amounts; 2],
   jobs: List<ModelJob>,
-  closed: List<Amounts> = [],
+  closed: List<(Int, Amounts)> = [],   // Each job's id, and what it used.
   ended: List<(ModelJob, Text)> = [],  // Each has the status that it ended with.
   movements: List<ModelMovement> = [],
   clock: Int = 0,
@@ -85,7 +85,30 @@ fn Model.has_free(self, van: Int, wanted: Amounts) -> Bool {
   [0, 1].all(part => wanted[part] <= @free(van, part))
 }
 
-fn Model.score(self, van: Int) -> Int { @closed.count(used => @has_free(van, used)) }
+fn Model.expects(self, job: ModelJob) -> Amounts {
+  with_parts = @closed.filter(past => past.1 != [0, 0])
+  if job.booked != [0, 0] or job.fitted != [0, 0] or 2 * with_parts.size < @closed.size {
+    return [0, 0]
+  }
+
+  usual = with_parts.max_by(past => (with_parts.count(other => other.1 == past.1), past.0))
+  usual.map(past => past.1) else [0, 0]
+}
+
+// What's on hand, less what's held and expected.
+fn Model.surplus(self, van: Int, part: Int) -> Int {
+  expected = @jobs.filter(job => job.van == van).sum(job => @expects(job)[part])
+  @on_hand[van][part] - @held(van, part) - expected
+}
+
+fn Model.spare(self, van: Int, part: Int) -> Int { max(@surplus(van, part), 0) }
+
+fn Model.has_spare(self, van: Int, wanted: Amounts) -> Bool {
+  [0, 1].all(part => wanted[part] <= @spare(van, part))
+}
+
+fn Model.score(self, van: Int) -> Int { @closed.count(past => @has_spare(van, past.1)) }
+fn Model.free_score(self, van: Int) -> Int { @closed.count(past => @has_free(van, past.1)) }
 
 fn Model.add(edit self, van: Int, amounts: Amounts, sign: Int) {
   for part in 0..2 { @on_hand[van][part] += sign * amounts[part] }
@@ -143,7 +166,7 @@ fn Model.take_action(edit self, fleet: [TestVan], action: Action) {
     }
     :repair(a, b) => {
       fleet[2].repair("leak", listed([a, b]))
-      @closed.push([a, b])
+      @closed.push((admin().get("/jobs?limit=1").int_at("items.0.id"), [a, b]))
     }
     :reassign(slot) => {
       @clock += 1
@@ -154,7 +177,7 @@ fn Model.take_action(edit self, fleet: [TestVan], action: Action) {
     }
     :keep_van(slot) => expect assign_job(@jobs[slot].id, fleet[@jobs[slot].van].id).status() == 204
     :close(slot) => {
-      @closed.push(@jobs[slot].fitted)
+      @closed.push((@jobs[slot].id, @jobs[slot].fitted))
       @end_job(fleet, slot, "close", "closed")
     }
     :cancel(slot) => @end_job(fleet, slot, "cancel", "canceled")
@@ -245,9 +268,24 @@ fn Model.compare(self, fleet: [TestVan]) {
       (on_hand, held) = (@on_hand[van][part], @held(van, part))
       expect level == [on_hand, held, @free(van, part), max(held - on_hand, 0)]
     }
+
+    @compare_workload(fleet, van)
   }
 
   for job in @jobs { @compare_job(fleet, job, "open") }
+}
+
+data ShownJob is Json { id: Int, expects: Map<Text, Int> }
+data ShownWorkload is Json { active_jobs: Int, jobs: List<ShownJob>, to_load: Map<Text, Int> }
+
+// Every visit is years ahead.
+fn Model.compare_workload(self, fleet: [TestVan], van: Int) {
+  jobs = @jobs.filter(job => job.van == van).sorted_by(job => job.id)
+  expect json.decode<ShownWorkload>(fleet[van].workload().body) == ShownWorkload {
+    active_jobs: jobs.count(job => job.booked == [0, 0]),
+    jobs: jobs.map(job => ShownJob { id: job.id, expects: kit(listed(@expects(job))) }),
+    to_load: kit(listed([-@surplus(van, 0), -@surplus(van, 1)])),
+  }
 }
 
 data ShownHold is Json { booked: Int, held: Int, aboard: Int }
@@ -286,11 +324,11 @@ fn Model.compare_records(self, fleet: [TestVan]) {
 fn Model.follow_advice(edit self, fleet: [TestVan], kind: Str) {
   choice = json.parse(ranked(fleet[0]))
   before = @score(0)
-  expect choice.at("score").int() == before
+  expect choice.at("score").int() == before and choice.at("free_score").int() == @free_score(0)
 
   // The depot only carries pumps.
   var ideal = copy self
-  ideal.add(0, if kind == "handoff" { [@free(1, 0), @free(1, 1)] } else { [99, 0] }, 1)
+  ideal.add(0, if kind == "handoff" { [@spare(1, 0), @spare(1, 1)] } else { [99, 0] }, 1)
   promised = choice.at(kind).at("score").opt_int()
   if ideal.score(0) == before {
     expect promised is none
@@ -300,7 +338,7 @@ fn Model.follow_advice(edit self, fleet: [TestVan], kind: Str) {
   parts = choice.at(kind).at("parts")
   amounts = [parts.at("pump").opt_int() else 0, parts.at("seal").opt_int() else 0]
   if kind == "handoff" {
-    expect @has_free(1, amounts)
+    expect @has_spare(1, amounts)
     @hand(fleet, 1, amounts)
   } else {
     expect amounts[0] > 0 and amounts[1] == 0
@@ -328,6 +366,11 @@ test "the server agrees with a plain model, and its advice works" (actions: Acti
     }
 
     expect json.parse(ranked(fleet[1])).at("score").int() == model.score(1)
+    model.follow_advice(fleet, "handoff")
+
+    // The first van's own jobs often want more than the second has, so it's given that much too.
+    wanted = [0, 1].map(part => max(-model.surplus(0, part), 0))
+    model.load(fleet, 1, [wanted[0], wanted[1]])
     for kind in ["handoff", "depot_stop"] { model.follow_advice(fleet, kind) }
     model.compare(fleet)
     model.compare_records(fleet)

@@ -40,7 +40,8 @@ fn Call.meters_from(self, van: WorkingVan) -> Meters { van.position.meters_to(@p
 // odds are what they would be afterward.
 data Suggestion is Json { id: Int, name: Text, detour_m: Int, parts: Kit, score: Int, odds: F64? }
 
-// `odds` is `score` over the ranking's `past_jobs`, and is none if there are none of those.
+// `score` goes by the van's spare parts, and `free_score` by its free ones. `odds` is `score` over
+// the ranking's `past_jobs`, and is none if there are none of those.
 data Choice {
   van_id: Int,
   name: Text,
@@ -50,6 +51,7 @@ data Choice {
   active_jobs: Int,
   score: Int,
   odds: F64?,
+  free_score: Int,
   depot_stop: Suggestion?,
   handoff: Suggestion?,
 }
@@ -125,11 +127,15 @@ fn read_facts(edit tx: Tx, office: Office, call: Call) -> Facts {
 fn Facts.stock_of(self, van: WorkingVan) -> Stock { @stocks.get(van.id) else Stock {} }
 fn Facts.workload_of(self, van: WorkingVan) -> Workload { @workloads.get(van.id) else Workload {} }
 
+fn Facts.spare_of(self, van: WorkingVan) -> Stock {
+  @workload_of(van).set_aside_from(@stock_of(van))
+}
+
 fn Facts.is_full(self, van: WorkingVan) -> Bool {
   van.max_jobs is some(max_jobs) and @workload_of(van).active_jobs() >= max_jobs
 }
 
-// Each van, as a place to pick parts up.
+// Each van, full or not, as a place to pick up its spare parts.
 fn Facts.givers(self) -> List<Source> {
   claim result.size == @vans.size
   claim every at, van in @vans {
@@ -137,11 +143,11 @@ fn Facts.givers(self) -> List<Source> {
       and result[at].name == van.name
       and identical(result[at].position, van.position)
       and result[at].supply is :van(stock)
-      and identical(stock, @stock_of(van))
+      and identical(stock, @spare_of(van))
   }
 
   @vans.map(van => {
-    Source { id: van.id, name: van.name, position: van.position, supply: :van(@stock_of(van)) }
+    Source { id: van.id, name: van.name, position: van.position, supply: :van(@spare_of(van)) }
   })
 }
 
@@ -171,7 +177,7 @@ spec fn shows(suggestion: Suggestion?, stop: Stop?, past_jobs: Int) -> Bool {
     and identical(shown.odds, odds(shown.score, past_jobs))
 }
 
-// The entry is this van's, and is worked out from this van's stock and position.
+// The entry is this van's, and is worked out from this van's stock, jobs and position.
 spec fn Choice.describes(self, van: WorkingVan, facts: Facts, call: Call) -> Bool {
   @van_id == van.id
     and @name == van.name
@@ -179,7 +185,8 @@ spec fn Choice.describes(self, van: WorkingVan, facts: Facts, call: Call) -> Boo
     and @located_at == van.located_at
     and @distance_m == call.meters_from(van)
     and @active_jobs == facts.workload_of(van).jobs.count(job => job.is_active)
-    and @score == scores.jobs_credited(facts.stock_of(van), facts.history)
+    and @score == scores.jobs_credited(facts.spare_of(van), facts.history)
+    and @free_score == scores.jobs_credited(facts.stock_of(van), facts.history)
 }
 
 // Its odds are its score's, and its suggestions are the best stops on this van's own trip.
@@ -192,7 +199,7 @@ spec fn Choice.advises(
   past_jobs: Int,
 ) -> Bool {
   trip = Trip { from: van.position, to: call.position(), max_detour: call.max_detour_m }
-  stock = facts.stock_of(van)
+  stock = facts.spare_of(van)
   identical(@odds, odds(@score, past_jobs))
     and shows(@depot_stop, stops.best(stock, facts.history, trip, facts.depots), past_jobs)
     and shows(@handoff, stops.best(stock, facts.history, trip, givers, van.id), past_jobs)
@@ -238,7 +245,7 @@ fn rank(facts: Facts, call: Call) -> Ranking {
       (any choice in result.vans { choice.van_id == van.id })
         or (result.vans.size == call.limit and every choice in result.vans {
           choice.is_no_worse(
-            scores.jobs_credited(facts.stock_of(van), facts.history),
+            scores.jobs_credited(facts.spare_of(van), facts.history),
             call.meters_from(van),
           )
         })
@@ -248,7 +255,7 @@ fn rank(facts: Facts, call: Call) -> Ranking {
   past_jobs = facts.history.sum(past => past.jobs)
   candidates = facts.vans.map(van => Candidate {
     distance: call.meters_from(van),
-    stock: facts.stock_of(van),
+    stock: facts.spare_of(van),
     is_full: facts.is_full(van),
   })
 
@@ -268,7 +275,7 @@ fn choose(
   past_jobs: Int,
 ) -> Choice {
   van = facts.vans[standing.index]
-  stock = facts.stock_of(van)
+  stock = facts.spare_of(van)
   trip = Trip { from: van.position, to: call.position(), max_detour: call.max_detour_m }
   depot_stop = stops.best(stock, facts.history, trip, facts.depots)
   handoff = stops.best(stock, facts.history, trip, givers, own_id: van.id)
@@ -281,6 +288,7 @@ fn choose(
     active_jobs: facts.workload_of(van).active_jobs(),
     score: standing.score,
     odds: odds(standing.score, past_jobs),
+    free_score: scores.score(facts.stock_of(van), facts.history),
     depot_stop: depot_stop.map(stop => suggest(stop, past_jobs)),
     handoff: handoff.map(stop => suggest(stop, past_jobs)),
   }

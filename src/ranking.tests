@@ -1,7 +1,7 @@
 import keys
 import tasks
 import server/scenarios { Reply, move_clock }
-import ./scenes { TestVan, admin, open_depot, staff_van, test_keys, with_catalog }
+import ./scenes { TestVan, admin, assign_job, open_depot, staff_van, test_keys, with_catalog }
 
 with scenarios
 with Keys, keys.KeyChecks = test_keys()
@@ -186,5 +186,136 @@ test "a ranking that's made during a handoff sees the parts on just one van" {
     })
 
     expect order(replies[1]).map(((_, score)) => score) == [1, 0]
+  })
+}
+
+// ## Vans that already have jobs
+
+const pump: List<(Str, Int)> = [("pump", 1)]
+const seal: List<(Str, Int)> = [("seal", 1)]
+
+// Three leaks needed a pump, and one needed a seal. Both vans are empty, and the first is nearer.
+fn with_two_vans(scene: fn(TestVan, TestVan)) {
+  with_catalog(() => {
+    (ann, bo) = (van_at("ann", 0.01, []), van_at("bo", 0.02, []))
+    for used in [pump, pump, pump, seal] { ann.repair("leak", used) }
+
+    scene(ann, bo)
+  })
+}
+
+// A field of the van's entry in the ranking, as JSON.
+fn shown(van: TestVan, field: Str) -> Text {
+  reply = ask()
+  at = order(reply).find_where(entry => entry.0 == van.id) else panic("the van is ranked")
+  reply.json_at("vans.{at}.{field}")
+}
+
+test "a part that's expected for a van's own job earns no credit, though it's still free" {
+  with_two_vans((ann, bo) => {
+    _ = (ann.load(pump + seal), bo.load(pump))
+    expect order(ask()) == [(ann.id, 4), (bo.id, 3)]
+
+    _ = ann.take_job("leak")
+    expect order(ask()) == [(bo.id, 3), (ann.id, 1)]
+    expect ["odds", "free_score", "active_jobs"].map(field => shown(ann, field))
+      == ["0.25", "4", "1"]
+    expect ann.client.get("{ann.path()}/stock").int_at("parts.pump.free") == 1
+    expect ann.unload(pump).status() == 201
+  })
+}
+
+test "a depot stop includes what the van lacks for its own jobs" {
+  with_two_vans((ann, _) => {
+    _ = open_depot(0.005, ["pump"])
+    (a, b) = (ann.take_job("leak"), ann.take_job("leak"))
+    for at, id in [a, b] {
+      expect ann.workload().int_at("jobs.{at}.id") == id
+      expect ann.workload().json_at("jobs.{at}.expects") == `{"pump":1}`
+    }
+
+    expect ann.workload().json_at("to_load") == `{"pump":2}`
+    expect shown(ann, "depot_stop.parts") == `{"pump":3}` and shown(ann, "depot_stop.score") == "3"
+    _ = ann.load([("pump", 3)])
+    expect shown(ann, "score") == "3" and ann.workload().json_at("to_load") == `{}`
+  })
+}
+
+test "a suggestion leaves out what the van's own jobs lack of parts that it doesn't list" {
+  with_two_vans((ann, bo) => {
+    bo.repair("noise", [("belt", 1), ("seal", 1)])
+    _ = (ann.take_job("noise"), open_depot(0.005, ["belt", "pump", "seal"]))
+    expect shown(ann, "depot_stop.parts") == `{"pump":1,"seal":2}`
+  })
+}
+
+test "a handoff offers only the giver's spare parts" {
+  with_two_vans((ann, bo) => {
+    _ = (bo.load(pump), bo.take_job("leak"))
+    expect shown(ann, "handoff") == "null"
+    _ = bo.load(pump)
+    expect shown(ann, "handoff.parts") == `{"pump":1}` and shown(ann, "handoff.score") == "3"
+  })
+}
+
+test "a van that's too far away to be sent keeps its expected parts too" {
+  with_two_vans((ann, bo) => {
+    ann.drive_to(0.26)
+    bo.drive_to(0.28)
+    _ = bo.load(pump)
+    expect shown(ann, "handoff.parts") == `{"pump":1}`
+    _ = bo.take_job("leak")
+    expect shown(ann, "handoff") == "null"
+  })
+}
+
+test "a score follows what's fitted and booked for the van's job, and where the job goes" {
+  with_two_vans((ann, bo) => {
+    _ = ann.load(pump + seal)
+    id = ann.take_job("leak")
+    expect shown(ann, "score") == "1"
+    expect ann.fit(id, seal).status() == 201 and shown(ann, "score") == "3"
+    expect ann.take_out(id, seal).status() == 201 and shown(ann, "score") == "1"
+
+    for (delay, active_jobs) in [(31 * 24h, "0"), (1h, "1")] {
+      expect ann.book_in(id, seal, delay).status() == 204
+      expect shown(ann, "score") == "3" and shown(ann, "active_jobs") == active_jobs
+    }
+
+    _ = ann.client.delete("/jobs/{id}/return-visit")
+    expect shown(ann, "score") == "1"
+    expect assign_job(id, bo.id).status() == 204 and shown(ann, "score") == "4"
+  })
+}
+
+test "a score follows the history of the symptom of the van's own job" {
+  with_two_vans((ann, bo) => {
+    _ = (ann.load(pump + seal), ann.take_job("noise"))
+    expect ann.workload().json_at("jobs.0.expects") == `{}` and shown(ann, "score") == "4"
+
+    for used in [[], [], [("belt", 1)], pump + seal] { bo.repair("noise", used) }
+    expect ann.workload().json_at("jobs.0.expects") == `{"pump":1,"seal":1}`
+    expect shown(ann, "score") == "0"
+
+    bo.repair("noise", [])
+    expect ann.workload().json_at("jobs.0.expects") == `{}` and shown(ann, "score") == "4"
+  })
+}
+
+test "a full van may still give its spare parts" {
+  with_two_vans((ann, bo) => {
+    _ = ann.load([("pump", 2)])
+    id = ann.take_job("leak")
+    ann.limit_to(1)
+    expect ann.offer_job("leak").text_at("code") == "van_full"
+    expect assign_job(id, ann.id).status() == 204 and ann.workload().int_at("jobs.size") == 1
+
+    reply = ask()
+    expect reply.int_at("nearby_vans") == 1 and reply.int_at("full_vans") == 1
+    expect order(reply) == [(bo.id, 0)] and reply.int_at("vans.0.handoff.id") == ann.id
+    expect reply.json_at("vans.0.handoff.parts") == `{"pump":1}`
+
+    _ = admin().post("/jobs/{id}/cancel", "")
+    expect order(ask()) == [(ann.id, 3), (bo.id, 0)]
   })
 }

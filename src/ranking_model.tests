@@ -44,6 +44,7 @@ fn detour(from: Spot, by: Spot, to: Spot) -> Int {
 }
 
 // A depot, or a van. `net` is what it has less what's held, which is negative if it's short.
+// `unstarted` has the symptom of each open job that has no visit and nothing fitted.
 data Place {
   id: Int,
   name: Text,
@@ -52,6 +53,7 @@ data Place {
   is_working: Bool = true,
   active_jobs: Int = 0,
   max_jobs: Int? = none,
+  unstarted: List<Int> = [],
 }
 
 fn Place.is_full(self) -> Bool { @max_jobs is some(most) and @active_jobs >= most }
@@ -83,6 +85,7 @@ data Choice is Json {
   active_jobs: Int,
   score: Int,
   odds: F64?,
+  free_score: Int,
   depot_stop: Suggestion?,
   handoff: Suggestion?,
 }
@@ -132,9 +135,21 @@ fn suggest(van: Place, sources: [Place], jobs: [Amounts], call: Call) -> Suggest
     .min_by(stop => (-stop.score, stop.detour_m, stop.id))
 }
 
+fn expected(jobs: [Amounts]) -> Amounts {
+  nothing = amounts(_ => 0)
+  if 2 * jobs.count(used => used == nothing) > jobs.size { return nothing }
+  newest_first = jobs.reversed().filter(used => used != nothing)
+  newest_first.sorted_by(used => -jobs.count(other => other == used)).first() else nothing
+}
+
+fn Town.less_expected(self, van: Place) -> Place {
+  net = amounts(at => van.net[at] - van.unstarted.sum(symptom => expected(@closed[symptom])[at]))
+  Place { ..van, net }
+}
+
 fn Town.ranking(self, call: Call) -> Ranking {
   jobs = @closed[call.symptom]
-  working = @vans.filter(van => van.is_working)
+  working = @vans.filter(van => van.is_working).map(van => @less_expected(van))
   nearby = working.filter(van => van.spot.meters_to(call.spot) <= call.radius)
   choices = nearby
     .filter(van => not van.is_full())
@@ -145,6 +160,7 @@ fn Town.ranking(self, call: Call) -> Ranking {
       active_jobs: van.active_jobs,
       score: score(van.net, jobs),
       odds: odds(score(van.net, jobs), jobs),
+      free_score: score(@vans[van.id - 1].net, jobs),
       depot_stop: suggest(van, @depots, jobs, call),
       handoff: suggest(van, working.filter(other => other.id != van.id), jobs, call),
     })
@@ -185,7 +201,10 @@ fn Town.add_van(edit self, edit rng: Rng, name: Str) {
   share = rng.float()
   (loaded, held) = (draw_parts(edit rng, share, 3), draw_parts(edit rng, 0.2, 2))
   if kinds(loaded) > 0 { expect van.load(listed(loaded)).status() == 201 }
-  var active_jobs = 0
+  unstarted = List.filled_by(rng.below(3), _ => rng.below(symptoms.size))
+  for symptom in unstarted { _ = van.take_job(symptoms[symptom]) }
+
+  var active_jobs: Int = unstarted.size
   if kinds(held) > 0 {
     hours_ahead = rng.between(11, 13)
     expect van.book_in(van.take_job("leak"), listed(held), 1h * hours_ahead).status() == 204
@@ -204,6 +223,7 @@ fn Town.add_van(edit self, edit rng: Rng, name: Str) {
     is_working,
     active_jobs,
     max_jobs,
+    unstarted,
   })
 }
 

@@ -1,4 +1,5 @@
-// Scores vans by how many past jobs their free stock could have completed, and ranks them.
+// Scores vans by how many past jobs their free stock could have completed, and ranks them. The
+// ranking passes stocks in which expected parts count as held, so what's free in those is spare.
 import ./places { Meters }
 import ./stock { Count, Kit, Quantity, Stock }
 

@@ -48,13 +48,20 @@ test "a job that has no van yet can't be given to a full one" {
 test "a full van takes a job whose visit is far off, and keeps it when that's canceled" {
   with_catalog(() => {
     (ann, bo) = (staff_van("ann"), staff_van("bo"))
+    ann.repair("leak", [("pump", 1)])
     (_, moved) = (ann.take_job("leak"), bo.take_job("leak"))
     ann.limit_to(1)
+    expect admin().put(ann.path(), `{"name":"Renamed"}`).status() == 204
     expect is_van_full(assign_job(moved, ann.id)) and jobs_on(bo) == 1
 
     _ = bo.book(moved, [("seal", 1)], next_month)
     expect assign_job(moved, ann.id).status() == 204
-    expect ann.client.delete("/jobs/{moved}/return-visit").status() == 204 and jobs_on(ann) == 2
+    shown = ann.workload()
+    expect shown.int_at("active_jobs") == 1 and shown.int_at("jobs.size") == 2
+    expect shown.json_at("to_load") == `{"pump":1,"seal":1}`
+
+    expect admin().delete("/jobs/{moved}/return-visit").status() == 204
+    expect ann.workload().int_at("active_jobs") == 2
   })
 }
 
