@@ -35,16 +35,16 @@ data Usual is Row { symptom: Text, parts: json.AsText<Kit> }
 // Each symptom's commonest combination that has any parts. A symptom is left out if it has no
 // closed jobs, or more than half of them used no parts.
 pub fn usual_parts(edit tx: Tx, office: Office, symptoms: [Text]) -> Map<Text, Frozen<Kit>> {
+  closed = access.managed_jobs(office).where("status = 'closed'")
+
+  // The greatest pair has the winner's latest job, which spares sorting every combination.
   rows = tx.all<Usual>("""
-    with tally as (
-      select symptom, parts, parts <> '\{}' as has_parts, count(*) as jobs, max(id) as latest_job_id
-      from {access.managed_jobs(office)}
-      where symptom = any({symptoms}) and status = 'closed' group by symptom, parts)
-    select distinct on (symptom) symptom, parts from tally
-    where has_parts and symptom in (
-      select symptom from tally group by symptom
-      having 2 * sum(jobs) filter (where has_parts) >= sum(jobs))
-    order by symptom, jobs desc, latest_job_id desc
+    select symptom, parts from {closed} where id in (
+      select (max(array[jobs, latest_job_id]) filter (where has_parts))[2]
+      from (
+        select symptom, parts <> '\{}' as has_parts, count(*) as jobs, max(id) as latest_job_id
+        from {closed} where symptom = any({symptoms}) group by symptom, parts) tally
+      group by symptom having 2 * sum(jobs) filter (where has_parts) >= sum(jobs))
     """)
 
   Map.of(rows, row => (row.symptom, Frozen.of(row.parts.value)))

@@ -178,6 +178,11 @@ def send_largest_requests():
     assert behind["score"] == 0
     assert behind["handoff"]["parts"] == behind["depot_stop"]["parts"] == each(10_000)["parts"]
 
+    must("PUT", f"/vans/{taker}/limit", {"max_jobs": 100})
+    expecting = [{"id": open_job(taker), "expects": each(20_000)["parts"]} for _ in range(100)]
+    workload = must("GET", f"/vans/{taker}/workload")
+    assert workload == {"active_jobs": 100, "jobs": expecting, "to_load": each(1_990_000)["parts"]}
+
 
 with running(copies=2):
     must("PUT", "/symptoms/leak", {"name": "Leak"})
