@@ -122,22 +122,25 @@ The numbers in brackets are the rules in NOTES.md. The proofs are about calls th
 - A fitting, an unload or a handoff leaves every other visit on the van with all that it had aboard, wherever it stands in line [9]. So does taking one kind of part out of a job.
 - The shares of any line add up to the van's `held` less its `short` [10]. These proofs are given what's ahead of each visit. The order of the line, and the query that adds it up, are only tested.
 
-**Proved of the ranking,** for any vans, depots and history (src/ranking.stet and src/stops.stet):
-- A van's score is the number of past jobs for which its own stock has every part in full, besides those that are held [1, 2].
-- It lists vans within the radius, once each, by score and then by distance. It leaves one out only at the limit, and never for a worse one.
-- A suggestion is within the detour, and says how long that is. It only lists parts that the depot carries or that the other van has free. It raises the van's score, to just what it says [6].
+**Proved of the ranking,** for any vans, depots and history (src/ranking.stet, src/stops.stet and src/workloads.stet). These proofs are given what each open job expects, and whether it's active. Finding that out is only tested.
+- A van's `score` is the number of past jobs for which its own stock has every part in full, besides those that are held and those that its jobs expect [1, 2, 11]. Its `free_score` leaves out only the held ones.
+- It lists vans within the radius that aren't full, once each, by score and then by distance. It leaves one of those out only at the ranking's `limit`, and never for a worse one. `full_vans` counts the rest of the working vans within the radius.
+- A suggestion is within the detour, and says how long that is. It only lists parts that the depot carries or that the other van has spare [11]. It raises the van's score, to just what it says, if the van's jobs and the history stay as they are [6].
 - There's a suggestion whenever a source within the detour could make up what the van lacks for some past job. It gains at least as many jobs as used any one such combination. No other source's list scores more, or as much for a shorter detour. Those lists are the greedy ones, and aren't proved to be the best.
-- It asks for the stock of every working van that could be ranked or could give, and of every part that a past job used. Leaving out other parts changes no score.
+- It asks for the stock and the open jobs of every working van that could be ranked or could give, and for every part that a past job used. Leaving out other parts changes no score.
 
 **Checked by the database at every commit,** whatever wrote to it:
 - Stock equals the sum of the movements, and is never negative [4]. A handoff is one movement, with both vans [3].
 - A movement that leaves its van short is a count, or a fitting of no more than its job has used of what it booked [2]. Such a fitting is the only movement in its change that takes that part off that van, so a route can't spend one reading of the stock twice [2, 9]. The database can't tell a visit's last part from one more in a later change, which only the proof rules out.
 - A fitting leaves enough on the van for every visit that's ahead of its job's [9]. A hold that's added, or that changes vans, is sent to the back of its line.
 - A job's parts equal what was fitted less what was taken out. Movements and ended jobs never change, and an ended job holds nothing [4, 5].
+- An active job that's opened on a van, or moved to it, doesn't take it past its limit [13]. For two at once, that takes serializable transactions, which the server's all are.
 - The admin has no stored token [8].
 
 **Only tested:**
-- That the queries read the right stock, holds, vans and history, and that the routes save and show what was decided. Two plain models check that. One follows stock, jobs, visits, their lines and movements through generated days, and the other compares whole rankings at the edges of the radius and the detour.
+- That the queries read the right stock, holds, vans, open jobs and history, and that the routes save and show what was decided. Two plain models check that. One follows stock, jobs, workloads, visits, their lines and movements through generated days, and the other compares whole rankings at the edges of the radius and the detour.
+- What each job expects, which jobs are active, and the whole of a van's workload.
+- That an expectation refuses nothing [12], and that a limit refuses only an active job for a full van, with 409 [13].
 - What a whole removal or a count does to the stock and the holds.
 - Which places a replaced visit keeps, and that booking, moving or ending one job takes nothing from another's visit, even when requests race [9].
 - Distances, odds, which parts go on a list and its limit of five kinds, and which of two equal stops is chosen.
@@ -145,8 +148,11 @@ The numbers in brackets are the rules in NOTES.md. The proofs are about calls th
 - Who may call each route, and that no reply to a technician depends on another van's position, stock, holds or fitted parts [7]. Gaps in ids do show how many rows the others have added.
 - That a token ends when it's replaced or ended [8].
 - Requests that race, and that racing movements don't deadlock.
-- That a ranking of 300 vans and 100,000 past jobs is answered in time, and that weighing handoffs doesn't multiply its cost. That script reads Linux's `/proc`, and both it and the races' need `psql`.
+- That a ranking of 300 vans and 100,000 past jobs is answered in time, and that weighing handoffs doesn't multiply its cost. That script reads Linux's `/proc`.
+- That a ranking takes under a second, in at least one of 30 tries, with five open jobs on each of 300 vans and 100,000 closed jobs over 50 symptoms. All of the scripts need `psql`.
 
 With 300 vans, 500,000 closed jobs and 2 million movements, a write took under 10 ms. With 300 vans in one city, each with some 250 kinds of part, a ranking took 0.4 s for a symptom with 5,000 past jobs. For one with 100,000 jobs in 52,000 combinations, it took 2.5 s, or 4 s at `limit=50`. That grows with the combinations times the nearby vans, and a request gets 504 after 30 s.
+
+A ranking also counts the closed jobs of each symptom that a van's open job has. With five open jobs on each of 300 vans, and 100,000 closed jobs in 78,000 combinations over 50 symptoms, that took it from 0.25 s to 0.4 s.
 
 Under a flood of writes, some may get 503, so have clients retry one under the same key. That happens if a write keeps conflicting with others, or if Postgres runs out of memory for predicate locks (error 53200). For the second, raise its `max_pred_locks_per_transaction`.

@@ -127,11 +127,28 @@ fn read_facts(edit tx: Tx, office: Office, call: Call) -> Facts {
 fn Facts.stock_of(self, van: WorkingVan) -> Stock { @stocks.get(van.id) else Stock {} }
 fn Facts.workload_of(self, van: WorkingVan) -> Workload { @workloads.get(van.id) else Workload {} }
 
+spec fn Facts.can_spare(self, van: WorkingVan, parts: Kit) -> Bool {
+  @workload_of(van).can_spare(@stock_of(van), parts)
+}
+
+spec fn Facts.jobs_spared_for(self, van: WorkingVan) -> Int {
+  @history.sum(past => if @can_spare(van, past.parts) { past.jobs } else { 0 })
+}
+
 fn Facts.spare_of(self, van: WorkingVan) -> Stock {
+  claim every parts: Kit {
+    scores.could_complete(result, parts) == @can_spare(van, parts)
+  }
+
+  claim scores.jobs_credited(result, @history) == @jobs_spared_for(van)
+
   @workload_of(van).set_aside_from(@stock_of(van))
 }
 
 fn Facts.is_full(self, van: WorkingVan) -> Bool {
+  claim result
+    == (van.max_jobs is some(most) and @workload_of(van).jobs.count(job => job.is_active) >= most)
+
   van.max_jobs is some(max_jobs) and @workload_of(van).active_jobs() >= max_jobs
 }
 
@@ -209,6 +226,16 @@ spec fn Choice.is_no_worse(self, score: Int, distance: Int) -> Bool {
   @score > score or (@score == score and @distance_m <= distance)
 }
 
+// No part that's held, or expected for a van's own jobs, is promised to this call as well.
+spec fn Choice.promises_only_spare_parts(self, van: WorkingVan, facts: Facts) -> Bool {
+  @score == facts.jobs_spared_for(van)
+    and if @handoff is some(handoff) {
+      any giver in facts.vans {
+        giver.id == handoff.id and facts.can_spare(giver, handoff.parts)
+      }
+    }
+}
+
 fn rank(facts: Facts, call: Call) -> Ranking {
   claim result.past_jobs == facts.history.sum(past => past.jobs)
   claim result.nearby_vans
@@ -227,6 +254,12 @@ fn rank(facts: Facts, call: Call) -> Ranking {
   claim every later in 0..result.vans.size {
     every earlier in 0..later {
       result.vans[earlier].is_no_worse(result.vans[later].score, result.vans[later].distance_m)
+    }
+  }
+
+  claim every choice in result.vans {
+    any van in facts.vans {
+      van.id == choice.van_id and choice.promises_only_spare_parts(van, facts)
     }
   }
 
@@ -274,6 +307,11 @@ fn choose(
   standing: Standing,
   past_jobs: Int,
 ) -> Choice {
+  claim if identical(givers, facts.givers())
+      and standing.score == facts.jobs_spared_for(facts.vans[standing.index]) {
+    result.promises_only_spare_parts(facts.vans[standing.index], facts)
+  }
+
   van = facts.vans[standing.index]
   stock = facts.spare_of(van)
   trip = Trip { from: van.position, to: call.position(), max_detour: call.max_detour_m }

@@ -168,11 +168,20 @@ pub fn Stock.entry(edit self, part: Str) -> edit Level { @levels.get_or_insert(p
 // Counts `parts` as held too, so that what's left free is spare. That's for advice alone, and no
 // movement is judged by it.
 pub fn Stock.set_aside(edit self, parts: Kit) {
+  claim every part: Text {
+    @level(part).on_hand == (old self).level(part).on_hand
+      and @level(part).held == (old self).level(part).held + amount_in(parts, part)
+  }
+
   for part, quantity in parts { @entry(part).held += quantity }
 }
 
 // What it would have to load to be short of nothing.
 pub fn Stock.shortfall(self) -> Kit {
+  claim every part: Text {
+    amount_in(result, part) == max(@level(part).held - @level(part).on_hand, 0)
+  }
+
   var lacked: Kit = Map()
   for part, level in @levels {
     if level.short() > 0 { lacked[part] = level.short() }

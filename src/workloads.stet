@@ -10,7 +10,9 @@ import server/verbs { Verbs }
 import ./access { Office }
 import ./history
 import ./ledger
-import ./stock { Kit, Stock }
+import ./pickups
+import ./scores { Combination }
+import ./stock { Kit, Stock, amount_in }
 import ./vans
 
 pub fn add_routes(edit router: http.Router<Text>) {
@@ -25,12 +27,46 @@ pub data Workload { jobs: List<OpenJob> = [] }
 
 pub fn Workload.active_jobs(self) -> Int { @jobs.count(job => job.is_active) }
 
+pub spec fn Workload.expected(self, part: Str) -> Int {
+  @jobs.sum(job => amount_in(job.expects.value, part))
+}
+
+// The van has all of `parts`, besides what's held and what its own jobs expect.
+pub spec fn Workload.can_spare(self, stock: Stock, parts: Kit) -> Bool {
+  every part, quantity in parts {
+    stock.level(part).on_hand >= stock.level(part).held + @expected(part) + quantity
+  }
+}
+
 // The van's stock, as if all that its jobs expect were held. Its free parts are the spare ones.
 pub fn Workload.set_aside_from(self, take stock: Stock) -> Stock {
+  claim every part: Text {
+    result.level(part).on_hand == (old stock).level(part).on_hand
+      and result.level(part).held == (old stock).level(part).held + @expected(part)
+  }
+
   var spare = stock
   for job in @jobs { spare.set_aside(job.expects.value) }
 
   spare
+}
+
+// A suggestion is weighed with the expected parts set aside. The score that it promises is the one
+// that the van gets once it has really received the parts, and its jobs are counted afresh.
+pub proof fn promise_outlasts_expectations(
+  workload: Workload,
+  before: Stock,
+  picked_up: Kit,
+  after: Stock,
+  past: [Combination],
+) {
+  require every part: Text {
+    after.level(part).on_hand == before.level(part).on_hand + amount_in(picked_up, part)
+      and after.level(part).held == before.level(part).held
+  }
+
+  claim pickups.jobs_credited_after(workload.set_aside_from(before), picked_up, past)
+    == scores.jobs_credited(workload.set_aside_from(after), past)
 }
 
 // A job isn't active while its return visit is further ahead than this. The database's check_room
