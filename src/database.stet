@@ -291,5 +291,72 @@ pub Migrations is db.Schema {
           for each row when (new.van_id is distinct from old.van_id) execute function check_room()
         """,
     ),
+    // A hold remembers the line that it last left, and in which transaction, for check_handoff.
+    db.step(
+      "remember_line_left",
+      """
+        alter table hold
+          add column left_van_id bigint, add column left_place bigint, add column left_in xid8;
+        create function remember_line_left() returns trigger language plpgsql as $$
+          begin
+            new.left_van_id := old.van_id;
+            new.left_place := old.place;
+            new.left_in := pg_current_xact_id();
+            return new;
+          end $$;
+        create trigger hold_leaves_line before update on hold
+          for each row when (new.van_id <> old.van_id) execute function remember_line_left()
+        """,
+    ).ignorable(),
+    // A handoff may only leave its van short by taking what was aboard for a visit that went the
+    // same way in the same change. Like a fitting, it then has to be alone in taking that part.
+    db.step(
+      "held_parts_go_with_their_job",
+      """
+        create function check_handoff() returns trigger language plpgsql as $$
+          declare
+            remaining bigint := (select on_hand from stock
+              where van_id = new.from_van_id and part = new.part);
+          begin
+            if remaining >= (select coalesce(sum(held), 0) from hold
+              where van_id = new.from_van_id and part = new.part)
+            then return null; end if;
+
+            if not exists (select 1 from hold own
+              where van_id = new.to_van_id and part = new.part and held >= new.quantity
+                and left_van_id = new.from_van_id and left_in = pg_current_xact_id()
+                and remaining >= (select coalesce(sum(other.held), 0) from hold other
+                  where other.van_id = new.from_van_id and other.part = new.part
+                    and (other.place, other.job_id) < (own.left_place, own.job_id)))
+            then raise 'a handoff took a part from a visit that stays on the van'; end if;
+
+            if exists (select 1 from movement
+              where from_van_id = new.from_van_id and part = new.part and id <> new.id
+                and recorded_at = new.recorded_at and age(xmin) <= 0)
+            then raise 'one change took a part twice, and left the van short'; end if;
+            return null;
+          end $$;
+        create constraint trigger held_parts_go_with_their_job after insert on movement
+          deferrable initially deferred
+          for each row when (new.kind = 'handoff') execute function check_handoff()
+        """,
+    ).ignorable(),
+    // This takes over from held_parts_stay_aboard, and differs only in leaving handoffs to
+    // check_handoff. It still has the writers of one van's part take turns.
+    db_rules.on_insert(
+      "held_parts_are_not_taken",
+      "movement",
+      """
+        new.from_van_id is null
+        or new.kind in ('lost', 'handoff')
+        or (select on_hand from stock where van_id = new.from_van_id and part = new.part)
+          >= (select coalesce(sum(held), 0) from hold
+            where van_id = new.from_van_id and part = new.part)
+        or exists (select 1 from hold
+          where job_id = new.job_id and van_id = new.from_van_id and part = new.part
+            and booked - held >= new.quantity)
+        """,
+    ).ignorable(),
+    db_rules.drop("held_parts_stay_aboard").ignorable(),
   ]
 }

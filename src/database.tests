@@ -142,11 +142,11 @@ test "the database refuses a change that fits a visit's last part, and then anot
 }
 
 // A savepoint gives its rows a transaction id of their own, but they're still the same change's.
-fn are_refused_together(first: sql.Statement, second: sql.Statement) -> Bool {
+fn are_refused_together(first: sql.Statement, rest: [sql.Statement]) -> Bool {
   with db.Pool = db.new_pool(), db.Db = test_db.of_scene() {
     db.transaction(tx => {
       tx.execute(first)
-      tx.savepoint(nested => nested.execute(second))
+      for next in rest { tx.savepoint(nested => nested.execute(next)) }
     }) catch _ {
       return true
     }
@@ -173,10 +173,58 @@ test "the database lets one change take a part twice only if every visit still h
     }
 
     still_waiting = ids[..2].count(id => first.1 != id and second.1 != id)
-    expect are_refused_together(
-      pump_leaves(first.0, job_id: first.1),
+    expect are_refused_together(pump_leaves(first.0, job_id: first.1), [
       pump_leaves(second.0, job_id: second.1),
-    ) == (on_hand - 2 < still_waiting)
+    ]) == (on_hand - 2 < still_waiting)
+  })
+}
+
+// Jobs 1 to 3 stand in line on the first of three vans, for two pumps each.
+fn with_line(on_hand: Int, scene: fn()) {
+  with_catalog(() => {
+    fleet = [staff_van("ann"), staff_van("bo"), staff_van("cy")]
+    for van in fleet { _ = van.load([("pump", on_hand)]) }
+    for _ in 0..3 { _ = fleet[0].book(fleet[0].take_job("leak"), [("pump", 2)]) }
+    scene()
+  })
+}
+
+fn job_moves(job_id: Int, van_id: Int) -> sql.Statement {
+  db.unchecked("update job set van_id = {van_id} where id = {job_id}")
+}
+
+// They go from the first van to the second, as one movement.
+fn pumps_are_handed(quantity: Int) -> sql.Statement {
+  db.unchecked("""
+    with taken as (update stock set on_hand = on_hand - {quantity} where van_id = 1),
+      given as (update stock set on_hand = on_hand + {quantity} where van_id = 2)
+    insert into movement (kind, part, quantity, from_van_id, to_van_id, recorded_by)
+    values ('handoff', 'pump', {quantity}, 1, 2, 1)
+    """)
+}
+
+test "the database lets a job take what's aboard for it off a short van, and no more" {
+  (on_hand, job_id, aboard) = each((3, 1, 2), (3, 2, 1), (3, 3, 0), (5, 2, 2), (5, 3, 1))
+  with_line(on_hand, () => {
+    expect are_refused_together(job_moves(job_id, 2), [pumps_are_handed(aboard + 1)])
+    one_by_one = List.filled_by(aboard + 1, _ => pumps_are_handed(1))
+    expect are_refused_together(job_moves(job_id, 2), one_by_one)
+    if aboard > 0 {
+      expect not are_refused_together(job_moves(job_id, 2), [pumps_are_handed(aboard)])
+    }
+  })
+}
+
+test "the database only lets a held part go the same way as its job, and in the same change" {
+  with_line(1, () => {
+    expect is_refused(pumps_are_handed(1))
+    expect are_refused_together(job_moves(1, 3), [pumps_are_handed(1)])
+
+    // Once a job has left without the pump, it's aboard for the next.
+    expect not is_refused(job_moves(1, 3))
+    expect are_refused_together(job_moves(1, 2), [pumps_are_handed(1)])
+    expect not is_refused(job_moves(2, 2))
+    expect is_refused(pumps_are_handed(1))
   })
 }
 
