@@ -51,8 +51,16 @@ pub fn sign_in(request: http.SignInRequest, admin_token: keys.Key) -> auth.SignI
   })
 }
 
-pub fn account_id(employee: Employee) -> Int {
-  employee.caller.id.to_int() else panic("sign_in only returns accounts' ids")
+// Either kind of caller, since only the library can make an Employee.
+pub type Actor = employee(Employee) | office(Office)
+
+pub fn account_id(actor: Actor) -> Int {
+  id = match actor {
+    :employee(employee) => employee.caller.id
+    :office(office) => office.id
+  }
+
+  id.to_int() else panic("sign_in only returns accounts' ids")
 }
 
 // ## Accounts
@@ -95,7 +103,7 @@ Vans is tables.Shared { name = "van" }
 // The vans that the caller may see and act for.
 pub fn vans(caller: Employee) -> sql.Writable<Vans, sql.Everyone> {
   if caller.staff is some(office) { return managed_vans(office) }
-  Vans.rows().where("technician_id = {account_id(caller)}")
+  Vans.rows().where("technician_id = {account_id(:employee(caller))}")
 }
 
 pub fn managed_vans(_: Office) -> sql.Writable<Vans, sql.Everyone> { Vans.rows() }

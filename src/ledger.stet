@@ -5,7 +5,7 @@ import json { Json }
 import sql { Row }
 import server/db { Tx }
 import server/row_ids { Id }
-import ./access { Employee, Movements }
+import ./access { Actor, Movements }
 import ./stock { Count, Kit, Level, Stock }
 
 // `found` and `lost` are the differences that a count turns up.
@@ -39,13 +39,13 @@ pub data Movement is Json, Row {
 }
 
 // Adds a movement for each part in `parts`.
-pub fn record(edit tx: Tx, caller: Employee, transfer: Transfer, parts: Kit) -> List<Movement> {
+pub fn record(edit tx: Tx, actor: Actor, transfer: Transfer, parts: Kit) -> List<Movement> {
   tx.execute_all<Movement>("""
     insert into {access.new_movements()}
       (kind, part, quantity, from_van_id, to_van_id, depot_id, job_id, recorded_by)
     select {transfer.kind}, moved.part, moved.quantity, {transfer.from_van_id}::bigint,
       {transfer.to_van_id}::bigint, {transfer.depot_id}::bigint, {transfer.job_id}::bigint,
-      {access.account_id(caller)}
+      {access.account_id(actor)}
     from unnest({parts.keys()}::text[], {parts.values()}::bigint[]) as moved (part, quantity)
     returning *
     """)

@@ -60,8 +60,8 @@ claim before ledger.record(_, _, transfer, _) inside db.change {
 }
 
 // Only the office records a count.
-claim before ledger.record(_, caller, transfer, _) {
-  if transfer.kind is :found | :lost { caller.staff is not none }
+claim before ledger.record(_, actor, transfer, _) {
+  if transfer.kind is :found | :lost and actor is :employee(caller) { caller.staff is not none }
 }
 
 fn add_routes(edit router: http.Router<Text>) {

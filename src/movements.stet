@@ -64,7 +64,9 @@ fn load(caller: Employee, edit tx: Tx, id: Int, delivery: Delivery) -> Created<R
 
   ledger.save_stock(edit tx, [(id, aboard)], delivery.parts.keys())
   transfer = Transfer { kind: :load, to_van_id: id, depot_id: delivery.depot_id }
-  Created(Recorded { movements: ledger.record(edit tx, caller, transfer, delivery.parts) })
+  Created(Recorded {
+    movements: ledger.record(edit tx, :employee(caller), transfer, delivery.parts),
+  })
 }
 
 fn unload(caller: Employee, edit tx: Tx, id: Int, delivery: Delivery) -> Created<Recorded> {
@@ -76,7 +78,9 @@ fn unload(caller: Employee, edit tx: Tx, id: Int, delivery: Delivery) -> Created
 
   ledger.save_stock(edit tx, [(id, aboard)], delivery.parts.keys())
   transfer = Transfer { kind: :unload, from_van_id: id, depot_id: delivery.depot_id }
-  Created(Recorded { movements: ledger.record(edit tx, caller, transfer, delivery.parts) })
+  Created(Recorded {
+    movements: ledger.record(edit tx, :employee(caller), transfer, delivery.parts),
+  })
 }
 
 data Handoff is Json { to_van_id: Int, parts: PartList }
@@ -96,7 +100,9 @@ fn hand_off(caller: Employee, edit tx: Tx, id: Int, handoff: Handoff) -> Created
 
   ledger.save_stock(edit tx, [(id, giver), (handoff.to_van_id, taker)], handoff.parts.keys())
   transfer = Transfer { kind: :handoff, from_van_id: id, to_van_id: handoff.to_van_id }
-  Created(Recorded { movements: ledger.record(edit tx, caller, transfer, handoff.parts) })
+  Created(Recorded {
+    movements: ledger.record(edit tx, :employee(caller), transfer, handoff.parts),
+  })
 }
 
 type Counted = Int where 0 <= it <= max_quantity
@@ -118,7 +124,8 @@ fn count_parts(caller: Employee, edit tx: Tx, id: Int, count: StockCount) -> Cre
   }
 
   ledger.save_stock(edit tx, [(id, aboard)], found.keys() + lost.keys())
-  gains = ledger.record(edit tx, caller, Transfer { kind: :found, to_van_id: id }, found)
-  losses = ledger.record(edit tx, caller, Transfer { kind: :lost, from_van_id: id }, lost)
+  gains = ledger.record(edit tx, :employee(caller), Transfer { kind: :found, to_van_id: id }, found)
+  losses =
+    ledger.record(edit tx, :employee(caller), Transfer { kind: :lost, from_van_id: id }, lost)
   Created(Recorded { movements: gains + losses })
 }

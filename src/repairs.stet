@@ -34,7 +34,7 @@ fn fit(caller: Employee, edit tx: Tx, id: Int, work: Work) -> Created<Recorded> 
   holds.save(edit tx, id, van_id, booked)
   jobs.save_parts(edit tx, caller, id, fitted)
   transfer = Transfer { kind: :fit, from_van_id: van_id, job_id: id }
-  Created(Recorded { movements: ledger.record(edit tx, caller, transfer, work.parts) })
+  Created(Recorded { movements: ledger.record(edit tx, :employee(caller), transfer, work.parts) })
 }
 
 // Puts parts back on the job's van, as when they didn't cure the fault or were recorded by mistake.
@@ -59,5 +59,5 @@ fn remove(caller: Employee, edit tx: Tx, id: Int, work: Work) -> Created<Recorde
   holds.save(edit tx, id, van_id, booked)
   jobs.save_parts(edit tx, caller, id, fitted)
   transfer = Transfer { kind: :removal, to_van_id: van_id, job_id: id }
-  Created(Recorded { movements: ledger.record(edit tx, caller, transfer, work.parts) })
+  Created(Recorded { movements: ledger.record(edit tx, :employee(caller), transfer, work.parts) })
 }
