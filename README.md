@@ -74,6 +74,16 @@ On each van, the return visits stand in line for each part, in the order in whic
 
 **To let an urgent job go first, cancel the other visit, and book it again.** Book the urgent job's visit or record its fitting before you book the other again, or the part goes back to that one. The other visit goes to the back for all of its parts, so book what it had `held`. If several visits are ahead, do that for each, until the urgent job's `aboard` is enough.
 
+## Sending a visit's parts with its job
+To move a job and its parts in one request, add `with_parts` to `PUT /jobs/:id/van`. If it's false or left out, the parts stay behind. Any other value gets 400, even null.
+
+    {"van_id": 2, "with_parts": true}
+
+What the job's return visit has `aboard` is handed to the new van, even if that already has some. Each kind of part is one handoff, recorded by whoever moved the job. Nothing else leaves the old van, and fitted parts stay fitted. So nothing is handed over if the job has no visit, had no van, or is given the van that it already has. A request that's refused changes nothing.
+
+- If the old van is short, the visit takes just its own share, which may be nothing. The other visits keep theirs.
+- If the new van is short, the visits that are already waiting there get the parts first, since the job goes to the back of its lines.
+
 ## Routes
 Send `Authorization: Bearer TOKEN`. A technician reaches only their own van and its jobs, and gets 404 for others. The *office* is the dispatchers and managers, who can do the same for any van. `parts` is an object such as `{"pump": 1, "seal": 2}`, with up to 1,000,000 of each, and is taken whole or not at all. Fields in brackets are optional.
 
@@ -89,7 +99,7 @@ Send `Authorization: Bearer TOKEN`. A technician reaches only their own van and 
 | `GET /vans/:id/workload` | office | `active_jobs`, each open job's `id` and what it `expects`, and the parts `to_load` |
 | `POST /vans/:id/counts` | office | `parts` as they were counted, which may be 0 |
 | `POST /jobs` | office | `symptom`, `latitude`, `longitude`, [`note`, `van_id`] |
-| `PUT /jobs/:id/van` | office | `van_id` |
+| `PUT /jobs/:id/van` | office | `van_id`, [`with_parts`]. See above |
 | `POST /jobs/:id/cancel` | office | Ends the job, and leaves it out of the history |
 | `GET /ranking` | office | See above |
 | `GET /symptoms/:code/combinations` | office | What its closed jobs used, commonest first |

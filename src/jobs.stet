@@ -11,6 +11,7 @@ import ./access { Employee, Office }
 import ./catalog
 import ./fields { Added, Code, Paging }
 import ./holds
+import ./ledger { Transfer }
 import ./places { Latitude, Longitude }
 import ./stock { Kit }
 import ./workloads
@@ -105,17 +106,36 @@ fn open_job(office: Office, edit tx: Tx, call: Call) -> Created<Added> {
     """)))
 }
 
-data Assignment is Json { van_id: Int }
+data Assignment is Json { van_id: Int, with_parts: Bool = false }
 
 fn assign(office: Office, edit tx: Tx, id: Int, assignment: Assignment) {
-  rows = access.managed_jobs(office)
-  job = find_open(edit tx, rows, id)
+  job = find_open(edit tx, access.managed_jobs(office), id)
   check_van(edit tx, assignment.van_id)
   if job.van_id != assignment.van_id and workloads.is_active(edit tx, office, id) {
     workloads.check_room(edit tx, office, assignment.van_id)
   }
 
-  tx.must_change("update {rows} set van_id = {assignment.van_id} where id = {id}")
+  if assignment.with_parts and job.van_id is some(van_id) and van_id != assignment.van_id {
+    send(edit tx, office, id, van_id, assignment.van_id)
+  } else {
+    set_van(edit tx, office, id, assignment.van_id)
+  }
+}
+
+fn set_van(edit tx: Tx, office: Office, id: Int, van_id: Int) {
+  tx.must_change("update {access.managed_jobs(office)} set van_id = {van_id} where id = {id}")
+}
+
+// Moves a job, and hands over what's aboard for its return visit.
+fn send(edit tx: Tx, office: Office, id: Int, from_van_id: Int, to_van_id: Int) {
+  var giver = ledger.stock_of(edit tx, from_van_id), taker = ledger.stock_of(edit tx, to_van_id)
+  parts = giver.send(edit taker, holds.of_job(edit tx, id))
+
+  // A fitting also locks the stock before the job, so the two take turns.
+  ledger.save_stock(edit tx, [(from_van_id, giver), (to_van_id, taker)], parts.keys())
+  set_van(edit tx, office, id, to_van_id)
+  transfer = Transfer { kind: :handoff, from_van_id, to_van_id }
+  _ = ledger.record(edit tx, :office(office), transfer, parts)
 }
 
 // A job that no van went to would pass for one that needed no parts, so it can only be canceled.

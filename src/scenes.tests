@@ -107,6 +107,11 @@ pub fn assign_job(job_id: Int, van_id: Int) -> Reply {
   admin().put("/jobs/{job_id}/van", json.object().put("van_id", van_id).finish())
 }
 
+pub fn send_job(job_id: Int, van_id: Int, client: TestClient = admin()) -> Reply {
+  body = json.object().put("van_id", van_id).put("with_parts", true).finish()
+  client.put("/jobs/{job_id}/van", body)
+}
+
 pub fn TestVan.fit(self, job_id: Int, parts: [(Str, Int)]) -> Reply {
   @client.post("/jobs/{job_id}/fittings", parts_body(parts))
 }

@@ -157,6 +157,19 @@ pub fn Level.take_back(edit self, edit hold: Hold, quantity: Quantity) {
   @on_hand += quantity
 }
 
+// Moves a visit to the back of the taker's line, along with what's aboard for it, and returns how
+// many that is.
+fn Level.send(edit self, edit taker: Level, hold: Hold) -> Count {
+  require hold.ahead + hold.held <= @held
+
+  sent = @aboard(hold)
+  @on_hand -= sent
+  @held -= hold.held
+  taker.on_hand += sent
+  taker.held += hold.held
+  sent
+}
+
 // One van's levels. It has none of a part that isn't listed.
 pub data Stock { levels: Map<Text, Level> = Map() }
 
@@ -308,4 +321,15 @@ pub fn Stock.fit(edit self, edit holds: Holds, parts: Kit) {
       fail TooFewOf { part, available: too_few.available }
     }
   }
+}
+
+// Moves a job's holds to the taker, along with what's aboard for them, and returns those parts.
+pub fn Stock.send(edit self, edit taker: Stock, holds: Holds) -> Kit {
+  var sent: Kit = Map()
+  for part, hold in holds {
+    quantity = @entry(part).send(edit taker.entry(part), hold)
+    if quantity > 0 { sent[part] = quantity }
+  }
+
+  sent
 }

@@ -1,0 +1,181 @@
+// Sending a job to another van, along with its return visit's parts.
+import json { Json }
+import keys
+import server/scenarios { Reply }
+import ./scenes { TestVan, admin, hire, send_job, staff_van, test_keys, with_catalog }
+
+with scenarios
+with Keys, keys.KeyChecks = test_keys()
+
+// Runs a scene with two empty vans, and a job that's open on the first.
+fn with_two_vans(scene: fn(TestVan, TestVan, Int)) {
+  with_catalog(() => {
+    (ann, bo) = (staff_van("ann"), staff_van("bo"))
+    scene(ann, bo, ann.take_job("leak"))
+  })
+}
+
+fn pumps(count: Int) -> List<(Str, Int)> { [("pump", count)] }
+
+// How many the van has on hand, held, free and short.
+fn level(van: TestVan, part: Str = "pump") -> List<Int> {
+  stock = json.parse(van.stock())
+  ["on_hand", "held", "free", "short"].map(name => stock.at(part).at(name).opt_int() else 0)
+}
+
+fn visit(job_id: Int) -> Reply { admin().get("/jobs/{job_id}/return-visit") }
+fn aboard(job_id: Int) -> Int { visit(job_id).int_at("parts.pump.aboard") }
+fn van_of(job_id: Int) -> Int { admin().get("/jobs/{job_id}").int_at("van_id") }
+
+data Moved is Json {
+  kind: Text,
+  part: Text,
+  quantity: Int,
+  from_van_id: Int? = none,
+  to_van_id: Int? = none,
+  job_id: Int? = none,
+  recorded_by: Int,
+}
+
+// Oldest first.
+fn movements(van: TestVan) -> List<Moved> {
+  json.decode<List<Moved>>(van.client.get("{van.path()}/movements").json_at("items")).reversed()
+}
+
+fn kinds(van: TestVan) -> List<Text> { movements(van).map(moved => moved.kind) }
+
+// `with_parts` is JSON.
+fn move_job(job_id: Int, van: TestVan, with_parts: Str) -> Reply {
+  admin().put("/jobs/{job_id}/van", "\{\"van_id\":{van.id},\"with_parts\":{with_parts}}")
+}
+
+test "each kind of part that a visit holds is one handoff, by whoever sent its job" {
+  with_two_vans((ann, bo, id) => {
+    dispatcher = hire("di", "dispatcher")
+    _ = ann.load([("pump", 3), ("seal", 2), ("belt", 1)])
+    _ = ann.book_in(id, [("pump", 1), ("seal", 2)], 1h)
+    at = visit(id).text_at("at")
+
+    expect send_job(id, bo.id, dispatcher.client).status() == 204 and van_of(id) == bo.id
+    expect level(ann) == [2, 0, 2, 0] and level(bo) == [1, 1, 0, 0]
+    expect level(ann, "seal") == [0, 0, 0, 0] and level(bo, "seal") == [2, 2, 0, 0]
+    expect level(ann, "belt") == [1, 0, 1, 0] and level(bo, "belt") == [0, 0, 0, 0]
+    expect visit(id).text_at("at") == at
+    expect aboard(id) == 1 and visit(id).int_at("parts.seal.aboard") == 2
+
+    handoffs = [("pump", 1), ("seal", 2)].map(((part, quantity)) => Moved {
+      kind: "handoff",
+      part,
+      quantity,
+      from_van_id: ann.id,
+      to_van_id: bo.id,
+      recorded_by: dispatcher.id,
+    })
+
+    expect movements(ann)[3..] == handoffs and movements(bo) == handoffs
+  })
+}
+
+test "a job's fitted parts stay fitted, and just the rest are sent" {
+  with_two_vans((ann, bo, id) => {
+    _ = ann.load(pumps(4))
+    _ = ann.book_in(id, pumps(3), 1h)
+    _ = ann.fit(id, pumps(1))
+
+    expect send_job(id, bo.id).status() == 204
+    expect level(ann) == [1, 0, 1, 0] and level(bo) == [2, 2, 0, 0]
+    expect admin().get("/jobs/{id}").json_at("parts") == `{"pump":1}`
+    expect visit(id).json_at("parts.pump") == `{"booked":3,"held":2,"aboard":2}`
+    expect bo.fit(id, pumps(2)).status() == 201
+
+    expect send_job(id, ann.id).status() == 204 and van_of(id) == ann.id
+    expect kinds(bo) == ["handoff", "fit"]
+  })
+}
+
+test "parts are sent to a van that has its own, and stay behind if with_parts is false" {
+  with_two_vans((ann, bo, id) => {
+    for van in [ann, bo] { _ = van.load(pumps(1)) }
+    _ = ann.book_in(id, pumps(1), 1h)
+
+    expect send_job(id, bo.id).status() == 204
+    expect level(ann) == [0, 0, 0, 0] and level(bo) == [2, 1, 1, 0]
+    expect move_job(id, ann, "false").status() == 204
+    expect level(ann) == [0, 1, 0, 1] and level(bo) == [2, 0, 2, 0]
+  })
+}
+
+test "a job with no visit or no van is sent with nothing, whatever it's expected to use" {
+  with_two_vans((ann, bo, id) => {
+    ann.repair("leak", pumps(1))
+    _ = ann.load(pumps(1))
+    before = movements(ann)
+
+    expect send_job(id, bo.id).status() == 204 and level(ann) == [1, 0, 1, 0]
+    expect bo.workload().json_at("to_load") == `{"pump":1}`
+
+    vanless = admin().post("/jobs", `{"symptom":"leak","latitude":0,"longitude":0}`).int_at("id")
+    expect send_job(vanless, ann.id).status() == 204 and van_of(vanless) == ann.id
+    expect movements(ann) == before and movements(bo).is_empty()
+  })
+}
+
+test "nothing is sent to a job's own van, for a bad with_parts or by a technician" {
+  with_two_vans((ann, bo, id) => {
+    _ = ann.load(pumps(1))
+    _ = ann.book_in(id, pumps(1), 1h)
+
+    expect send_job(id, ann.id).status() == 204
+    for value in [`"yes"`, `"true"`, "1", "0", "null", "[]"] {
+      expect move_job(id, bo, value).status() == 400
+    }
+
+    expect send_job(id, 99).status() == 400
+    expect send_job(id, bo.id, ann.client).status() == 403
+    expect van_of(id) == ann.id and aboard(id) == 1
+    expect kinds(ann) == ["load"] and movements(bo).is_empty()
+  })
+}
+
+test "a full van gets neither the job nor its parts, and a job that's sent twice moves them once" {
+  with_two_vans((ann, bo, id) => {
+    _ = ann.load(pumps(1))
+    _ = ann.book_in(id, pumps(1), 1h)
+    _ = bo.take_job("leak")
+    bo.limit_to(1)
+
+    refusal = send_job(id, bo.id)
+    expect refusal.status() == 409 and refusal.text_at("code") == "van_full"
+    expect van_of(id) == ann.id and level(ann) == [1, 1, 0, 0] and kinds(ann) == ["load"]
+
+    bo.limit_to(none)
+    for _ in 0..2 { expect send_job(id, bo.id).status() == 204 }
+    expect level(bo) == [1, 1, 0, 0] and kinds(bo) == ["handoff"]
+  })
+}
+
+test "a job that's sent from a short van takes its own share, and no other visit's" {
+  place = each(0..3)
+  with_two_vans((ann, bo, first) => {
+    (line, shares) = ([first, ann.take_job("leak"), ann.take_job("leak")], [2, 1, 0])
+    _ = ann.load(pumps(3))
+    for id in line { _ = ann.book_in(id, pumps(2), 1h) }
+
+    expect send_job(line[place], bo.id).status() == 204 and van_of(line[place]) == bo.id
+    expect line.map(aboard) == shares
+    expect ann.on_hand("pump") == 3 - shares[place] and bo.on_hand("pump") == shares[place]
+    expect movements(bo).size == min(shares[place], 1)
+  })
+}
+
+test "a job that's sent to a short van stands behind the visits that are waiting there" {
+  with_two_vans((ann, bo, id) => {
+    waiting = bo.take_job("leak")
+    _ = ann.load(pumps(2))
+    _ = ann.book_in(id, pumps(2), 1h)
+    _ = bo.book_in(waiting, pumps(1), 1h)
+
+    expect send_job(id, bo.id).status() == 204 and level(bo) == [2, 3, 0, 1]
+    expect aboard(waiting) == 1 and aboard(id) == 1
+  })
+}
