@@ -4,7 +4,8 @@ import json { Json }
 import keys
 import server/scenarios { Reply }
 import ./scenes {
-  TestVan, admin, assign_job, kit, open_depot, parts_body, staff_van, test_keys, with_catalog,
+  TestVan, admin, assign_job, kit, open_depot, parts_body, send_job, staff_van, test_keys,
+  with_catalog,
 }
 
 with scenarios
@@ -29,6 +30,7 @@ type Action =
   | unbook(Slot)
   | repair(Few, Few)
   | reassign(Slot)
+  | send(Slot)
   | keep_van(Slot)
   | close(Slot)
   | cancel(Slot)
@@ -169,13 +171,14 @@ fn Model.take_action(edit self, fleet: [TestVan], action: Action) {
       @closed.push((admin().get("/jobs?limit=1").int_at("items.0.id"), [a, b]))
     }
     :reassign(slot) => {
-      @clock += 1
-      edit job = @jobs[slot]
-      job.van = 1 - job.van
-      job.joined = [@clock, @clock]
-      expect assign_job(job.id, fleet[job.van].id).status() == 204
+      @change_vans(slot)
+      expect assign_job(@jobs[slot].id, fleet[@jobs[slot].van].id).status() == 204
     }
-    :keep_van(slot) => expect assign_job(@jobs[slot].id, fleet[@jobs[slot].van].id).status() == 204
+    :send(slot) => @send(fleet, slot)
+    :keep_van(slot) => {
+      (id, van_id) = (@jobs[slot].id, fleet[@jobs[slot].van].id)
+      expect assign_job(id, van_id).status() == 204 and send_job(id, van_id).status() == 204
+    }
     :close(slot) => {
       @closed.push((@jobs[slot].id, @jobs[slot].fitted))
       @end_job(fleet, slot, "close", "closed")
@@ -193,12 +196,28 @@ fn Model.load(edit self, fleet: [TestVan], van: Int, amounts: Amounts) {
 
 fn Model.hand(edit self, fleet: [TestVan], van: Int, amounts: Amounts) {
   reply = fleet[van].hand(fleet[1 - van].id, listed(amounts))
-  if is_taken(reply, amounts, @has_free(van, amounts)) {
-    @add(van, amounts, -1)
-    @add(1 - van, amounts, 1)
-    (from_van_id, to_van_id) = (fleet[van].id, fleet[1 - van].id)
-    @record(ModelMovement { kind: "handoff", from_van_id, to_van_id }, amounts)
-  }
+  if is_taken(reply, amounts, @has_free(van, amounts)) { @hand_over(fleet, van, amounts) }
+}
+
+fn Model.hand_over(edit self, fleet: [TestVan], van: Int, amounts: Amounts) {
+  @add(van, amounts, -1)
+  @add(1 - van, amounts, 1)
+  (from_van_id, to_van_id) = (fleet[van].id, fleet[1 - van].id)
+  @record(ModelMovement { kind: "handoff", from_van_id, to_van_id }, amounts)
+}
+
+fn Model.change_vans(edit self, slot: Int) {
+  @clock += 1
+  edit job = @jobs[slot]
+  job.van = 1 - job.van
+  job.joined = [@clock, @clock]
+}
+
+fn Model.send(edit self, fleet: [TestVan], slot: Int) {
+  job = @jobs[slot]
+  expect send_job(job.id, fleet[1 - job.van].id).status() == 204
+  @hand_over(fleet, job.van, [@aboard(job, 0), @aboard(job, 1)])
+  @change_vans(slot)
 }
 
 // Each booking is for an earlier day than the last, which mustn't help it.
@@ -381,7 +400,7 @@ test "the server agrees with a plain model, and its advice works" (actions: Acti
 fn Action.slot(self) -> Slot? {
   match self {
     :fit(slot, _, _) | :take_out(slot, _, _) | :book(slot, _, _) => slot
-    :unbook(slot) | :reassign(slot) | :close(slot) | :cancel(slot) => slot
+    :unbook(slot) | :reassign(slot) | :send(slot) | :close(slot) | :cancel(slot) => slot
     else => none
   }
 }

@@ -1,7 +1,8 @@
 // Sending a job to another van, along with its return visit's parts.
 import json { Json }
 import keys
-import server/scenarios { Reply }
+import tasks
+import server/scenarios { Reply, becomes_true }
 import ./scenes { TestVan, admin, hire, send_job, staff_van, test_keys, with_catalog }
 
 with scenarios
@@ -177,5 +178,63 @@ test "a job that's sent to a short van stands behind the visits that are waiting
 
     expect send_job(id, bo.id).status() == 204 and level(bo) == [2, 3, 0, 1]
     expect aboard(waiting) == 1 and aboard(id) == 1
+  })
+}
+
+test "a job that's sent to two vans at once ends up with its parts" {
+  with_two_vans((ann, bo, id) => {
+    takers = [bo, staff_van("cy")]
+    _ = ann.load(pumps(3))
+    _ = ann.book_in(id, pumps(1), 1h)
+
+    statuses =
+      simulate(only: [], () => tasks.map_index(2, i => send_job(id, takers[i].id).status()))
+    expect statuses == [204, 204] and level(ann) == [2, 0, 2, 0]
+    for van in takers {
+      expect level(van) == if van_of(id) == van.id { [1, 1, 0, 0] } else { [0, 0, 0, 0] }
+    }
+  })
+}
+
+test "a part that's fitted as its job is sent is either fitted or sent" {
+  with_two_vans((ann, bo, id) => {
+    _ = ann.load(pumps(2))
+    _ = ann.book_in(id, pumps(1), 1h)
+    replies = simulate(only: [], () => {
+      tasks.map_index(2, i => if i == 0 { ann.fit(id, pumps(1)) } else { send_job(id, bo.id) })
+    })
+
+    expect replies[1].status() == 204 and level(ann) == [1, 0, 1, 0]
+    outcome = (replies[0].status(), level(bo))
+    expect outcome == (201, [0, 0, 0, 0]) or outcome == (404, [1, 1, 0, 0])
+  })
+}
+
+test "a visit that's booked as its job is sent either takes its part along or is refused" {
+  with_two_vans((ann, bo, id) => {
+    _ = ann.load(pumps(1))
+    replies = simulate(only: [], () => {
+      tasks.map_index(2, i => if i == 0 { ann.book(id, pumps(1)) } else { send_job(id, bo.id) })
+    })
+
+    outcome = (replies.map(reply => reply.status()), level(ann), level(bo))
+    expect outcome == ([204, 204], [0, 0, 0, 0], [1, 1, 0, 0])
+      or outcome == ([404, 204], [1, 0, 1, 0], [0, 0, 0, 0])
+  })
+}
+
+test "whatever fails, a job and its parts move together or not at all, and a retry moves them once" {
+  set_time_limit(10m)
+  with_two_vans((ann, bo, id) => {
+    _ = ann.load(pumps(3))
+    _ = ann.book_in(id, pumps(1), 1h)
+
+    reply = simulate(() => send_job(id, bo.id))
+    expect becomes_true(1m, () => visit(id).end is :status(200))
+    outcome = (van_of(id), ann.on_hand("pump"), bo.on_hand("pump"))
+    expect outcome == (bo.id, 2, 1) or (outcome == (ann.id, 3, 0) and reply.end is not :status(204))
+
+    expect becomes_true(1m, () => send_job(id, bo.id).end is :status(204))
+    expect level(ann) == [2, 0, 2, 0] and level(bo) == [1, 1, 0, 0] and kinds(bo) == ["handoff"]
   })
 }

@@ -79,6 +79,34 @@ def race_every_movement():
         list(pool.map(move, range(200)))
 
 
+def race_sent_jobs():
+    """Each job's visit has all of its parts aboard, and keeps them wherever it's sent as they're fitted."""
+    vans = [add_van(f"sending {n}") for n in range(3)]
+    booked, jobs = {"pump": 100, "seal": 100}, []
+    for van in vans * 2:
+        jobs.append(open_job(van))
+        must("POST", f"/vans/{van}/loads", {"parts": booked})
+        must("PUT", f"/jobs/{jobs[-1]}/return-visit", {"at": "2030-01-01T09:00:00Z", "parts": booked})
+
+    def act(seed):
+        chance = random.Random(seed)
+        job = chance.choice(jobs)
+        *request, expected = chance.choice([
+            ("PUT", f"/jobs/{job}/van", {"van_id": chance.choice(vans), "with_parts": True}, 204),
+            ("POST", f"/jobs/{job}/fittings", {"parts": {chance.choice(list(booked)): 1}}, 201),
+        ])
+        status, reply = call(*request, copy=seed % 2)
+        assert status == expected, (request, status, reply)
+
+    with ThreadPoolExecutor(4) as pool:
+        list(pool.map(act, range(300)))
+    for van in vans:
+        on_van = must("GET", f"/jobs?van_id={van}")["items"]
+        left = {part: sum(booked[part] - job["parts"].get(part, 0) for job in on_van) for part in booked}
+        levels = {part: {"on_hand": n, "held": n, "free": 0, "short": 0} for part, n in left.items() if n}
+        assert must("GET", f"/vans/{van}/stock")["parts"] == levels
+
+
 def overtake_a_slow_request():
     """A visit books the van's only pump, and is shown to have it aboard, while a request that began
     earlier is stalled. That one has seen the pump as free, and mustn't get it or its place in line."""
@@ -167,7 +195,12 @@ def send_largest_requests():
     shown = must("GET", f"/jobs/{waiting}/return-visit")["parts"]
     assert shown == dict.fromkeys(codes, {"booked": 20_000, "held": 20_000, "aboard": 10_000})
     assert call("POST", f"/jobs/{waiting}/fittings", each(10_001))[0] == 409
+    for van, on_hand in [(giver, 70_000), (taker, 40_000)]:
+        must("PUT", f"/jobs/{waiting}/van", {"van_id": van, "with_parts": True})
+        levels = must("GET", f"/vans/{van}/stock")["parts"]
+        assert {code: level["on_hand"] for code, level in levels.items()} == each(on_hand)["parts"]
     must("POST", f"/jobs/{waiting}/cancel")
+    must("POST", f"/vans/{taker}/unloads", each(10_000))
     must("POST", f"/jobs/{job}/fittings", each(30_000))
     must("POST", f"/jobs/{job}/removals", each(10_000))
     must("POST", f"/jobs/{job}/close")
@@ -188,6 +221,7 @@ with running(copies=2):
     must("PUT", "/symptoms/leak", {"name": "Leak"})
     race_handoffs()
     race_every_movement()
+    race_sent_jobs()
     overtake_a_slow_request()
     race_for_room()
     fill_a_van_during_a_slow_move()
