@@ -38,7 +38,7 @@ The van has used its only pump, so it's sent by way of the depot:
 ## Held, expected, free and spare parts
 Some of what's on a van is already spoken for.
 
-- **Held** parts are booked for a return visit. That's a promise, so they can't be unloaded, handed off or fitted on another job.
+- **Held** parts are booked for a return visit. That's a promise, so they can't be unloaded, fitted on another job, or handed off except along with their own.
 - **Free** parts are those on hand that aren't held. A technician may use them for anything.
 - **Expected** parts are those that the van's open jobs will probably use, whether or not it has them. That's only a guess, so it stops nobody from using a part, and the van's stock doesn't show it.
 - **Spare** parts are the free ones less the expected ones, and never below 0. They're what the van can bring to a new call, so the ranking goes by them.
@@ -122,14 +122,15 @@ A list has `items` and `next`, which is passed as `after` for the next page. A w
 The numbers in brackets are the rules in NOTES.md. The proofs are about calls that return, and take the rows that a query gave as they are.
 
 **Proved of every route,** including any that's added later (src/main.stet):
-- Apart from a count, a movement only takes parts that the same change has read to be free, or aboard for the job that they're fitted on [2, 9]. Each call of `ledger.record` is judged alone, so a route that made two is caught by the database, as below.
+- Apart from a count, a movement only takes parts that the same change has read to be free, or aboard for the job that they're fitted on or sent with [2, 9]. In the last case, that change has moved the job to the van that gets them. Each call of `ledger.record` is judged alone, so a route that made two is caught by the database, as below.
 - A movement is only recorded after its van or its job has been found among the caller's. A fitting or a removal is on that job's van, and the job is open [5, 7]. That the lookups find only the caller's is tested.
 - Only the office records a count.
 
 **Proved of the stock,** for any list of parts (src/stock.stet):
 - A load adds just what's listed, and an unload takes just that. A handoff adds to one van exactly what it takes from the other [3]. It and an unload are refused exactly when too few of some part are free [2].
 - A fitting is refused exactly when it asks for more of some part than its visit has aboard, plus what's free [2].
-- A fitting, an unload or a handoff leaves every other visit on the van with all that it had aboard, wherever it stands in line [9]. So does taking one kind of part out of a job.
+- Sending a job takes just what's aboard for its visit off the old van, and none of its free parts [14]. The two vans together have as many of each part as before [15].
+- A fitting, an unload or a handoff leaves every other visit on the van with all that it had aboard, wherever it stands in line [9]. So does sending a job away, or taking one kind of part out of a job.
 - The shares of any line add up to the van's `held` less its `short` [10]. These proofs are given what's ahead of each visit. The order of the line, and the query that adds it up, are only tested.
 
 **Proved of the ranking,** for any vans, depots and history (src/ranking.stet, src/stops.stet and src/workloads.stet). These proofs are given what each open job expects, and whether it's active. Finding that out is only tested.
@@ -141,7 +142,7 @@ The numbers in brackets are the rules in NOTES.md. The proofs are about calls th
 
 **Checked by the database at every commit,** whatever wrote to it:
 - Stock equals the sum of the movements, and is never negative [4]. A handoff is one movement, with both vans [3].
-- A movement that leaves its van short is a count, or a fitting of no more than its job has used of what it booked [2]. Such a fitting is the only movement in its change that takes that part off that van, so a route can't spend one reading of the stock twice [2, 9]. The database can't tell a visit's last part from one more in a later change, which only the proof rules out.
+- A movement that leaves its van short is a count, a fitting of no more than its job has used of what it booked, or a handoff of no more than was aboard for a visit that went the same way in the same change [2, 9]. Such a fitting or handoff is the only movement in its change that takes that part off that van, so a route can't spend one reading of the stock twice [2, 9]. The database can't tell a visit's last part from one more in a later change, which only the proof rules out.
 - A fitting leaves enough on the van for every visit that's ahead of its job's [9]. A hold that's added, or that changes vans, is sent to the back of its line.
 - A job's parts equal what was fitted less what was taken out. Movements and ended jobs never change, and an ended job holds nothing [4, 5].
 - An active job that's opened on a van, or moved to it, doesn't take it past its limit [13]. For two at once, that takes serializable transactions, which the server's all are.
@@ -151,6 +152,7 @@ The numbers in brackets are the rules in NOTES.md. The proofs are about calls th
 - That the queries read the right stock, holds, vans, open jobs and history, and that the routes save and show what was decided. Two plain models check that. One follows stock, jobs, workloads, visits, their lines and movements through generated days, and the other compares whole rankings at the edges of the radius and the detour.
 - What each job expects, which jobs are active, and the whole of a van's workload.
 - That an expectation refuses nothing [12], and that a limit refuses only an active job for a full van, with 409 [13].
+- That a job that's sent and its parts are saved together or not at all, through refusals, races and faults [14].
 - What a whole removal or a count does to the stock and the holds.
 - Which places a replaced visit keeps, and that booking, moving or ending one job takes nothing from another's visit, even when requests race [9].
 - Distances, odds, which parts go on a list and its limit of five kinds, and which of two equal stops is chosen.

@@ -128,6 +128,12 @@ fn set_van(edit tx: Tx, office: Office, id: Int, van_id: Int) {
 
 // Moves a job, and hands over what's aboard for its return visit.
 fn send(edit tx: Tx, office: Office, id: Int, from_van_id: Int, to_van_id: Int) {
+  // The visit's share is read while it's still in the old van's lines.
+  claim before holds.of_job(_, _) { set_van never called }
+
+  // A change that fails is rolled back, so both move or neither does.
+  claim if succeeds { set_van returned _ and ledger.record returned _ }
+
   var giver = ledger.stock_of(edit tx, from_van_id), taker = ledger.stock_of(edit tx, to_van_id)
   parts = giver.send(edit taker, holds.of_job(edit tx, id))
 

@@ -29,9 +29,20 @@ import ./workloads
 // movement, and the database doesn't let a van's stock change without one.
 claim never uses access.new_movements except [ledger.record]
 
+// It's a handoff from the van where one of the caller's open jobs was, to where it has been moved.
+spec fn goes_with_job(transfer: ledger.Transfer, job_id: Int) -> Bool {
+  transfer.kind == :handoff
+    and any jobs.find_open(_, _, id) returned job {
+      id == job_id and job.van_id == transfer.acting_van()
+    }
+    and any jobs.set_van(_, _, id, van_id) returned _ {
+      id == job_id and transfer.to_van_id == van_id
+    }
+}
+
 // A part only leaves a van if the same transaction found it free, or aboard for the job that
-// it's fitted on. A count is let off, since it records what's already gone. Each call is judged
-// alone, so it's the database's fitting_waits_its_turn that stops two from taking the same part.
+// it's fitted on or sent with. A count is let off, since it records what's already gone. Each call
+// is judged alone, so it's the database that stops two from taking the same part.
 claim before ledger.record(_, _, transfer, parts) inside db.change {
   if transfer.from_van_id is some(van_id) and transfer.kind != :lost {
     any ledger.stock_of(_, id) returned aboard {
@@ -41,14 +52,17 @@ claim before ledger.record(_, _, transfer, parts) inside db.change {
             transfer.job_id == job_id and stock.are_free_or_aboard(aboard, booked, parts)
           }
         } else {
-          stock.are_free(aboard, parts)
+          stock.are_free(aboard, parts) or any holds.of_job(_, job_id) returned booked {
+            goes_with_job(transfer, job_id) and stock.are_just_those_aboard(aboard, booked, parts)
+          }
         }
     }
   }
 }
 
-// A movement is for a van that the same transaction found among the caller's. One that's for a job
-// is on that job's van, and the job is the caller's and is still open.
+// A movement is for a van that the same transaction found among the caller's, or it goes with one
+// of their jobs. One that's for a job is on that job's van, and the job is the caller's and is
+// still open.
 claim before ledger.record(_, _, transfer, _) inside db.change {
   if transfer.job_id is some(job_id) {
     any jobs.find_open(_, _, id) returned job {
@@ -56,6 +70,7 @@ claim before ledger.record(_, _, transfer, _) inside db.change {
     }
   } else {
     any vans.check_reach(_, _, id) returned _ { transfer.acting_van() == id }
+      or any jobs.set_van(_, _, id, _) returned _ { goes_with_job(transfer, id) }
   }
 }
 

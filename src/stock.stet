@@ -323,10 +323,52 @@ pub fn Stock.fit(edit self, edit holds: Holds, parts: Kit) {
   }
 }
 
+pub spec fn are_just_those_aboard(stock: Stock, holds: Holds, parts: Kit) -> Bool {
+  every part: Text {
+    hold = hold_in(holds, part)
+    amount_in(parts, part) == share(stock.level(part).on_hand, hold.ahead, hold.held)
+  }
+}
+
 // Moves a job's holds to the taker, along with what's aboard for them, and returns those parts.
 pub fn Stock.send(edit self, edit taker: Stock, holds: Holds) -> Kit {
+  claim are_just_those_aboard(old self, holds, result)
+  claim every part: Text {
+    @level(part).on_hand == (old self).level(part).on_hand - amount_in(result, part)
+      and @level(part).held == (old self).level(part).held - hold_in(holds, part).held
+      and taker.level(part).held == (old taker).level(part).held + hold_in(holds, part).held
+  }
+
+  // No part appears or vanishes, no free part leaves, and no other visit loses one.
+  claim every part: Text {
+    @level(part).on_hand + taker.level(part).on_hand
+      == (old self).level(part).on_hand + (old taker).level(part).on_hand
+  }
+
+  claim every part: Text { @level(part).free() == (old self).level(part).free() }
+  claim every part: Text {
+    spares_others((old self).level(part), @level(part), hold_in(holds, part))
+  }
+
   var sent: Kit = Map()
   for part, hold in holds {
+    invariant every other: Text {
+      if _rest.has(other) or not holds.has(other) {
+        @level(other) == (old self).level(other)
+          and taker.level(other) == (old taker).level(other)
+          and not sent.has(other)
+      } else {
+        (had, own) = ((old self).level(other), hold_in(holds, other))
+        amount_in(sent, other) == share(had.on_hand, own.ahead, own.held)
+          and own.ahead + own.held <= had.held
+          and @level(other).on_hand == had.on_hand - amount_in(sent, other)
+          and @level(other).held == had.held - own.held
+          and taker.level(other).on_hand
+            == (old taker).level(other).on_hand + amount_in(sent, other)
+          and taker.level(other).held == (old taker).level(other).held + own.held
+      }
+    }
+
     quantity = @entry(part).send(edit taker.entry(part), hold)
     if quantity > 0 { sent[part] = quantity }
   }
