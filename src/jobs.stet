@@ -137,7 +137,7 @@ fn send(edit tx: Tx, office: Office, id: Int, from_van_id: Int, to_van_id: Int) 
   var giver = ledger.stock_of(edit tx, from_van_id), taker = ledger.stock_of(edit tx, to_van_id)
   parts = giver.send(edit taker, holds.of_job(edit tx, id))
 
-  // A fitting also locks the stock before the job, so the two take turns.
+  // Like a fitting, this locks the stock, the job and then its holds, so the two can't deadlock.
   ledger.save_stock(edit tx, [(from_van_id, giver), (to_van_id, taker)], parts.keys())
   set_van(edit tx, office, id, to_van_id)
   transfer = Transfer { kind: :handoff, from_van_id, to_van_id }

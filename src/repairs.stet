@@ -31,8 +31,8 @@ fn fit(caller: Employee, edit tx: Tx, id: Int, work: Work) -> Created<Recorded> 
   for part, quantity in work.parts { stock.add_to(edit fitted, part, quantity) }
 
   ledger.save_stock(edit tx, [(van_id, aboard)], work.parts.keys())
-  holds.save(edit tx, id, van_id, booked)
   jobs.save_parts(edit tx, caller, id, fitted)
+  holds.save(edit tx, id, van_id, booked)
   transfer = Transfer { kind: :fit, from_van_id: van_id, job_id: id }
   Created(Recorded { movements: ledger.record(edit tx, :employee(caller), transfer, work.parts) })
 }
@@ -56,8 +56,8 @@ fn remove(caller: Employee, edit tx: Tx, id: Int, work: Work) -> Created<Recorde
   }
 
   ledger.save_stock(edit tx, [(van_id, aboard)], work.parts.keys())
-  holds.save(edit tx, id, van_id, booked)
   jobs.save_parts(edit tx, caller, id, fitted)
+  holds.save(edit tx, id, van_id, booked)
   transfer = Transfer { kind: :removal, to_van_id: van_id, job_id: id }
   Created(Recorded { movements: ledger.record(edit tx, :employee(caller), transfer, work.parts) })
 }

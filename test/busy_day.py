@@ -80,12 +80,14 @@ def race_every_movement():
 
 
 def race_sent_jobs():
-    """Each job's visit has all of its parts aboard, and keeps them wherever it's sent as they're fitted."""
+    """Each job's visit has all of its parts aboard, and keeps them wherever it's sent as they're fitted.
+    No visit books a belt, so fitting one locks the job and its holds, but none of the stock that's sent."""
     vans = [add_van(f"sending {n}") for n in range(3)]
     booked, jobs = {"pump": 100, "seal": 100}, []
     for van in vans * 2:
         jobs.append(open_job(van))
-        must("POST", f"/vans/{van}/loads", {"parts": booked})
+        must("POST", f"/vans/{van}/loads", {"parts": {"belt": 100, **booked}})
+        must("POST", f"/jobs/{jobs[-1]}/fittings", {"parts": {"belt": 50}})
         must("PUT", f"/jobs/{jobs[-1]}/return-visit", {"at": "2030-01-01T09:00:00Z", "parts": booked})
 
     def act(seed):
@@ -94,6 +96,7 @@ def race_sent_jobs():
         *request, expected = chance.choice([
             ("PUT", f"/jobs/{job}/van", {"van_id": chance.choice(vans), "with_parts": True}, 204),
             ("POST", f"/jobs/{job}/fittings", {"parts": {chance.choice(list(booked)): 1}}, 201),
+            ("POST", f"/jobs/{job}/{chance.choice(['fittings', 'removals'])}", {"parts": {"belt": 1}}, 201),
         ])
         status, reply = call(*request, copy=seed % 2)
         assert status == expected, (request, status, reply)
@@ -104,7 +107,8 @@ def race_sent_jobs():
         on_van = must("GET", f"/jobs?van_id={van}")["items"]
         left = {part: sum(booked[part] - job["parts"].get(part, 0) for job in on_van) for part in booked}
         levels = {part: {"on_hand": n, "held": n, "free": 0, "short": 0} for part, n in left.items() if n}
-        assert must("GET", f"/vans/{van}/stock")["parts"] == levels
+        shown = must("GET", f"/vans/{van}/stock")["parts"]
+        assert {part: level for part, level in shown.items() if part in booked} == levels
 
 
 def overtake_a_slow_request():
