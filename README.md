@@ -122,7 +122,7 @@ A list has `items` and `next`, which is passed as `after` for the next page. A w
 The numbers in brackets are the rules in NOTES.md. The proofs are about calls that return, and take the rows that a query gave as they are.
 
 **Proved of every route,** including any that's added later (src/main.stet):
-- Apart from a count, a movement only takes parts that the same change has read to be free, or aboard for the job that they're fitted on or sent with [2, 9]. In the last case, that change has moved the job to the van that gets them. Each call of `ledger.record` is judged alone, so a route that made two is caught by the database, as below.
+- Apart from a count, a movement only takes parts that the same change has read to be free, or aboard for the job that they're fitted on or sent with [2, 9]. In the last case, that change has moved the job to the van that gets them. Each call of `ledger.record` is judged alone, so a route that made two is caught by the database, as below. So is one that took too many by reading a visit's place after moving its job.
 - A movement is only recorded after its van or its job has been found among the caller's. A fitting or a removal is on that job's van, and the job is open [5, 7]. That the lookups find only the caller's is tested.
 - Only the office records a count.
 
