@@ -119,26 +119,27 @@ Send `Authorization: Bearer TOKEN`. A technician reaches only their own van and 
 A list has `items` and `next`, which is passed as `after` for the next page. A write that's sent again within a day under the same `Idempotency-Key` header isn't done twice. An error has `error`, and may have a `field` and a `code`: `unknown_part` (400), or `not_free`, `not_fitted`, `no_van`, `job_ended`, `van_full` or `admin_token` (409).
 
 ## How it's checked
-The numbers in brackets are the rules in NOTES.md. The proofs are about calls that return, and take the rows that a query gave as they are.
+The numbers in brackets are the rules in NOTES.md. The proofs cover what the service decides from the rows that it has read, if the call returns. That it reads the right rows, and saves and shows what it decided, is only tested or checked by the database.
 
 **Proved of every route,** including any that's added later (src/main.stet):
-- Apart from a count, a movement only takes parts that the same change has read to be free, or aboard for the job that they're fitted on or sent with [2, 9]. In the last case, that change has moved the job to the van that gets them. Each call of `ledger.record` is judged alone, so a route that made two is caught by the database, as below. So is one that took too many by reading a visit's place after moving its job.
-- A movement is only recorded after its van or its job has been found among the caller's. A fitting or a removal is on that job's van, and the job is open [5, 7]. That the lookups find only the caller's is tested.
+- Apart from a count, a movement only takes parts that the same request found to be free, or aboard for the job that they're fitted on or sent with [2, 9]. Parts that are sent go to the van that their job was moved to. It isn't proved that what was found is still true, as it wouldn't be if a route took the same part twice. That's left to the database, as below.
+- A movement is only recorded after its van or its job has been looked up among the caller's. A fitting or a removal is on that job's van, and the job is open [5, 7]. That the lookups find just the caller's own is only tested.
 - Only the office records a count.
 
-**Proved of the stock,** for any list of parts (src/stock.stet):
-- A load adds just what's listed, and an unload takes just that. A handoff adds to one van exactly what it takes from the other [3]. It and an unload are refused exactly when too few of some part are free [2].
-- A fitting is refused exactly when it asks for more of some part than its visit has aboard, plus what's free [2].
-- Sending a job takes just what's aboard for its visit off the old van, and none of its free parts [14]. The two vans together have as many of each part as before [15].
-- A fitting, an unload or a handoff leaves every other visit on the van with all that it had aboard, wherever it stands in line [9]. So does sending a job away, or taking one kind of part out of a job.
-- The shares of any line add up to the van's `held` less its `short` [10]. These proofs are given what's ahead of each visit. The order of the line, and the query that adds it up, are only tested.
+**Proved of the stock,** for any list of parts (src/stock.stet). Finding a visit's place in line, and how many parts are ahead of it, is only tested.
+- A load adds just what's listed, and an unload takes just that. A handoff adds to one van exactly what it takes from the other [3].
+- An unload or a handoff gets `not_free` exactly when too few of some part are free. A fitting gets it exactly when it asks for more of some part than its visit has aboard, plus what's free [2].
+- Sending a job takes just what's aboard for its visit off the old van, and none of its free parts [14]. The two vans together have as many of each part as before [15]. This doesn't promise that the visit keeps those parts, since another may be waiting for them on the new van.
+- A fitting, an unload, a handoff or sending a job leaves every other visit on the van that the parts came from with all that it had aboard [9]. Taking one kind of part out of a job costs no other visit a part either.
+- For each part, a van's visits together have aboard just its `held` less its `short` [10].
 
-**Proved of the ranking,** for any vans, depots and history (src/ranking.stet, src/stops.stet and src/workloads.stet). These proofs are given what each open job expects, and whether it's active. Finding that out is only tested.
-- A van's `score` is the number of past jobs for which its own stock has every part in full, besides those that are held and those that its jobs expect [1, 2, 11]. Its `free_score` leaves out only the held ones.
-- It lists vans within the radius that aren't full, once each, by score and then by distance. It leaves one of those out only at the ranking's `limit`, and never for a worse one. `full_vans` counts the rest of the working vans within the radius.
-- A suggestion is within the detour, and says how long that is. It only lists parts that the depot carries or that the other van has spare [11]. It raises the van's score, to just what it says, if the van's jobs and the history stay as they are [6].
-- There's a suggestion whenever a source within the detour could make up what the van lacks for some past job. It gains at least as many jobs as used any one such combination. No other source's list scores more, or as much for a shorter detour. Those lists are the greedy ones, and aren't proved to be the best.
-- It asks for the stock and the open jobs of every working van that could be ranked or could give, and for every part that a past job used. Leaving out other parts changes no score.
+**Proved of the ranking,** for any vans, depots and history (src/ranking.stet, src/stops.stet and src/workloads.stet). It only ranks, or suggests a handoff from, a *working* van: one that's on duty, has a technician and has reported a position. Measuring distances is only tested, and so is finding which vans are working, which jobs are active and what each expects.
+- A van's `score` is the number of past jobs for which it has every part spare, in full quantity [1, 2, 11]. Its `free_score` is the same for its free parts.
+- It lists the working vans within the radius that aren't full, once each, by score and then by distance. It leaves one of those out only at the ranking's `limit`, and never for a worse one. `full_vans` counts the full ones.
+- A suggestion is within `max_detour_m`, and says how long its detour is. It only lists parts that the depot carries or that the other van has spare [11]. It raises the van's score, to just what it says, if the van's jobs and the history stay as they are [6].
+- There's a suggestion whenever one depot or working van within the detour could make up all that the van lacks for some past job. It raises the score by at least the number of jobs that used that same combination.
+- No other depot's list scores more than the suggested depot's, or as much for a shorter detour. The same goes for the giving vans. The lists themselves are greedy, so a better one may exist.
+- To save time, a ranking reads only the vans near the call and the parts that its past jobs used. That changes no score, and misses no van that could give parts.
 
 **Checked by the database at every commit,** whatever wrote to it:
 - Stock equals the sum of the movements, and is never negative [4]. A handoff is one movement, with both vans [3].
@@ -159,7 +160,7 @@ The numbers in brackets are the rules in NOTES.md. The proofs are about calls th
 - That each kind of movement is recorded once under a key, through restarts, races and faults [4].
 - Who may call each route, and that no reply to a technician depends on another van's position, stock, holds or fitted parts [7]. Gaps in ids do show how many rows the others have added.
 - That a token ends when it's replaced or ended [8].
-- Requests that race, and that racing movements don't deadlock.
+- Requests that race, and that racing movements don't deadlock. Replacing a visit or closing a job still can, which delays the reply by a second.
 - That a ranking of 300 vans and 100,000 past jobs is answered in time, and that weighing handoffs doesn't multiply its cost. That script reads Linux's `/proc`.
 - That a ranking takes under a second, in at least one of 30 tries, with five open jobs on each of 300 vans and 100,000 closed jobs over 50 symptoms. All of the scripts need `psql`.
 
