@@ -1,6 +1,9 @@
 import keys
 import server/scenarios { anonymous }
-import ./scenes { Person, admin, hire, test_keys, with_server }
+import ./scenes {
+  Person, admin, hire, parts_body, send_late, staff_van, test_keys, with_catalog, with_server,
+  with_token,
+}
 
 with scenarios
 with Keys, keys.KeyChecks = test_keys()
@@ -62,5 +65,44 @@ test "whoever's token it is, it stops working exactly when a manager is told tha
       is_done = manager.call(method, "/accounts/{person.id}/token", "").status() < 300
       expect person.client.get("/vans").status() == if is_done { 401 } else { 200 }
     }
+  })
+}
+
+test "a manager whose token is ended can't renew it with a request that they had begun" {
+  with_server(() => {
+    max = hire("max", "manager")
+    path = "/accounts/{max.id}/token"
+    late = send_late(max.client, "POST", path, `{}`, () => {
+      expect admin().delete(path).status() == 204
+    })
+
+    expect late.status() == 401 and json.parse(late.body).at("token").opt_text() is none
+  })
+}
+
+test "a manager whose token is replaced can't end the new one with a request that they had begun" {
+  with_server(() => {
+    max = hire("max", "manager")
+    path = "/accounts/{max.id}/token"
+    var token = ""
+    late = send_late(max.client, "POST", path, `{}`, () => {
+      token = admin().post(path, "").text_at("token")
+    })
+
+    expect late.status() == 401 and with_token("max", token).get("/accounts").status() == 200
+  })
+}
+
+test "an unload isn't saved if its token is ended before its body arrives" {
+  with_catalog(() => {
+    ann = staff_van("ann")
+    _ = ann.load([("pump", 1)])
+    late = send_late(ann.client, "POST", "/vans/1/unloads", parts_body([("pump", 1)]), () => {
+      expect admin().delete("/accounts/2/token").status() == 204
+    })
+
+    expect late.status() == 401
+    expect admin().get("/vans/1/stock").int_at("parts.pump.on_hand") == 1
+    expect admin().get("/vans/1/movements").int_at("items.size") == 1
   })
 }

@@ -3,8 +3,9 @@
 import json
 import keys { FakeKeys }
 import sql
+import tasks
 import server/db { Schema }
-import server/scenarios { Reply, TestClient, as_user }
+import server/scenarios { Reply, TestClient, as_user, wait }
 import server/test_db
 import ./database
 import ./main
@@ -18,7 +19,7 @@ pub fn test_keys() -> FakeKeys {
 
 pub fn with_server(scene: fn()) { test_db.run(main.main, database.Migrations.steps, scene) }
 
-fn with_token(name: Str, token: Str) -> TestClient {
+pub fn with_token(name: Str, token: Str) -> TestClient {
   as_user(name).with_header("authorization", "Bearer {token}")
 }
 
@@ -39,6 +40,19 @@ pub fn hire(name: Str, role: Str) -> Person {
   body = json.object().put("name", name).put("role", role).finish()
   id = admin().post("/accounts", body).int_at("id")
   Person { id, client: with_token(name, admin().post("/accounts/{id}/token", "").text_at("token")) }
+}
+
+// Sends a request whose headers arrive before `step`, and whose body only ends after it.
+pub fn send_late(client: TestClient, method: Str, path: Str, body: Str, step: fn()) -> Reply {
+  (_, reply) = tasks.all(
+    () => {
+      wait(100ms)
+      step()
+    },
+    () => client.with_slow_body(1s).call(method, path, body),
+  )
+
+  reply
 }
 
 // A van, and a client for its technician.
