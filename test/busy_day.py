@@ -5,7 +5,7 @@ import random
 from collections import Counter
 from concurrent.futures import ThreadPoolExecutor
 
-from service import call, locking, must, run_sql, running, wait_until_stalled
+from service import call, check_no_deadlocks, locking, must, running, wait_until_stalled
 
 
 def add_van(name):
@@ -231,7 +231,4 @@ with running(copies=2):
     fill_a_van_during_a_slow_move()
     send_largest_requests()
 
-# Postgres takes a second to notice a deadlock, and other writes pile up behind it. A connection has
-# reported all of its own by the time that it's closed.
-deadlocks = int(run_sql("select deadlocks from pg_stat_database where datname = current_database()"))
-assert deadlocks == 0, f"{deadlocks} deadlocks"
+check_no_deadlocks()

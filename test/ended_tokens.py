@@ -3,7 +3,7 @@
 import threading
 from concurrent.futures import ThreadPoolExecutor
 
-from service import call, must, running
+from service import call, check_no_deadlocks, locking, must, run_sql, running, wait_until_stalled
 
 
 def hire(role):
@@ -37,6 +37,72 @@ def end_a_token_that_keeps_being_renewed(copy):
     assert all(call("GET", "/vans", token=token)[0] == 401 for token in tokens), "a token still works"
 
 
+def end_a_token_during_a_slow_write(method):
+    """The write has been let in on the other copy, so the manager isn't answered until it's saved."""
+    path, token = hire("dispatcher")
+    van = must("POST", "/vans", {"name": "Van"})["id"]
+    with ThreadPoolExecutor(2) as pool:
+        with locking(f"van where id = {van}"):
+            write = pool.submit(call, "PUT", f"/vans/{van}/duty", {"on_duty": False}, copy=1, token=token)
+            wait_until_stalled()
+            ending = pool.submit(must, method, path)
+            wait_until_stalled(requests=2)
+
+            # Nobody else has to wait.
+            assert call("POST", "/vans", {"name": "Van"}, token=hire("dispatcher")[1])[0] == 201
+            assert not ending.done()
+        assert write.result()[0] == 204
+        ending.result()
+
+
+def end_a_token_during_a_flood():
+    """The writes are slowed so that some are always under way, which mustn't keep the manager out."""
+    path, token = hire("dispatcher")
+    run_sql("""
+        create function dawdle() returns trigger language plpgsql as
+          $$ begin perform pg_sleep(random() / 10); return new; end $$;
+        create trigger dawdle before insert on van for each row execute function dawdle()""")
+    writers = 12
+    has_written, is_ended = threading.Barrier(writers + 1), threading.Event()
+
+    def write(copy):
+        return call("POST", "/vans", {"name": "Flood"}, copy=copy, token=token)[0]
+
+    def keep_writing(copy):
+        assert write(copy) == 201
+        has_written.wait(60)
+        while not is_ended.is_set():
+            assert write(copy) in (201, 401)
+
+    with ThreadPoolExecutor(writers) as pool:
+        flood = [pool.submit(keep_writing, n % 2) for n in range(writers)]
+        try:
+            has_written.wait(60)
+            must("DELETE", path)
+            when_told = run_sql("select count(*) from van")
+        finally:
+            is_ended.set()
+        for writer in flood:
+            writer.result()
+    assert run_sql("select count(*) from van") == when_told
+
+
+def race_for_tokens():
+    """Two managers end each other's tokens, and then one sends several replacements of their own."""
+    (anns_path, ann), (bos_path, bo), (cys_path, cy) = (hire("manager") for _ in range(3))
+    with ThreadPoolExecutor(4) as pool:
+        duel = pool.map(lambda n: call("DELETE", [anns_path, bos_path][n], copy=n, token=[bo, ann][n]), range(2))
+        assert sorted(status for status, _ in duel) == [204, 401]
+        renewals = pool.map(lambda n: call("POST", cys_path, copy=n % 2, token=cy), range(4))
+        assert sorted(status for status, _ in renewals) == [201, 401, 401, 401]
+
+
 with running(copies=2):
     for attempt in range(50):
         end_a_token_that_keeps_being_renewed(copy=attempt % 2)
+        race_for_tokens()
+    for ending_method in ["DELETE", "POST"]:
+        end_a_token_during_a_slow_write(ending_method)
+    end_a_token_during_a_flood()
+
+check_no_deadlocks()

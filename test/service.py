@@ -48,13 +48,20 @@ def locking(rows):
         session.communicate("rollback;")
 
 
-def wait_until_stalled():
+def wait_until_stalled(requests=1):
     waiting = "select count(*) from pg_stat_activity where datname = current_database() and wait_event_type = 'Lock'"
     for _ in range(300):
-        if int(run_sql(waiting)):
+        if int(run_sql(waiting)) >= requests:
             return
         time.sleep(0.1)
-    raise AssertionError("no request is waiting for a lock")
+    raise AssertionError("too few requests are waiting for a lock")
+
+
+def check_no_deadlocks():
+    """Postgres takes a second to notice a deadlock, and other writes pile up behind it. Call this once the
+    servers have stopped, since a connection has reported all of its own by the time that it's closed."""
+    deadlocks = int(run_sql("select deadlocks from pg_stat_database where datname = current_database()"))
+    assert deadlocks == 0, f"{deadlocks} deadlocks"
 
 
 def cpu_ticks(server):
