@@ -13,7 +13,7 @@ To *send* a job is to move it with `with_parts` true. The ticket for that has no
 5. A closed job shows just the parts that were left fitted, over all of its visits, and never changes.
 6. A suggested depot stop or handoff can be carried out, and raises the van's score to just what it says.
 7. A technician sees and acts for only their own van and its jobs.
-8. A token stops working once a manager is told that it's been replaced or ended. Only `ADMIN_TOKEN` signs in as the admin.
+8. A token stops working once a manager is told that it's been replaced or ended, and nothing more is ever saved with it, even by a request that had begun. Only `ADMIN_TOKEN` signs in as the admin.
 9. Once a part is aboard for a visit, nothing that's done for another job takes it away. Only a count, or a change to that visit or its own job, can.
 10. For each part, a van's visits together have aboard just its `held` less its `short`.
 11. A part that's held, or expected for a van's own jobs, is never counted in its `score` or suggested as a handoff from it.

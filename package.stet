@@ -8,3 +8,6 @@ limits src/main.stet
   // One file says which rows a statement can reach. Plain SQL could reach any.
   only src/access may use server/tables
   nobody may use db.unchecked
+
+  // The library's callers don't hold their token while they write, so a route takes one of ours.
+  nobody may use http.SignedIn.admit, http.Staff.admit, http.MaybeStaff.admit, verbs.HasRole.admit

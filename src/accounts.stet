@@ -7,10 +7,10 @@ import server/db { Page, Tx }
 import server/http { Created }
 import server/row
 import server/verbs { Verbs }
-import ./access { Manager, Office, Role }
+import ./access { Manager, Office, Role, TokenChanger }
 import ./fields { Added, Name, Paging }
 
-pub fn add_routes(edit router: http.Router<Text>) {
+pub fn add_routes(edit router: access.Router) {
   router.read("GET /accounts", list_accounts)
   router.change("POST /accounts", add_account)
 
@@ -42,16 +42,14 @@ fn refuse_admin(id: Int) {
 }
 
 // The account's last token stops working.
-fn replace_token(manager: Manager, edit tx: Tx, id: Int) -> http.Response {
-  refuse_admin(id)
+fn replace_token(changer: TokenChanger, edit tx: Tx) -> http.Response {
+  refuse_admin(changer.account_id)
   token = auth.new_token()
-  tx.must_change(
-    "update {access.managed_accounts(manager)} set token_hash = {token.hash} where id = {id}"
-  )
+  tx.must_change("update {access.changed_account(changer)} set token_hash = {token.hash}")
   http.json_with_token(201, "token", token)
 }
 
-fn end_token(manager: Manager, edit tx: Tx, id: Int) {
-  refuse_admin(id)
-  tx.must_change("update {access.managed_accounts(manager)} set token_hash = null where id = {id}")
+fn end_token(changer: TokenChanger, edit tx: Tx) {
+  refuse_admin(changer.account_id)
+  tx.must_change("update {access.changed_account(changer)} set token_hash = null")
 }

@@ -5,12 +5,11 @@ import error
 import json { Json }
 import sql { Row }
 import server/db { Page, Tx }
-import server/http
 import server/verbs { Verbs }
 import ./access { Employee, Manager }
 import ./fields { Code, Name, Paging }
 
-pub fn add_routes(edit router: http.Router<Text>) {
+pub fn add_routes(edit router: access.Router) {
   router.read("GET /parts", list_parts)
   router.change("PUT /parts/:code", name_part)
   router.read("GET /symptoms", list_symptoms)

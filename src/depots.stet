@@ -12,7 +12,7 @@ import ./fields { Added, Code, Name, Paging }
 import ./places { Latitude, Longitude, Position }
 import ./stops { Source }
 
-pub fn add_routes(edit router: http.Router<Text>) {
+pub fn add_routes(edit router: access.Router) {
   router.read("GET /depots", list_depots)
   router.query("GET /depots/:id", show_depot)
 

@@ -3,7 +3,6 @@ import error
 import json { Json }
 import sql { Row }
 import server/db { Page, Tx }
-import server/http
 import server/verbs { Verbs }
 import ./access { Office }
 import ./catalog
@@ -11,7 +10,7 @@ import ./fields { Code, Paging }
 import ./scores { Combination }
 import ./stock { Kit, Quantity }
 
-pub fn add_routes(edit router: http.Router<Text>) {
+pub fn add_routes(edit router: access.Router) {
   router.query("GET /symptoms/:code/combinations", list_combinations)
 }
 

@@ -16,7 +16,7 @@ import ./places { Latitude, Longitude }
 import ./stock { Kit }
 import ./workloads
 
-pub fn add_routes(edit router: http.Router<Text>) {
+pub fn add_routes(edit router: access.Router) {
   router.read("GET /jobs", list_jobs)
   router.query("GET /jobs/:id", show_job)
   router.change("POST /jobs", open_job)

@@ -79,7 +79,7 @@ claim before ledger.record(_, actor, transfer, _) {
   if transfer.kind is :found | :lost and actor is :employee(caller) { caller.staff is not none }
 }
 
-fn add_routes(edit router: http.Router<Text>) {
+fn add_routes(edit router: access.Router) {
   catalog.add_routes(edit router)
   accounts.add_routes(edit router)
   vans.add_routes(edit router)
@@ -123,6 +123,7 @@ fn main() {
         request => access.sign_in(request, admin_token),
         http.json_errors,
         add_routes,
+        order: access.Refusals {},
       )
     }
   })

@@ -12,7 +12,7 @@ import ./ledger { Movement, Transfer }
 import ./stock { Kit, Level, TooFewOf }
 import ./vans
 
-pub fn add_routes(edit router: http.Router<Text>) {
+pub fn add_routes(edit router: access.Router) {
   router.query("GET /vans/:id/stock", show_stock)
   router.query("GET /vans/:id/movements", list_movements)
   router.change("POST /vans/:id/loads", load)

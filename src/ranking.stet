@@ -18,7 +18,7 @@ import ./workloads { Workload }
 
 // The time limit is the usual one. But a route that doesn't set its own is also stopped after 10 s
 // of CPU time, which a long history can need.
-pub fn add_routes(edit router: http.Router<Text>) {
+pub fn add_routes(edit router: access.Router) {
   router.with(http.Options { time_limit: 30s }, group => group.read("GET /ranking", rank_vans))
 }
 

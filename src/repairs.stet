@@ -13,7 +13,7 @@ import ./ledger { Transfer }
 import ./movements { Recorded }
 import ./stock { Hold }
 
-pub fn add_routes(edit router: http.Router<Text>) {
+pub fn add_routes(edit router: access.Router) {
   router.change("POST /jobs/:id/fittings", fit)
   router.change("POST /jobs/:id/removals", remove)
 }

@@ -2,7 +2,6 @@
 import error
 import json { Json }
 import server/db { Tx }
-import server/http
 import server/verbs { Verbs }
 import ./access { Employee }
 import ./catalog
@@ -11,7 +10,7 @@ import ./holds
 import ./jobs { Job }
 import ./ledger
 
-pub fn add_routes(edit router: http.Router<Text>) {
+pub fn add_routes(edit router: access.Router) {
   router.query("GET /jobs/:id/return-visit", show_visit)
   router.change("PUT /jobs/:id/return-visit", book_visit)
   router.change("DELETE /jobs/:id/return-visit", cancel_visit)

@@ -43,13 +43,20 @@ pub fn hire(name: Str, role: Str) -> Person {
 }
 
 // Sends a request whose headers arrive before `step`, and whose body only ends after it.
-pub fn send_late(client: TestClient, method: Str, path: Str, body: Str, step: fn()) -> Reply {
+pub fn send_late(
+  client: TestClient,
+  method: Str,
+  path: Str,
+  body: Str,
+  delay: Duration = 1s,
+  step: fn(),
+) -> Reply {
   (_, reply) = tasks.all(
     () => {
       wait(100ms)
       step()
     },
-    () => client.with_slow_body(1s).call(method, path, body),
+    () => client.with_slow_body(delay).call(method, path, body),
   )
 
   reply

@@ -10,7 +10,7 @@ import ./access { Employee, Office }
 import ./fields { Added, Name, Paging }
 import ./places { Position }
 
-pub fn add_routes(edit router: http.Router<Text>) {
+pub fn add_routes(edit router: access.Router) {
   router.read("GET /vans", list_vans)
   router.query("GET /vans/:id", show_van)
   router.change("POST /vans", add_van)

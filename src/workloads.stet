@@ -4,7 +4,6 @@ import error
 import json { Json }
 import sql { Row }
 import server/db { Tx }
-import server/http
 import server/row
 import server/verbs { Verbs }
 import ./access { Office }
@@ -15,7 +14,7 @@ import ./scores { Combination }
 import ./stock { Kit, Stock, amount_in }
 import ./vans
 
-pub fn add_routes(edit router: http.Router<Text>) {
+pub fn add_routes(edit router: access.Router) {
   router.query("GET /vans/:id/workload", show_workload)
 }
 

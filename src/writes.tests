@@ -78,10 +78,10 @@ test "every route that writes is listed here" {
 }
 
 test "a write whose token is ended or replaced before its body arrives gets 401, and saves nothing" {
-  (write, ending) = (each(writes()), each("DELETE", "POST"))
+  (write, ending, delay) = (each(writes()), each("DELETE", "POST"), each(1s, 5s))
   with_manager(max => {
     var when_told = all_rows()
-    late = send_late(max.client, write.method, write.path(), write.body, () => {
+    late = send_late(max.client, write.method, write.path(), write.body, delay, () => {
       expect admin().call(ending, "/accounts/{max.id}/token", "").status() < 300
       when_told = all_rows()
     })
