@@ -1,5 +1,8 @@
 #!/usr/bin/env python3
 """Asks the built server to rank one empty van, among depots that each list the whole catalog."""
+import json
+import time
+
 from city import insert, rank
 from service import must, run_sql, running
 
@@ -33,6 +36,20 @@ def check_ranking(parts):
     assert (stop["parts"], stop["score"]) == (dict.fromkeys(parts, 1), len(parts)), van
 
 
+def check_every_size():
+    """A ranking fits in a request's memory whether the depots are far or near, and however many of
+    their parts the symptom has needed."""
+    copy_first_depot(400, latitude=51.5)
+    for needed, known in [(1, 1), (6_000, 1), (20_000, 6_000)]:
+        rows = (("leak", 0, 0, "", 1, "closed", "2027-01-01", json.dumps({part: 1})) for part in PARTS[known:needed])
+        insert("job", "symptom, latitude, longitude, note, van_id, status, ended_at, parts", rows)
+        for latitude in [55.9, 51.5]:
+            run_sql(f"update depot set latitude = {latitude} where id > 1")
+            start = time.monotonic()
+            check_ranking(PARTS[:needed][-5:])
+            print(f"500 depots at {latitude}, and {needed} parts needed: {time.monotonic() - start:.1f} s")
+
+
 with running():
     add_van_and_past_job()
     must("POST", "/depots", {"name": "Depot", "parts": PARTS, **AT_VAN})
@@ -40,3 +57,4 @@ with running():
     check_ranking(PARTS[:1])
     run_sql("update depot set latitude = 51.5")
     check_ranking(PARTS[:1])
+    check_every_size()
