@@ -142,7 +142,7 @@ The numbers in brackets are the rules in NOTES.md. The proofs cover what the ser
 - A suggestion is within `max_detour_m`, and says how long its detour is. It only lists parts that the depot carries or that the other van has spare [11]. It raises the van's score, to just what it says, if the van's jobs and the history stay as they are [6].
 - There's a suggestion whenever one depot or working van within the detour could make up all that the van lacks for some past job. It raises the score by at least the number of jobs that used that same combination.
 - No other depot's list scores more than the suggested depot's, or as much for a shorter detour. The same goes for the giving vans. The lists themselves are greedy, so a better one may exist.
-- To save time, a ranking reads only the vans near the call and the parts that its past jobs used. That changes no score, and misses no van that could give parts.
+- To save time, a ranking reads only the vans near the call and the parts that its past jobs used. That changes no score, and misses no van that could give parts. It asks for the depots within the same reach, and keeps exactly which of those parts each one lists. Finding those depots is only tested.
 
 **Checked by the database at every commit,** whatever wrote to it:
 - Stock equals the sum of the movements, and is never negative [4]. A handoff is one movement, with both vans [3].
@@ -165,10 +165,13 @@ The numbers in brackets are the rules in NOTES.md. The proofs cover what the ser
 - That a token ends when it's replaced or ended, and that no route saves anything with it afterward, even if its request is late or races that change [8]. A script tries that on two copies, with a manager who keeps renewing and with a flood of writes.
 - Requests that race, and that racing movements don't deadlock. Replacing a visit or closing a job still can, which delays the reply by a second.
 - That a ranking of 300 vans and 100,000 past jobs is answered in time, and that weighing handoffs doesn't multiply its cost. That script reads Linux's `/proc`.
+- That a ranking is answered among 500 depots that each list 20,000 parts, far or near, even if the symptom has needed every part.
 - That a ranking takes under a second, in at least one of 30 tries, with five open jobs on each of 300 vans and 100,000 closed jobs over 50 symptoms. All of the scripts need `psql`.
 
 With 300 vans, 500,000 closed jobs and 2 million movements, a write took under 10 ms. With 300 vans in one city, each with some 250 kinds of part, a ranking took 0.4 s for a symptom with 5,000 past jobs. For one with 100,000 jobs in 52,000 combinations, it took 2.5 s, or 4 s at `limit=50`. That grows with the combinations times the nearby vans, and a request gets 504 after 30 s.
 
 A ranking also counts the closed jobs of each symptom that a van's open job has. With five open jobs on each of 300 vans, and 100,000 closed jobs in 78,000 combinations over 50 symptoms, that took it from 0.25 s to 0.4 s.
+
+A ranking reads the list of each depot within `radius_m` plus `max_detour_m` of the call. For 500 that each list 20,000 parts, that took 0.7 s.
 
 Under a flood of writes, some may get 503, so have clients retry one under the same key. That happens if a write keeps conflicting with others, or if Postgres runs out of memory for predicate locks (error 53200). For the second, raise its `max_pred_locks_per_transaction`.

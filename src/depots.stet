@@ -9,7 +9,9 @@ import server/verbs { Verbs }
 import ./access { Employee, Manager }
 import ./catalog
 import ./fields { Added, Code, Name, Paging }
+import ./pickups { Supply }
 import ./places { Latitude, Longitude, Position }
+import ./shelves { Shelf }
 import ./stops { Source }
 
 pub fn add_routes(edit router: access.Router) {
@@ -39,12 +41,28 @@ pub fn check_exists(edit tx: Tx, id: Int) {
   _ = error.check_field("depot_id", found, "isn't a depot")
 }
 
-data Site is Row { id: Int, name: Text, position: Position, parts: Set<Text> }
+data Location is Row { id: Int, position: Position }
+data Site is Row { id: Int, name: Text, position: Position, parts: List<Text> }
 
-pub fn sources(edit tx: Tx) -> List<Source> {
-  tx.all<Site>("select * from {access.depots()} order by id").map(site => {
-    Source { id: site.id, name: site.name, position: site.position, supply: :depot(site.parts) }
-  })
+// The longest list that a depot can be given takes some 10 MB once it's read.
+const lists_at_once = 10
+
+// The depots within `reach` of `center`, oldest first, as places to pick up the `needed` parts.
+pub fn sources(edit tx: Tx, center: Position, reach: Int, needed: [Text]) -> List<Source> {
+  near = tx.all<Location>("select id, latitude, longitude from {access.depots()} order by id")
+    .filter(depot => depot.position.meters_to(center) <= reach)
+    .map(depot => depot.id)
+
+  codes = Frozen.of(Set.of(needed))
+  var found = List<Source>()
+  for ids in near.chunks(lists_at_once) {
+    for site in tx.all<Site>("select * from {access.depots()} where id = any({ids}) order by id") {
+      supply = Supply.depot(Shelf(codes, site.parts))
+      found.push(Source { id: site.id, name: site.name, position: site.position, supply })
+    }
+  }
+
+  found
 }
 
 data Details is Json { name: Name, latitude: Latitude, longitude: Longitude, parts: List<Code> }

@@ -1,10 +1,11 @@
 // Works out what a van should pick up from a depot or another van, to improve its odds.
 import ./scores { Combination }
+import ./shelves { Shelf }
 import ./sieves { Sieve }
 import ./stock { Count, Kit, Stock, amount_in }
 
 // A depot has enough of each part that it carries. A van can only give what's free.
-pub type Supply = depot(Set<Text>) | van(Stock)
+pub type Supply = depot(Shelf) | van(Stock)
 
 pub spec fn can_spare(supply: Supply, part: Str, quantity: Int) -> Bool {
   match supply {

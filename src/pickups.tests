@@ -4,7 +4,7 @@ fn advise(stock: Stock, history: [Combination], supply: Supply) -> Pickup? {
   plan(stock, history, gaps(stock, history), supply)
 }
 
-fn depot(parts: [Text]) -> Supply { :depot(Set.of(parts)) }
+fn depot(parts: [Text]) -> Supply { :depot(Shelf(Frozen.of(Set.of(parts)), parts)) }
 
 fn pickup(score: Count, parts: [(Str, stock.Quantity)]) -> Pickup {
   Pickup { parts: used(1, parts).parts, score }

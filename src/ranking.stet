@@ -68,7 +68,7 @@ fn rank_vans(office: Office, request: http.Request, call: Call) -> Ranking {
   request.compute(() => rank(facts, call))
 }
 
-// The Maps are by van id. `stocks` only have the parts that `history` has used.
+// The Maps are by van id. `depots` and `stocks` only have the parts that `history` has used.
 data Facts {
   history: List<Combination>,
   depots: List<Source>,
@@ -78,13 +78,22 @@ data Facts {
 }
 
 // Reads no more than a ranking needs. The lemmas `stops.reach_is_bounded` and
-// `pickups.only_needed_parts_matter` show that no van that it leaves out could give parts, and that
-// no part that it leaves out could change a score.
+// `pickups.only_needed_parts_matter` show that no depot or van that it leaves out could give parts,
+// and that no part that it leaves out could change a score.
 fn read_facts(edit tx: Tx, office: Office, call: Call) -> Facts {
   claim if succeeds {
-    (any history.of_symptom(_, _, symptom) returned past {
+    any history.of_symptom(_, _, symptom) returned past {
       symptom == call.symptom and identical(result.history, past)
-    }) and any depots.sources(_) returned sites { identical(result.depots, sites) }
+    }
+  }
+
+  claim if succeeds {
+    any depots.sources(_, center, reach, codes) returned sites {
+      identical(result.depots, sites)
+        and identical(center, call.position())
+        and reach == call.radius_m + call.max_detour_m
+        and scores.has_all_needed(codes, result.history)
+    }
   }
 
   claim if succeeds {
@@ -113,13 +122,14 @@ fn read_facts(edit tx: Tx, office: Office, call: Call) -> Facts {
 
   catalog.check_symptom(edit tx, call.symptom)
   past = history.of_symptom(edit tx, office, call.symptom)
-  sites = depots.sources(edit tx)
+  needed = scores.ever_needed(past)
 
-  // A van that's too far away to be sent may still be near enough to hand parts over.
+  // A depot or a van that's outside the radius may still be near enough to stop at.
   reach = call.radius_m + call.max_detour_m
+  sites = depots.sources(edit tx, call.position(), reach, needed)
   near = vans.working(edit tx, office).filter(van => call.meters_from(van) <= reach)
   ids = near.map(van => van.id)
-  stocks = ledger.stocks_of(edit tx, ids, scores.ever_needed(past))
+  stocks = ledger.stocks_of(edit tx, ids, needed)
   work = workloads.of_vans(edit tx, office, ids)
   Facts { history: past, depots: sites, vans: near, stocks, workloads: work }
 }
