@@ -169,15 +169,56 @@ test "a job that's sent from a short van takes its own share, and no other visit
   })
 }
 
-test "a job that's sent to a short van stands behind the visits that are waiting there" {
+fn is_short_of_pumps(reply: Reply) -> Bool {
+  reply.status() == 409
+    and reply.text_at("code") == "van_short"
+    and reply.text_at("field") == "parts.pump"
+}
+
+test "a job isn't sent to a van where another visit would get its part" {
+  with_two_vans((ann, bo, id) => {
+    (cy, waiting, both) = (staff_van("cy"), ann.take_job("leak"), [("pump", 1), ("seal", 1)])
+    _ = ann.load(both)
+    _ = ann.book_in(id, both, 1h)
+    _ = ann.book_in(waiting, pumps(1), 1h)
+    expect send_job(waiting, bo.id).status() == 204
+
+    expect is_short_of_pumps(send_job(id, bo.id)) and van_of(id) == ann.id
+    expect aboard(id) == 1 and visit(id).int_at("parts.seal.aboard") == 1
+    expect kinds(ann) == ["load", "load"] and movements(bo).is_empty()
+
+    expect send_job(id, cy.id).status() == 204 and van_of(id) == cy.id
+    expect aboard(id) == 1 and visit(id).int_at("parts.seal.aboard") == 1
+  })
+}
+
+test "a van is refused for being full first, and then only for lack of a part that would be sent" {
   with_two_vans((ann, bo, id) => {
     waiting = bo.take_job("leak")
-    _ = ann.load(pumps(2))
+    for van in [ann, bo] { _ = van.load(pumps(1)) }
+    _ = ann.book_in(id, pumps(3), 1h)
+    _ = bo.book_in(waiting, [("pump", 2), ("belt", 1)], 1h)
+
+    bo.limit_to(1)
+    expect send_job(id, bo.id).text_at("code") == "van_full"
+    bo.limit_to(none)
+    expect is_short_of_pumps(send_job(id, bo.id))
+
+    _ = bo.load(pumps(1))
+    expect send_job(id, bo.id).status() == 204 and level(bo, "belt") == [0, 1, 0, 1]
+    expect aboard(id) == 1 and aboard(waiting) == 2
+  })
+}
+
+test "a job with nothing aboard is sent to a short van, and stands behind the visits there" {
+  with_two_vans((ann, bo, id) => {
+    waiting = bo.take_job("leak")
     _ = ann.book_in(id, pumps(2), 1h)
     _ = bo.book_in(waiting, pumps(1), 1h)
 
-    expect send_job(id, bo.id).status() == 204 and level(bo) == [2, 3, 0, 1]
-    expect aboard(waiting) == 1 and aboard(id) == 1
+    expect send_job(id, bo.id).status() == 204
+    _ = bo.load(pumps(2))
+    expect level(bo) == [2, 3, 0, 1] and aboard(waiting) == 1 and aboard(id) == 1
   })
 }
 
