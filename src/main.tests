@@ -215,7 +215,18 @@ fn Model.change_vans(edit self, slot: Int) {
 
 fn Model.send(edit self, fleet: [TestVan], slot: Int) {
   job = @jobs[slot]
-  expect send_job(job.id, fleet[1 - job.van].id).status() == 204
+  reply = send_job(job.id, fleet[1 - job.van].id)
+  lacked = [0, 1].filter(part => {
+    @aboard(job, part) > 0 and @on_hand[1 - job.van][part] < @held(1 - job.van, part)
+  })
+
+  if not lacked.is_empty() {
+    expect reply.status() == 409 and reply.text_at("code") == "van_short"
+    expect lacked.any(part => reply.text_at("field") == "parts.{part_codes[part]}")
+    return
+  }
+
+  expect reply.status() == 204
   @hand_over(fleet, job.van, [@aboard(job, 0), @aboard(job, 1)])
   @change_vans(slot)
 }
@@ -411,7 +422,7 @@ fn shown_aboard(job: ModelJob) -> List<Int> {
   part_codes.map(code => visit.at("parts").at(code).at("aboard").opt_int() else 0)
 }
 
-// Rules 9 and 10 are judged by what the server shows, apart from the model's lines.
+// Rules 9, 10 and 16 are judged by what the server shows, apart from the model's lines.
 test "on a van that's short, no visit loses a part to another job" (actions: Actions) {
   set_time_limit(10m)
   with_catalog(() => {
@@ -428,7 +439,8 @@ test "on a van that's short, no visit loses a part to another job" (actions: Act
       model.take_action(fleet, action)
       after = model.jobs.map(shown_aboard)
       for slot in 0..3 {
-        if action is :count(_, _, _) or action.slot() == slot { continue }
+        may_lose = action is :count(_, _, _) or (action.slot() == slot and action is not :send(_))
+        if may_lose { continue }
         expect [0, 1].all(part => after[slot][part] >= before[slot][part])
       }
 

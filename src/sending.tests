@@ -222,6 +222,41 @@ test "a job with nothing aboard is sent to a short van, and stands behind the vi
   })
 }
 
+// Returns the id of the job that waits.
+fn stock_and_book(van: TestVan, on_hand: Int, booked: Int) -> Int {
+  if on_hand > 0 { expect van.load(pumps(on_hand)).status() == 201 }
+  id = van.take_job("leak")
+  expect van.book(id, pumps(booked)).status() == 204
+  id
+}
+
+test "however two vans are stocked, sending a job costs no visit a part, not even its own" {
+  (giver_has, taker_has, booked) = (each(0..4), each(0..4), each(1, 2))
+  with_two_vans((ann, bo, id) => {
+    job_ids = [id, stock_and_book(ann, giver_has, 1), stock_and_book(bo, taker_has, 2)]
+    _ = ann.book(id, pumps(booked))
+    before = job_ids.map(aboard)
+
+    outcome = (send_job(id, bo.id).status(), van_of(id))
+    expect outcome == (204, bo.id) or outcome == (409, ann.id)
+    for at, job_id in job_ids { expect aboard(job_id) >= before[at] }
+  })
+}
+
+test "a job keeps its part if the new van books that part as it's sent" {
+  with_two_vans((ann, bo, id) => {
+    rival = bo.take_job("leak")
+    _ = ann.load(pumps(1))
+    _ = ann.book(id, pumps(1))
+    replies = simulate(only: [], () => {
+      tasks.map_index(2, i => if i == 0 { bo.book(rival, pumps(1)) } else { send_job(id, bo.id) })
+    })
+
+    expect replies[0].status() == 204 and aboard(id) == 1 and aboard(rival) == 0
+    expect is_short_of_pumps(replies[1]) == (van_of(id) == ann.id)
+  })
+}
+
 test "a job that's sent to two vans at once ends up with its parts" {
   with_two_vans((ann, bo, id) => {
     takers = [bo, staff_van("cy")]

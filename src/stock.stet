@@ -350,6 +350,17 @@ pub fn Stock.send(edit self, edit taker: Stock, holds: Holds) -> Kit {
     spares_others((old self).level(part), @level(part), hold_in(holds, part))
   }
 
+  // At the back of the taker's lines, the visit has all that it had aboard, and so has every visit
+  // that was there.
+  claim every part: Text {
+    (hold, before, after) = (hold_in(holds, part), (old taker).level(part), taker.level(part))
+    if succeeds {
+      share(after.on_hand, before.held, hold.held)
+        >= share((old self).level(part).on_hand, hold.ahead, hold.held)
+        and spares_others(before, after, Hold { ahead: before.held })
+    }
+  }
+
   var sent: Kit = Map()
   for part, hold in holds {
     invariant every other: Text {

@@ -141,6 +141,35 @@ def overtake_a_slow_request():
             assert (stalled.result()[0], aboard()) == (expected, 1), (rival, stalled.result())
 
 
+def make_a_van_short_during_a_slow_send():
+    """The move has found that the new van lacks nothing, and is stalled while that changes."""
+    pump = {"parts": {"pump": 1}}
+    visit = {"at": "2030-01-01T09:00:00Z", **pump}
+    for rival in ["booking", "move", "count"]:
+        giver, taker = add_van("giver"), add_van("taker")
+        slow, other = open_job(giver), open_job(add_van("third") if rival == "move" else taker)
+        must("POST", f"/vans/{giver}/loads", pump)
+        must("PUT", f"/jobs/{slow}/return-visit", visit)
+        if rival == "count":
+            must("POST", f"/vans/{taker}/loads", pump)
+        if rival != "booking":
+            must("PUT", f"/jobs/{other}/return-visit", visit)
+        request = {
+            "booking": ("PUT", f"/jobs/{other}/return-visit", visit),
+            "move": ("PUT", f"/jobs/{other}/van", {"van_id": taker}),
+            "count": ("POST", f"/vans/{taker}/counts", {"parts": {"pump": 0}}),
+        }[rival]
+
+        with ThreadPoolExecutor(1) as pool:
+            with locking(f"stock where van_id = {giver}"):
+                stalled = pool.submit(call, "PUT", f"/jobs/{slow}/van", {"van_id": taker, "with_parts": True}, copy=1)
+                wait_until_stalled()
+                must(*request)
+            status, reply = stalled.result()
+        assert status == 409 and reply["code"] == "van_short", (rival, status, reply)
+        assert must("GET", f"/jobs/{slow}/return-visit")["parts"]["pump"]["aboard"] == 1
+
+
 def race_for_room():
     """Ten requests race for each van's three places. Half open a job, and half move one."""
     other = add_van("unlimited")
@@ -227,6 +256,7 @@ with running(copies=2):
     race_every_movement()
     race_sent_jobs()
     overtake_a_slow_request()
+    make_a_van_short_during_a_slow_send()
     race_for_room()
     fill_a_van_during_a_slow_move()
     send_largest_requests()
