@@ -1,10 +1,5 @@
 # Notes
 
-## Open questions about the spec
-To *send* a job is to move it with `with_parts` true. The ticket for that has no case in which a van is short.
-- What goes if the old van is short? Here it's just what the visit has `aboard`, and the move isn't refused. All of its `held` could take another visit's parts, against rule 9. What's aboard goes even if a visit behind it is waiting for that part, so rule 2 has an exception.
-- Should a sent visit keep its parts if the new van is short? Here it goes to the back of the line, as in any move, so a visit that's already waiting there gets them first.
-
 ## Rules that must always hold
 1. A van gets credit for a past job only if it has every part that job used, in full quantity: spare for its `score`, and free for its `free_score`.
 2. Parts held for a booked return visit never count as free. They aren't scored, offered, handed off, unloaded or fitted on a job that didn't book them. The one exception is that what's aboard for a visit is handed to the van that its job is sent to.
@@ -19,8 +14,9 @@ To *send* a job is to move it with `with_parts` true. The ticket for that has no
 11. A part that's held, or expected for a van's own jobs, is never counted in its `score` or suggested as a handoff from it.
 12. An expectation is only a guess. It refuses no fitting, unload, handoff or booking, and doesn't show in the stock.
 13. A full van is never given another active job, even when dispatchers act at the same moment. Its limit refuses nothing else, and never takes a job from it.
-14. A job that's sent and the parts aboard for its visit move together, or neither moves. Nothing else leaves the old van.
+14. To *send* a job is to move it with `with_parts` true. It and the parts aboard for its visit move together, or neither moves. Nothing else leaves the old van.
 15. After a job is sent, the two vans together have just as many of each part as they had before.
+16. A job that's sent arrives with at least as many of each part aboard as it had, and no other visit loses any.
 
 ## Other rules
 The owner has decided these:

@@ -82,7 +82,9 @@ To move a job and its parts in one request, add `with_parts` to `PUT /jobs/:id/v
 What the job's return visit has `aboard` is handed to the new van, even if that already has some. Each kind of part is one handoff, recorded by whoever moved the job. Nothing else leaves the old van, and fitted parts stay fitted. So nothing is handed over if the job has no visit, had no van, or is given the van that it already has. A request that's refused changes nothing.
 
 - If the old van is short, the visit takes just its own share, which may be nothing. The other visits keep theirs.
-- If the new van is short, the visits that are already waiting there get the parts first, since the job goes to the back of its lines.
+- If the new van is already `short` of a part that would be handed over, a visit that's waiting there would get it, since the job goes to the back of its lines. So that move gets 409 `van_short`, whose `field` names one such part, as in `parts.pump`. Every other refusal comes first, including `van_full`.
+
+**After `van_short`, send the job to another van, or make up this one's shortfall and send it again.** Its stock shows how many it's `short`. Load or hand it that many, or cancel the visits that are waiting there and book them again afterward. You can also move the job without its parts, and let it wait its turn. To send several jobs from one short van to another van, send first those that have all of their parts aboard.
 
 ## Routes
 Send `Authorization: Bearer TOKEN`. A technician reaches only their own van and its jobs, and gets 404 for others. The *office* is the dispatchers and managers, who can do the same for any van. `parts` is an object such as `{"pump": 1, "seal": 2}`, with up to 1,000,000 of each, and is taken whole or not at all. Fields in brackets are optional.
@@ -116,7 +118,7 @@ Send `Authorization: Bearer TOKEN`. A technician reaches only their own van and 
 | `POST /jobs/:id/close` | all | Ends the job, and adds it to the history |
 | `GET /healthz` | no token | |
 
-A list has `items` and `next`, which is passed as `after` for the next page. A write that's sent again within a day under the same `Idempotency-Key` header isn't done twice. An error has `error`, and may have a `field` and a `code`: `unknown_part` (400), or `not_free`, `not_fitted`, `no_van`, `job_ended`, `van_full` or `admin_token` (409).
+A list has `items` and `next`, which is passed as `after` for the next page. A write that's sent again within a day under the same `Idempotency-Key` header isn't done twice. An error has `error`, and may have a `field` and a `code`: `unknown_part` (400), or `not_free`, `not_fitted`, `no_van`, `job_ended`, `van_full`, `van_short` or `admin_token` (409).
 
 ## Ending a token
 A write that overlaps the ending or replacing of its token is either saved before the manager gets their reply, or gets 401 and changes nothing. So that reply waits for the account's writes that are being saved, on every copy of the service. A read that's under way may finish. Managers may replace or end their own tokens.
@@ -132,7 +134,8 @@ The numbers in brackets are the rules in NOTES.md. The proofs cover what the ser
 **Proved of the stock,** for any list of parts (src/stock.stet). Finding a visit's place in line, and how many parts are ahead of it, is only tested.
 - A load adds just what's listed, and an unload takes just that. A handoff adds to one van exactly what it takes from the other [3].
 - An unload or a handoff gets `not_free` exactly when too few of some part are free. A fitting gets it exactly when it asks for more of some part than its visit has aboard, plus what's free [2].
-- Sending a job takes just what's aboard for its visit off the old van, and none of its free parts [14]. The two vans together have as many of each part as before [15]. This doesn't promise that the visit keeps those parts, since another may be waiting for them on the new van.
+- Sending a job takes just what's aboard for its visit off the old van, and none of its free parts [14]. The two vans together have as many of each part as before [15].
+- Sending a job gets `van_short` exactly when the new van is short of a part that would be handed over, and the part that's named is one of those. Otherwise, at the back of the new van's lines, the visit has at least what it had aboard, and so has every visit that was there [16].
 - A fitting, an unload, a handoff or sending a job leaves every other visit on the van that the parts came from with all that it had aboard [9]. Taking one kind of part out of a job costs no other visit a part either.
 - For each part, a van's visits together have aboard just its `held` less its `short` [10].
 
@@ -157,6 +160,7 @@ The numbers in brackets are the rules in NOTES.md. The proofs cover what the ser
 - What each job expects, which jobs are active, and the whole of a van's workload.
 - That an expectation refuses nothing [12], and that a limit refuses only an active job for a full van, with 409 [13].
 - That a job that's sent and its parts are saved together or not at all, through refusals, races and faults [14].
+- That a job that's sent keeps its parts if the new van becomes short at the same moment [16].
 - What a whole removal or a count does to the stock and the holds.
 - Which places a replaced visit keeps, and that booking, moving or ending one job takes nothing from another's visit, even when requests race [9].
 - Distances, odds, which parts go on a list and its limit of five kinds, and which of two equal stops is chosen.

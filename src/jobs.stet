@@ -13,7 +13,7 @@ import ./fields { Added, Code, Paging }
 import ./holds
 import ./ledger { Transfer }
 import ./places { Latitude, Longitude }
-import ./stock { Kit }
+import ./stock { Kit, ShortOf }
 import ./workloads
 
 pub fn add_routes(edit router: access.Router) {
@@ -135,7 +135,10 @@ fn send(edit tx: Tx, office: Office, id: Int, from_van_id: Int, to_van_id: Int) 
   claim if succeeds { set_van returned _ and ledger.record returned _ }
 
   var giver = ledger.stock_of(edit tx, from_van_id), taker = ledger.stock_of(edit tx, to_van_id)
-  parts = giver.send(edit taker, holds.of_job(edit tx, id))
+  parts = giver.send(edit taker, holds.of_job(edit tx, id)) catch ShortOf(short) {
+    refusal = error.conflict("the van is already short of it", code: "van_short")
+    fail catalog.about_part(refusal, short.part)
+  }
 
   // Like a fitting, this locks the stock, the job and then its holds, so the two can't deadlock.
   ledger.save_stock(edit tx, [(from_van_id, giver), (to_van_id, taker)], parts.keys())

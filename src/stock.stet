@@ -330,13 +330,27 @@ pub spec fn are_just_those_aboard(stock: Stock, holds: Holds, parts: Kit) -> Boo
   }
 }
 
+// A refusal to send a part to a van where another visit is waiting for it.
+pub data ShortOf { part: Text }
+
+spec fn is_waited_for(giver: Stock, taker: Stock, holds: Holds, part: Str) -> Bool {
+  hold = hold_in(holds, part)
+  share(giver.level(part).on_hand, hold.ahead, hold.held) > 0
+    and taker.level(part).on_hand < taker.level(part).held
+}
+
 // Moves a job's holds to the taker, along with what's aboard for them, and returns those parts.
 pub fn Stock.send(edit self, edit taker: Stock, holds: Holds) -> Kit {
-  claim are_just_those_aboard(old self, holds, result)
+  claim if fails ShortOf(short) { is_waited_for(old self, old taker, holds, short.part) }
+  claim succeeds == every part, _ in holds { not is_waited_for(old self, old taker, holds, part) }
+
+  claim if succeeds { are_just_those_aboard(old self, holds, result) }
   claim every part: Text {
-    @level(part).on_hand == (old self).level(part).on_hand - amount_in(result, part)
-      and @level(part).held == (old self).level(part).held - hold_in(holds, part).held
-      and taker.level(part).held == (old taker).level(part).held + hold_in(holds, part).held
+    if succeeds {
+      @level(part).on_hand == (old self).level(part).on_hand - amount_in(result, part)
+        and @level(part).held == (old self).level(part).held - hold_in(holds, part).held
+        and taker.level(part).held == (old taker).level(part).held + hold_in(holds, part).held
+    }
   }
 
   // No part appears or vanishes, no free part leaves, and no other visit loses one.
@@ -356,9 +370,13 @@ pub fn Stock.send(edit self, edit taker: Stock, holds: Holds) -> Kit {
     (hold, before, after) = (hold_in(holds, part), (old taker).level(part), taker.level(part))
     if succeeds {
       share(after.on_hand, before.held, hold.held)
-        >= share((old self).level(part).on_hand, hold.ahead, hold.held)
+          >= share((old self).level(part).on_hand, hold.ahead, hold.held)
         and spares_others(before, after, Hold { ahead: before.held })
     }
+  }
+
+  for part, hold in holds {
+    if @level(part).aboard(hold) > 0 and taker.level(part).short() > 0 { fail ShortOf { part } }
   }
 
   var sent: Kit = Map()
