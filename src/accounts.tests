@@ -1,8 +1,8 @@
 import keys
-import server/scenarios { anonymous }
+import server/scenarios { Reply, anonymous }
 import ./scenes {
-  Person, admin, hire, parts_body, send_late, staff_van, test_keys, with_catalog, with_server,
-  with_token,
+  Person, TestVan, admin, hire, parts_body, send_late, staff_van, test_keys, with_catalog,
+  with_server, with_token,
 }
 
 with scenarios
@@ -76,7 +76,7 @@ test "a manager whose token is ended can't renew it with a request that they had
       expect admin().delete(path).status() == 204
     })
 
-    expect late.status() == 401 and json.parse(late.body).at("token").opt_text() is none
+    expect late.status() == 401 and not has_token(late)
   })
 }
 
@@ -105,4 +105,32 @@ test "an unload isn't saved if its token is ended before its body arrives" {
     expect admin().get("/vans/1/stock").int_at("parts.pump.on_hand") == 1
     expect admin().get("/vans/1/movements").int_at("items.size") == 1
   })
+}
+
+test "a token isn't replaced twice under one key, and an account's keys outlast its token" {
+  with_catalog(() => {
+    (van, path) = (staff_van("ann"), "/accounts/2/token")
+    keyed = admin().with_header("idempotency-key", "k")
+    first = keyed.post(path, "")
+    expect first.status() == 201 and is_already_done(keyed.post(path, ""))
+    expect load_under_key(van, first.text_at("token")).status() == 201
+
+    expect admin().delete(path).status() == 204 and is_already_done(keyed.post(path, ""))
+    expect load_under_key(van, first.text_at("token")).status() == 401
+
+    second = admin().with_header("idempotency-key", "new").post(path, "")
+    expect second.status() == 201 and load_under_key(van, second.text_at("token")).status() == 201
+    expect admin().get("/vans/1/stock").int_at("parts.pump.on_hand") == 1
+  })
+}
+
+fn has_token(reply: Reply) -> Bool { json.parse(reply.body).at("token").opt_text() is not none }
+
+fn is_already_done(reply: Reply) -> Bool {
+  reply.status() == 409 and reply.text_at("code") == "already_done" and not has_token(reply)
+}
+
+fn load_under_key(van: TestVan, token: Str) -> Reply {
+  client = with_token("ann", token).with_header("idempotency-key", "ann's")
+  TestVan { id: van.id, client }.load([("pump", 1)])
 }
