@@ -1,4 +1,5 @@
 import keys
+import tasks
 import server/scenarios { Reply, anonymous }
 import ./scenes {
   Person, TestVan, admin, hire, parts_body, send_late, staff_van, test_keys, with_catalog,
@@ -121,6 +122,17 @@ test "a token isn't replaced twice under one key, and an account's keys outlast 
     second = admin().with_header("idempotency-key", "new").post(path, "")
     expect second.status() == 201 and load_under_key(van, second.text_at("token")).status() == 201
     expect admin().get("/vans/1/stock").int_at("parts.pump.on_hand") == 1
+  })
+}
+
+test "a request for a token that races its own repeat makes just one" {
+  with_server(() => {
+    (max, path) = (hire("max", "manager"), "/accounts/{hire("ann", "technician").id}/token")
+    keyed = max.client.with_header("idempotency-key", "k")
+    replies = simulate(only: [], () => tasks.map_index(2, _ => keyed.post(path, "")))
+      .sorted_by(reply => reply.status())
+    expect is_already_done(replies[1])
+    expect with_token("ann", replies[0].text_at("token")).get("/vans").status() == 200
   })
 }
 

@@ -1,7 +1,7 @@
 // Rules that hold of every route that writes.
 import keys
 import tasks
-import server/scenarios { Reply, TestClient, served_routes }
+import server/scenarios { Reply, TestClient, move_clock, served_routes }
 import server/test_db
 import ./scenes { Person, admin, hire, open_depot, send_late, staff_van, test_keys, with_catalog }
 
@@ -106,5 +106,23 @@ test "a write that races the end of its token is saved before the manager is tol
     )
 
     expect reply.status() is 201 | 204 | 401 and all_rows() == when_told
+  })
+}
+
+test "a write that's repeated under its key within a day saves nothing" {
+  write = each(writes())
+  with_manager(max => {
+    keyed = max.client.with_header("idempotency-key", "k")
+    first = write.send(keyed)
+    saved = all_rows()
+    move_clock(23h)
+
+    again = write.send(keyed)
+    expect first.status() < 300 and all_rows() == saved
+    if (write.method, write.pattern) == ("POST", "/accounts/:id/token") {
+      expect again.status() == 409 and again.text_at("code") == "already_done"
+    } else {
+      expect again.status() == first.status() and again.body == first.body
+    }
   })
 }
