@@ -17,6 +17,7 @@
 14. To *send* a job is to move it with `with_parts` true. It and the parts aboard for its visit move together, or neither moves. Nothing else leaves the old van.
 15. After a job is sent, the two vans together have just as many of each part as they had before.
 16. A job that's sent arrives with at least as many of each part aboard as it had, and no other visit loses any.
+17. No write of any kind is done twice under one key within a day.
 
 ## Other rules
 The owner has decided these:
@@ -25,7 +26,7 @@ The owner has decided these:
 - A visit may be booked before its parts arrive. The van is then short.
 - A hold follows its job to another van. Without `with_parts`, the parts on the first are released for a handoff, and a visit that's waiting for them there gets them first.
 - Pickup lists are greedy.
-- A key lasts a day, so a write that's resent later is recorded twice.
+- A key lasts a day, so a write that's resent later is recorded twice. It belongs to the account, and outlasts its token.
 - Nearby is measured in a straight line.
 - Visits that were booked before there were lines stand ahead of newer ones, by their `at` and then by job id.
 

@@ -118,10 +118,12 @@ Send `Authorization: Bearer TOKEN`. A technician reaches only their own van and 
 | `POST /jobs/:id/close` | all | Ends the job, and adds it to the history |
 | `GET /healthz` | no token | |
 
-A list has `items` and `next`, which is passed as `after` for the next page. A write that's sent again within a day under the same `Idempotency-Key` header isn't done twice. An error has `error`, and may have a `field` and a `code`: `unknown_part` (400), or `not_free`, `not_fitted`, `no_van`, `job_ended`, `van_full`, `van_short` or `admin_token` (409).
+A list has `items` and `next`, which is passed as `after` for the next page. A write that's sent again within a day under the same `Idempotency-Key` header isn't done twice. An error has `error`, and may have a `field` and a `code`: `unknown_part` (400), or `not_free`, `not_fitted`, `no_van`, `job_ended`, `van_full`, `van_short`, `already_done` or `admin_token` (409).
 
-## Ending a token
+## Replacing or ending a token
 A write that overlaps the ending or replacing of its token is either saved before the manager gets their reply, or gets 401 and changes nothing. So that reply waits for the account's writes that are being saved, on every copy of the service. A read that's under way may finish. Managers may replace or end their own tokens.
+
+Tokens are never stored, so each is shown just once. If `POST /accounts/:id/token` is repeated within a day under the same `Idempotency-Key`, it gets 409 `already_done` and no token, and changes nothing. **A manager who lost the reply asks again under a new key.** If the token was their own, the old one has ended, so another manager has to ask.
 
 ## How it's checked
 The numbers in brackets are the rules in NOTES.md. The proofs cover what the service decides from the rows that it has read, if the call returns. That it reads the right rows, and saves and shows what it decided, is only tested or checked by the database.
@@ -165,6 +167,7 @@ The numbers in brackets are the rules in NOTES.md. The proofs cover what the ser
 - Which places a replaced visit keeps, and that booking, moving or ending one job takes nothing from another's visit, even when requests race [9].
 - Distances, odds, which parts go on a list and its limit of five kinds, and which of two equal stops is chosen.
 - That each kind of movement is recorded once under a key, through restarts, races and faults [4].
+- That a repeat under its key saves nothing, on every route that writes [17].
 - Who may call each route, and that no reply to a technician depends on another van's position, stock, holds or fitted parts [7]. Gaps in ids do show how many rows the others have added.
 - That a token ends when it's replaced or ended, and that no route saves anything with it afterward, even if its request is late or races that change [8]. A script tries that on two copies, with a manager who keeps renewing and with a flood of writes.
 - Requests that race, and that racing movements don't deadlock. Replacing a visit or closing a job still can, which delays the reply by a second.
