@@ -1,6 +1,6 @@
 import keys
 import tasks
-import server/scenarios { day, kill, start, wait }
+import server/scenarios { Reply, day, kill, start, wait }
 import ./scenes { TestVan, admin, assign_job, parts_body, staff_van, test_keys, with_catalog }
 
 with scenarios
@@ -187,5 +187,29 @@ test "a visit's time may be far off" {
       expect ann.client.put(path, body).status() == 204
       expect ann.client.get(path).text_at("at") == at
     }
+  })
+}
+
+fn book_at(job_id: Int, at: Str, pumps_booked: Int) -> Reply {
+  body = json.object().put("at", at).object("parts", json.object().put("pump", pumps_booked))
+  admin().put("/jobs/{job_id}/return-visit", body.finish())
+}
+
+fn shown_visit(job_id: Int) -> Reply { admin().get("/jobs/{job_id}/return-visit") }
+
+test "a visit can't be moved outside the years 0000 to 9999 by its offset" {
+  with_catalog(() => {
+    id = staff_van("ann").take_job("leak")
+    expect book_at(id, "9999-12-31T23:59:59Z", 1).status() == 204
+    before = shown_visit(id)
+    expect before.text_at("at") == "9999-12-31T23:59:59.000Z"
+
+    for at in ["9999-12-31T23:59:59-23:00", "0000-01-01T00:00:00+23:00"] {
+      refusal = book_at(id, at, 2)
+      expect refusal.status() == 400 and refusal.text_at("field") == "at"
+      expect shown_visit(id).body == before.body
+    }
+
+    expect book_at(id, "2020-01-01T00:00:00Z", 1).status() == 204
   })
 }
