@@ -1,5 +1,6 @@
 import keys
 import tasks
+import time
 import server/scenarios { Reply, day, kill, start, wait }
 import ./scenes { TestVan, admin, assign_job, parts_body, staff_van, test_keys, with_catalog }
 
@@ -211,5 +212,30 @@ test "a visit can't be moved outside the years 0000 to 9999 by its offset" {
     }
 
     expect book_at(id, "2020-01-01T00:00:00Z", 1).status() == 204
+  })
+}
+
+// std's `time.parse` reads just the RFC 3339 times whose year in UTC is from 0000 to 9999.
+test "a visit's time is taken exactly when it can be shown in RFC 3339, and then it reads back" {
+  local = each(
+    "0000-01-01T00:00:00",
+    "0000-01-01T00:00:59.999999",
+    "9999-12-31T23:59:00",
+    "9999-12-31T23:59:59.999999999",
+    "+010000-01-02T00:00:00",
+    "-000001-12-30T00:00:00",
+  )
+  with_catalog(() => {
+    ann = staff_van("ann")
+    for offset in ["Z", "+00:01", "-00:01", "+23:59", "-23:59"] {
+      (id, at) = (ann.take_job("leak"), "{local}{offset}")
+      reply = book_at(id, at, 1)
+      if time.parse(at) is some(moment) {
+        expect reply.status() == 204 and time.parse(shown_visit(id).text_at("at")) == moment
+      } else {
+        expect reply.status() == 400 and reply.text_at("field") == "at"
+        expect shown_visit(id).status() == 404
+      }
+    }
   })
 }
