@@ -114,7 +114,7 @@ Send `Authorization: Bearer TOKEN`. A technician reaches only their own van and 
 | `POST /vans/:id/handoffs` | all | `to_van_id`, `parts`. The giver records it |
 | `GET /jobs`, `/jobs/:id` | all | The list takes [`status`, `van_id`] in its query |
 | `POST /jobs/:id/fittings`, `/removals` | all | `parts`. A removal puts fitted parts back on the van |
-| `PUT`, `GET`, `DELETE /jobs/:id/return-visit` | all | `at` (RFC 3339), and the `parts` to hold. See above |
+| `PUT`, `GET`, `DELETE /jobs/:id/return-visit` | all | `at` (RFC 3339, with a year in UTC from 0000 to 9999), and the `parts` to hold. See above |
 | `POST /jobs/:id/close` | all | Ends the job, and adds it to the history |
 | `GET /healthz` | no token | |
 

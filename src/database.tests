@@ -276,3 +276,14 @@ test "the database ends a token that the admin was given, and stores no other fo
     expect is_refused(db.unchecked("update account set token_hash = sha256('token')"))
   })
 }
+
+test "a visit that's stored with a year past 9999 is still shown, and can be replaced" {
+  with_catalog(() => {
+    ann = staff_van("ann")
+    id = ann.take_job("leak")
+    _ = ann.book(id, [("pump", 1)])
+    expect not is_refused(db.unchecked("update return_visit set at = '10000-01-01 22:59:59Z'"))
+    expect ann.client.get("/jobs/{id}/return-visit").text_at("at") == "+010000-01-01T22:59:59.000Z"
+    expect ann.book(id, [("pump", 1)]).status() == 204
+  })
+}

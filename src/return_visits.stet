@@ -1,6 +1,7 @@
 // A job that needs a second visit books the parts for it, which are then held on the job's van.
 import error
 import json { Json }
+import time
 import server/db { Tx }
 import server/verbs { Verbs }
 import ./access { Employee }
@@ -30,8 +31,14 @@ fn show_visit(caller: Employee, edit tx: Tx, id: Int) -> Visit {
   Visit { at, parts: Map.of_pairs(parts) }
 }
 
+// RFC 3339 can show no other times in UTC.
+const earliest: Moment = time.parse("0000-01-01T00:00:00Z") else panic("it's RFC 3339")
+const latest: Moment = time.parse("9999-12-31T23:59:59.999999Z") else panic("it's RFC 3339")
+
+type VisitTime = Moment where earliest <= it <= latest, "must be in the years 0000 to 9999, in UTC"
+
 // `parts` are those that are still to be fitted.
-data Booking is Json { at: Moment, parts: PartList }
+data Booking is Json { at: VisitTime, parts: PartList }
 
 // A job has one return visit at a time, so this replaces any that it has.
 fn book_visit(caller: Employee, edit tx: Tx, id: Int, booking: Booking) {
