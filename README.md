@@ -141,13 +141,13 @@ The numbers in brackets are the rules in NOTES.md. The proofs cover what the ser
 - A fitting, an unload, a handoff or sending a job leaves every other visit on the van that the parts came from with all that it had aboard [9]. Taking one kind of part out of a job costs no other visit a part either.
 - For each part, a van's visits together have aboard just its `held` less its `short` [10].
 
-**Proved of the ranking,** for any vans, depots and history (src/ranking.stet, src/stops.stet and src/workloads.stet). It only ranks, or suggests a handoff from, a *working* van: one that's on duty, has a technician and has reported a position. Measuring distances is only tested, and so is finding which vans are working, which jobs are active and what each expects.
+**Proved of the ranking,** for any vans, depots and history (src/ranking.stet, src/stops.stet, src/shelves.stet and src/workloads.stet). It only ranks, or suggests a handoff from, a *working* van: one that's on duty, has a technician and has reported a position. Measuring distances is only tested, and so is finding which vans are working, which jobs are active and what each expects.
 - A van's `score` is the number of past jobs for which it has every part spare, in full quantity [1, 2, 11]. Its `free_score` is the same for its free parts.
 - It lists the working vans within the radius that aren't full, once each, by score and then by distance. It leaves one of those out only at the ranking's `limit`, and never for a worse one. `full_vans` counts the full ones.
 - A suggestion is within `max_detour_m`, and says how long its detour is. It only lists parts that the depot carries or that the other van has spare [11]. It raises the van's score, to just what it says, if the van's jobs and the history stay as they are [6].
 - There's a suggestion whenever one depot or working van within the detour could make up all that the van lacks for some past job. It raises the score by at least the number of jobs that used that same combination.
 - No other depot's list scores more than the suggested depot's, or as much for a shorter detour. The same goes for the giving vans. The lists themselves are greedy, so a better one may exist.
-- To save time, a ranking reads only the vans near the call and the parts that its past jobs used. That changes no score, and misses no van that could give parts. It asks for the depots within the same reach, and keeps exactly which of those parts each one lists. Finding those depots is only tested.
+- To save time, a ranking reads only the vans near the call and the parts that its past jobs used. That changes no score, and misses no van that could give parts. It asks for the depots within the same reach, and keeps exactly which of those parts each one lists. Finding those depots and reading their lists is only tested.
 
 **Checked by the database at every commit,** whatever wrote to it:
 - Stock equals the sum of the movements, and is never negative [4]. A handoff is one movement, with both vans [3].
