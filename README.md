@@ -136,15 +136,15 @@ The numbers in brackets are the rules in NOTES.md. The proofs cover what the ser
 **Proved of the stock,** for any list of parts (src/stock.stet). Finding a visit's place in line, and how many parts are ahead of it, is only tested.
 - A load adds just what's listed, and an unload takes just that. A handoff adds to one van exactly what it takes from the other [3].
 - An unload or a handoff gets `not_free` exactly when too few of some part are free. A fitting gets it exactly when it asks for more of some part than its visit has aboard, plus what's free [2].
-- Sending a job takes just what's aboard for its visit off the old van, and none of its free parts [14]. The two vans together have as many of each part as before [15].
-- Sending a job gets `van_short` exactly when the new van is short of a part that would be handed over, and the part that's named is one of those. Otherwise, at the back of the new van's lines, the visit has at least what it had aboard, and so has every visit that was there [16].
+- Sending a job takes just what's aboard for its visit off the old van, and none of its free parts [12]. The two vans together have as many of each part as before [3].
+- Sending a job gets `van_short` exactly when the new van is short of a part that would be handed over, and the part that's named is one of those. Otherwise, at the back of the new van's lines, the visit has at least what it had aboard, and so has every visit that was there [9].
 - A fitting, an unload, a handoff or sending a job leaves every other visit on the van that the parts came from with all that it had aboard [9]. Taking one kind of part out of a job costs no other visit a part either.
 - For each part, a van's visits together have aboard just its `held` less its `short` [10].
 
 **Proved of the ranking,** for any vans, depots and history (src/ranking.stet, src/stops.stet, src/shelves.stet and src/workloads.stet). It only ranks, or suggests a handoff from, a *working* van: one that's on duty, has a technician and has reported a position. Measuring distances is only tested, and so is finding which vans are working, which jobs are active and what each expects.
-- A van's `score` is the number of past jobs for which it has every part spare, in full quantity [1, 2, 11]. Its `free_score` is the same for its free parts.
+- A van's `score` is the number of past jobs for which it has every part spare, in full quantity [1, 2]. Its `free_score` is the same for its free parts.
 - It lists the working vans within the radius that aren't full, once each, by score and then by distance. It leaves one of those out only at the ranking's `limit`, and never for a worse one. `full_vans` counts the full ones.
-- A suggestion is within `max_detour_m`, and says how long its detour is. It only lists parts that the depot carries or that the other van has spare [11]. It raises the van's score, to just what it says, if the van's jobs and the history stay as they are [6].
+- A suggestion is within `max_detour_m`, and says how long its detour is. It only lists parts that the depot carries or that the other van has spare [2]. It raises the van's score, to just what it says, if the van's jobs and the history stay as they are [6].
 - There's a suggestion whenever one depot or working van within the detour could make up all that the van lacks for some past job. It raises the score by at least the number of jobs that used that same combination.
 - No other depot's list scores more than the suggested depot's, or as much for a shorter detour. The same goes for the giving vans. The lists themselves are greedy, so a better one may exist.
 - To save time, a ranking reads only the vans near the call and the parts that its past jobs used. That changes no score, and misses no van that could give parts. It asks for the depots within the same reach, and keeps exactly which of those parts each one lists. Finding those depots and reading their lists is only tested.
@@ -154,20 +154,20 @@ The numbers in brackets are the rules in NOTES.md. The proofs cover what the ser
 - A movement that leaves its van short is a count, a fitting of no more than its job has used of what it booked, or a handoff of no more than was aboard for a visit that went the same way in the same change [2, 9]. Such a fitting or handoff is the only movement in its change that takes that part off that van, so a route can't spend one reading of the stock twice [2, 9]. The database can't tell a visit's last part from one more in a later change, which only the proof rules out.
 - A fitting leaves enough on the van for every visit that's ahead of its job's [9]. A hold that's added, or that changes vans, is sent to the back of its line.
 - A job's parts equal what was fitted less what was taken out. Movements and ended jobs never change, and an ended job holds nothing [4, 5].
-- An active job that's opened on a van, or moved to it, doesn't take it past its limit [13]. For two at once, that takes serializable transactions, which the server's all are.
+- An active job that's opened on a van, or moved to it, doesn't take it past its limit [11]. For two at once, that takes serializable transactions, which the server's all are.
 - The admin has no stored token [8].
 
 **Only tested:**
 - That the queries read the right stock, holds, vans, open jobs and history, and that the routes save and show what was decided. Two plain models check that. One follows stock, jobs, workloads, visits, their lines and movements through generated days, and the other compares whole rankings at the edges of the radius and the detour.
 - What each job expects, which jobs are active, and the whole of a van's workload.
-- That an expectation refuses nothing [12], and that a limit refuses only an active job for a full van, with 409 [13].
-- That a job that's sent and its parts are saved together or not at all, through refusals, races and faults [14].
-- That a job that's sent keeps its parts if the new van becomes short at the same moment [16].
+- That an expectation refuses nothing, and that a limit refuses only an active job for a full van, with 409 [11].
+- That a job that's sent and its parts are saved together or not at all, through refusals, races and faults [12].
+- That a job that's sent keeps its parts if the new van becomes short at the same moment [9].
 - What a whole removal or a count does to the stock and the holds.
 - Which places a replaced visit keeps, and that booking, moving or ending one job takes nothing from another's visit, even when requests race [9].
 - Distances, odds, which parts go on a list and its limit of five kinds, and which of two equal stops is chosen.
 - That each kind of movement is recorded once under a key, through restarts, races and faults [4].
-- That a repeat under its key saves nothing, on every route that writes [17].
+- That a repeat under its key saves nothing, on every route that writes [4].
 - Who may call each route, and that no reply to a technician depends on another van's position, stock, holds or fitted parts [7]. Gaps in ids do show how many rows the others have added.
 - That a token ends when it's replaced or ended, and that no route saves anything with it afterward, even if its request is late or races that change [8]. A script tries that on two copies, with a manager who keeps renewing and with a flood of writes.
 - Requests that race, and that racing movements don't deadlock. Replacing a visit or closing a job still can, which delays the reply by a second.

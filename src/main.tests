@@ -422,7 +422,7 @@ fn shown_aboard(job: ModelJob) -> List<Int> {
   part_codes.map(code => visit.at("parts").at(code).at("aboard").opt_int() else 0)
 }
 
-// Rules 9, 10 and 16 are judged by what the server shows, apart from the model's lines.
+// Rules 9 and 10 of NOTES.md are judged by what the server shows, apart from the model's lines.
 test "on a van that's short, no visit loses a part to another job" (actions: Actions) {
   set_time_limit(10m)
   with_catalog(() => {
