@@ -1,11 +1,14 @@
 // The line that a van's return visits stand in for each part.
 import keys
 import server/db { Schema }
-import server/scenarios { Reply }
+import server/scenarios
 import server/test_db
 import ./database { Migrations }
 import ./main
-import ./scenes { TestVan, admin, assign_job, parts_body, staff_van, test_keys, with_catalog }
+import ./scenes {
+  TestVan, aboard, admin, assign_job, cancel_visit, parts_body, pumps, staff_van, test_keys, visit,
+  with_catalog,
+}
 
 with scenarios
 with Keys, keys.KeyChecks = test_keys()
@@ -16,18 +19,6 @@ fn with_two_jobs(scene: fn(TestVan, Int, Int)) {
     van = staff_van("ann")
     scene(van, van.take_job("leak"), van.take_job("leak"))
   })
-}
-
-fn pumps(count: Int) -> List<(Str, Int)> { [("pump", count)] }
-
-fn visit(job_id: Int) -> Reply { admin().get("/jobs/{job_id}/return-visit") }
-
-fn aboard(job_ids: [Int], part: Str = "pump") -> List<Int> {
-  job_ids.map(id => visit(id).int_at("parts.{part}.aboard"))
-}
-
-fn cancel_visit(job_id: Int) {
-  expect admin().delete("/jobs/{job_id}/return-visit").status() == 204
 }
 
 test "a later booking can't take an earlier one's part, whatever its date" {

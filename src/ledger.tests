@@ -2,7 +2,7 @@
 import keys
 import tasks
 import server/scenarios { Reply, becomes_true, kill, start, wait }
-import ./scenes { TestVan, admin, parts_body, staff_van, test_keys, with_catalog }
+import ./scenes { TestVan, admin, parts_body, pumps, staff_van, test_keys, with_catalog }
 
 with scenarios
 with Keys, keys.KeyChecks = test_keys()
@@ -26,17 +26,17 @@ fn start_day() -> Day {
   Day { van, other_van: staff_van("bo"), job_id }
 }
 
-fn Day.send(self, write: Write, pumps: Int = 2) -> Reply {
+fn Day.send(self, write: Write, quantity: Int = 2) -> Reply {
   client = if write == :count { admin() } else { @van.client }
   keyed = TestVan { id: @van.id, client: client.with_header("idempotency-key", "k") }
-  parts = [("pump", pumps)]
+  parts = pumps(quantity)
   match write {
     :load => keyed.load(parts)
     :unload => keyed.unload(parts)
     :handoff => keyed.hand(@other_van.id, parts)
     :fitting => keyed.fit(@job_id, parts)
     :removal => keyed.take_out(@job_id, parts)
-    :count => keyed.client.post("{keyed.path()}/counts", parts_body([("pump", 10 - pumps)]))
+    :count => keyed.client.post("{keyed.path()}/counts", parts_body(pumps(10 - quantity)))
   }
 }
 
@@ -58,7 +58,7 @@ test "a repeat gets the first reply, even after a restart, and another request c
 
     again = day.send(write)
     expect first.status() == 201 and again.status() == 201 and again.body == first.body
-    expect day.send(write, pumps: 1).text_at("code") == "key_reused"
+    expect day.send(write, quantity: 1).text_at("code") == "key_reused"
     day.expect_done_once(write)
   })
 }

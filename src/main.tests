@@ -4,7 +4,7 @@ import json { Json }
 import keys
 import server/scenarios { Reply }
 import ./scenes {
-  TestVan, admin, assign_job, kit, open_depot, parts_body, send_job, staff_van, test_keys,
+  TestVan, admin, assign_job, kit, open_depot, parts_body, send_job, staff_van, test_keys, visit,
   with_catalog,
 }
 
@@ -291,12 +291,9 @@ fn ranked(van: TestVan) -> Text {
 
 fn Model.compare(self, fleet: [TestVan]) {
   for van in 0..2 {
-    shown = json.parse(fleet[van].stock())
     for part, code in part_codes {
-      level =
-        ["on_hand", "held", "free", "short"].map(name => shown.at(code).at(name).opt_int() else 0)
       (on_hand, held) = (@on_hand[van][part], @held(van, part))
-      expect level == [on_hand, held, @free(van, part), max(held - on_hand, 0)]
+      expect fleet[van].level(code) == [on_hand, held, @free(van, part), max(held - on_hand, 0)]
     }
 
     @compare_workload(fleet, van)
@@ -326,9 +323,9 @@ fn Model.compare_job(self, fleet: [TestVan], job: ModelJob, status: Str) {
   expect shown.text_at("status") == status and shown.int_at("van_id") == fleet[job.van].id
   expect json.decode<Map<Text, Int>>(shown.json_at("parts")) == kit(listed(job.fitted))
 
-  visit = client.get("/jobs/{job.id}/return-visit")
+  shown_visit = client.get("/jobs/{job.id}/return-visit")
   if job.booked == [0, 0] {
-    expect visit.status() == 404
+    expect shown_visit.status() == 404
     return
   }
 
@@ -337,7 +334,7 @@ fn Model.compare_job(self, fleet: [TestVan], job: ModelJob, status: Str) {
     (part_codes[part], ShownHold { booked, held, aboard: @aboard(job, part) })
   })
 
-  expect json.decode<Map<Text, ShownHold>>(visit.json_at("parts")) == holds
+  expect json.decode<Map<Text, ShownHold>>(shown_visit.json_at("parts")) == holds
 }
 
 // Nothing that's happened since may have changed a movement or an ended job.
@@ -416,10 +413,10 @@ fn Action.slot(self) -> Slot? {
   }
 }
 
-// What the server says is aboard for the job.
-fn shown_aboard(job: ModelJob) -> List<Int> {
-  visit = json.parse(admin().get("/jobs/{job.id}/return-visit").body)
-  part_codes.map(code => visit.at("parts").at(code).at("aboard").opt_int() else 0)
+// The visit's share of each part, by the server. It has none of a part that it hasn't booked.
+fn shares(job: ModelJob) -> List<Int> {
+  shown = json.parse(visit(job.id).body)
+  part_codes.map(code => shown.at("parts").at(code).at("aboard").opt_int() else 0)
 }
 
 // Rules 9 and 10 of NOTES.md are judged by what the server shows, apart from the model's lines.
@@ -434,10 +431,10 @@ test "on a van that's short, no visit loses a part to another job" (actions: Act
     model.load(fleet, 0, [2, 4])
     for slot in [1, 2, 0] { model.book(fleet, slot, [1, 2]) }
 
-    var before = model.jobs.map(shown_aboard)
+    var before = model.jobs.map(shares)
     for action in actions {
       model.take_action(fleet, action)
-      after = model.jobs.map(shown_aboard)
+      after = model.jobs.map(shares)
       for slot in 0..3 {
         may_lose = action is :count(_, _, _) or (action.slot() == slot and action is not :send(_))
         if may_lose { continue }
@@ -445,12 +442,10 @@ test "on a van that's short, no visit loses a part to another job" (actions: Act
       }
 
       for van in 0..2 {
-        stock = json.parse(fleet[van].stock())
         on_van = [0, 1, 2].filter(slot => model.jobs[slot].van == van)
         for part, code in part_codes {
-          (held, short) =
-            (stock.at(code).at("held").opt_int(), stock.at(code).at("short").opt_int())
-          expect on_van.sum(slot => after[slot][part]) == (held else 0) - (short else 0)
+          [_, held, _, short] = fleet[van].level(code) else panic("a level has four numbers")
+          expect on_van.sum(slot => after[slot][part]) == held - short
         }
       }
 

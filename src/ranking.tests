@@ -195,7 +195,7 @@ const pump: List<(Str, Int)> = [("pump", 1)]
 const seal: List<(Str, Int)> = [("seal", 1)]
 
 // Three leaks needed a pump, and one needed a seal. Both vans are empty, and the first is nearer.
-fn with_two_vans(scene: fn(TestVan, TestVan)) {
+fn with_past_leaks(scene: fn(TestVan, TestVan)) {
   with_catalog(() => {
     (ann, bo) = (van_at("ann", 0.01, []), van_at("bo", 0.02, []))
     for used in [pump, pump, pump, seal] { ann.repair("leak", used) }
@@ -212,7 +212,7 @@ fn shown(van: TestVan, field: Str) -> Text {
 }
 
 test "a part that's expected for a van's own job earns no credit, though it's still free" {
-  with_two_vans((ann, bo) => {
+  with_past_leaks((ann, bo) => {
     _ = (ann.load(pump + seal), bo.load(pump))
     expect order(ask()) == [(ann.id, 4), (bo.id, 3)]
 
@@ -226,7 +226,7 @@ test "a part that's expected for a van's own job earns no credit, though it's st
 }
 
 test "a depot stop includes what the van lacks for its own jobs" {
-  with_two_vans((ann, _) => {
+  with_past_leaks((ann, _) => {
     _ = open_depot(0.005, ["pump"])
     (a, b) = (ann.take_job("leak"), ann.take_job("leak"))
     for at, id in [a, b] {
@@ -242,7 +242,7 @@ test "a depot stop includes what the van lacks for its own jobs" {
 }
 
 test "a suggestion leaves out what the van's own jobs lack of parts that it doesn't list" {
-  with_two_vans((ann, bo) => {
+  with_past_leaks((ann, bo) => {
     bo.repair("noise", [("belt", 1), ("seal", 1)])
     _ = (ann.take_job("noise"), open_depot(0.005, ["belt", "pump", "seal"]))
     expect shown(ann, "depot_stop.parts") == `{"pump":1,"seal":2}`
@@ -250,7 +250,7 @@ test "a suggestion leaves out what the van's own jobs lack of parts that it does
 }
 
 test "a handoff offers only the giver's spare parts" {
-  with_two_vans((ann, bo) => {
+  with_past_leaks((ann, bo) => {
     _ = (bo.load(pump), bo.take_job("leak"))
     expect shown(ann, "handoff") == "null"
     _ = bo.load(pump)
@@ -259,7 +259,7 @@ test "a handoff offers only the giver's spare parts" {
 }
 
 test "a van that's too far away to be sent keeps its expected parts too" {
-  with_two_vans((ann, bo) => {
+  with_past_leaks((ann, bo) => {
     ann.drive_to(0.26)
     bo.drive_to(0.28)
     _ = bo.load(pump)
@@ -270,7 +270,7 @@ test "a van that's too far away to be sent keeps its expected parts too" {
 }
 
 test "a score follows what's fitted and booked for the van's job, and where the job goes" {
-  with_two_vans((ann, bo) => {
+  with_past_leaks((ann, bo) => {
     _ = ann.load(pump + seal)
     id = ann.take_job("leak")
     expect shown(ann, "score") == "1"
@@ -289,7 +289,7 @@ test "a score follows what's fitted and booked for the van's job, and where the 
 }
 
 test "a score follows the history of the symptom of the van's own job" {
-  with_two_vans((ann, bo) => {
+  with_past_leaks((ann, bo) => {
     _ = (ann.load(pump + seal), ann.take_job("noise"))
     expect ann.workload().json_at("jobs.0.expects") == `{}` and shown(ann, "score") == "4"
 
@@ -303,7 +303,7 @@ test "a score follows the history of the symptom of the van's own job" {
 }
 
 test "a full van may still give its spare parts" {
-  with_two_vans((ann, bo) => {
+  with_past_leaks((ann, bo) => {
     _ = ann.load([("pump", 2)])
     id = ann.take_job("leak")
     ann.limit_to(1)

@@ -2,16 +2,12 @@ import keys
 import tasks
 import time
 import server/scenarios { Reply, day, kill, start, wait }
-import ./scenes { TestVan, admin, assign_job, parts_body, staff_van, test_keys, with_catalog }
+import ./scenes {
+  TestVan, admin, assign_job, parts_body, staff_van, test_keys, visit, with_catalog,
+}
 
 with scenarios
 with Keys, keys.KeyChecks = test_keys()
-
-// How many pumps the van has on hand, held, free and short.
-fn pumps(van: TestVan) -> List<Int> {
-  level = json.parse(van.stock())
-  ["on_hand", "held", "free", "short"].map(name => level.at("pump").at(name).opt_int() else 0)
-}
 
 test "a held part only leaves the van for the job that booked it" {
   with_catalog(() => {
@@ -19,17 +15,17 @@ test "a held part only leaves the van for the job that booked it" {
     (booked, other) = (ann.take_job("leak"), ann.take_job("leak"))
     _ = ann.load([("pump", 3)])
     expect ann.book(booked, [("pump", 2)]).status() == 204
-    expect pumps(ann) == [3, 2, 1, 0]
+    expect ann.level() == [3, 2, 1, 0]
 
     expect ann.hand(bo.id, [("pump", 2)]).text_at("code") == "not_free"
     expect ann.fit(other, [("pump", 2)]).text_at("code") == "not_free"
     expect ann.client.post("{ann.path()}/unloads", parts_body([("pump", 2)])).status() == 409
 
-    expect ann.fit(booked, [("pump", 1)]).status() == 201 and pumps(ann) == [2, 1, 1, 0]
+    expect ann.fit(booked, [("pump", 1)]).status() == 201 and ann.level() == [2, 1, 1, 0]
     expect ann.client.get("/jobs/{booked}/return-visit").json_at("parts")
       == `{"pump":{"booked":2,"held":1,"aboard":1}}`
-    expect ann.take_out(booked, [("pump", 1)]).status() == 201 and pumps(ann) == [3, 2, 1, 0]
-    expect ann.fit(booked, [("pump", 3)]).status() == 201 and pumps(ann) == [0, 0, 0, 0]
+    expect ann.take_out(booked, [("pump", 1)]).status() == 201 and ann.level() == [3, 2, 1, 0]
+    expect ann.fit(booked, [("pump", 3)]).status() == 201 and ann.level() == [0, 0, 0, 0]
   })
 }
 
@@ -37,11 +33,11 @@ test "a visit can be booked before its parts arrive, and they're held as they do
   with_catalog(() => {
     ann = staff_van("ann")
     id = ann.take_job("leak")
-    expect ann.book(id, [("pump", 2)]).status() == 204 and pumps(ann) == [0, 2, 0, 2]
+    expect ann.book(id, [("pump", 2)]).status() == 204 and ann.level() == [0, 2, 0, 2]
     expect ann.fit(id, [("pump", 1)]).status() == 409
     _ = ann.load([("pump", 1)])
-    expect pumps(ann) == [1, 2, 0, 1]
-    expect ann.book(id, [("seal", 1)]).status() == 204 and pumps(ann) == [1, 0, 1, 0]
+    expect ann.level() == [1, 2, 0, 1]
+    expect ann.book(id, [("seal", 1)]).status() == 204 and ann.level() == [1, 0, 1, 0]
   })
 }
 
@@ -55,10 +51,10 @@ test "a hold outlasts its date, and ends with its visit or its job" {
     kill()
     wait(day * 30)
     start([])
-    expect pumps(ann) == [1, 1, 0, 0]
+    expect ann.level() == [1, 1, 0, 0]
 
     expect admin().call(ending.0, "/jobs/{id}/{ending.1}", "").status() == 204
-    expect pumps(ann) == [1, 0, 1, 0]
+    expect ann.level() == [1, 0, 1, 0]
     expect ann.client.get("/jobs/{id}/return-visit").status() == 404
   })
 }
@@ -74,8 +70,8 @@ test "a hold follows its job to another van" {
     expect bo.client.delete("/jobs/{id}/return-visit").status() == 404
 
     _ = assign_job(id, bo.id)
-    expect pumps(ann) == [1, 0, 1, 0] and pumps(bo) == [0, 1, 0, 1]
-    expect ann.hand(bo.id, [("pump", 1)]).status() == 201 and pumps(bo) == [1, 1, 0, 0]
+    expect ann.level() == [1, 0, 1, 0] and bo.level() == [0, 1, 0, 1]
+    expect ann.hand(bo.id, [("pump", 1)]).status() == 201 and bo.level() == [1, 1, 0, 0]
   })
 }
 
@@ -90,7 +86,7 @@ test "a visit that's booked as its job closes leaves nothing held" {
     })
 
     expect statuses == [204, 204] or statuses == [409, 204]
-    expect pumps(ann) == [0, 0, 0, 0]
+    expect ann.level() == [0, 0, 0, 0]
   })
 }
 
@@ -103,7 +99,7 @@ test "when two visits fit the van's last part at once, the first to have booked 
 
     statuses =
       simulate(only: [], () => tasks.map_index(2, i => ann.fit(ids[i], [("pump", 1)]).status()))
-    expect statuses == [201, 409] and pumps(ann) == [0, 1, 0, 1]
+    expect statuses == [201, 409] and ann.level() == [0, 1, 0, 1]
     for i, id in ids {
       held = ann.client.get("/jobs/{id}/return-visit").int_at("parts.pump.held")
       expect held == if statuses[i] == 201 { 0 } else { 1 }
@@ -124,7 +120,7 @@ test "of three requests at once for a van's one free part, one gets it, and the 
       else => ann.fit(other, pump).status()
     }))
 
-    expect statuses.sorted() == [201, 409, 409] and pumps(ann) == [1, 1, 0, 0]
+    expect statuses.sorted() == [201, 409, 409] and ann.level() == [1, 1, 0, 0]
     expect bo.on_hand("pump") == if statuses[1] == 201 { 1 } else { 0 }
   })
 }
@@ -142,7 +138,7 @@ test "a part that's booked as it's handed off is either held or gone, and the vi
       })
     })
 
-    outcome = (statuses, pumps(ann), bo.on_hand("pump"))
+    outcome = (statuses, ann.level(), bo.on_hand("pump"))
     expect outcome == ([204, 409], [1, 1, 0, 0], 0) or outcome == ([204, 201], [0, 1, 0, 1], 1)
   })
 }
@@ -161,7 +157,7 @@ test "a held part that's fitted as its job changes vans is either fitted or held
       })
     })
 
-    outcome = (statuses, pumps(ann), pumps(bo))
+    outcome = (statuses, ann.level(), bo.level())
     expect outcome == ([201, 204], [0, 0, 0, 0], [0, 0, 0, 0])
       or outcome == ([404, 204], [1, 0, 1, 0], [0, 1, 0, 1])
   })
@@ -175,7 +171,7 @@ test "a visit that has used what it booked can't take another's part" {
     for id in [first, second] { _ = ann.book(id, [("pump", 1)]) }
     expect ann.fit(first, [("pump", 1)]).status() == 201
     expect ann.fit(first, [("pump", 1)]).text_at("code") == "not_free"
-      and pumps(ann) == [1, 1, 0, 0]
+      and ann.level() == [1, 1, 0, 0]
   })
 }
 
@@ -196,19 +192,17 @@ fn book_at(job_id: Int, at: Str, pumps_booked: Int) -> Reply {
   admin().put("/jobs/{job_id}/return-visit", body.finish())
 }
 
-fn shown_visit(job_id: Int) -> Reply { admin().get("/jobs/{job_id}/return-visit") }
-
 test "a visit can't be moved outside the years 0000 to 9999 by its offset" {
   with_catalog(() => {
     id = staff_van("ann").take_job("leak")
     expect book_at(id, "9999-12-31T23:59:59Z", 1).status() == 204
-    before = shown_visit(id)
+    before = visit(id)
     expect before.text_at("at") == "9999-12-31T23:59:59.000Z"
 
     for at in ["9999-12-31T23:59:59-23:00", "0000-01-01T00:00:00+23:00"] {
       refusal = book_at(id, at, 2)
       expect refusal.status() == 400 and refusal.text_at("field") == "at"
-      expect shown_visit(id).body == before.body
+      expect visit(id).body == before.body
     }
 
     expect book_at(id, "2020-01-01T00:00:00Z", 1).status() == 204
@@ -231,10 +225,10 @@ test "a visit's time is taken exactly when it can be shown in RFC 3339, and then
       (id, at) = (ann.take_job("leak"), "{local}{offset}")
       reply = book_at(id, at, 1)
       if time.parse(at) is some(moment) {
-        expect reply.status() == 204 and time.parse(shown_visit(id).text_at("at")) == moment
+        expect reply.status() == 204 and time.parse(visit(id).text_at("at")) == moment
       } else {
         expect reply.status() == 400 and reply.text_at("field") == "at"
-        expect shown_visit(id).status() == 404
+        expect visit(id).status() == 404
       }
     }
   })

@@ -77,6 +77,8 @@ pub fn kit(parts: [(Str, Int)]) -> Map<Text, Int> {
   Map.of(parts, ((part, quantity)) => (Text(part), quantity))
 }
 
+pub fn pumps(count: Int) -> List<(Str, Int)> { [("pump", count)] }
+
 pub fn parts_body(parts: [(Str, Int)]) -> Text { json.object().put("parts", kit(parts)).finish() }
 
 pub fn TestVan.load(self, parts: [(Str, Int)]) -> Reply {
@@ -94,9 +96,13 @@ pub fn TestVan.hand(self, to_van_id: Int, parts: [(Str, Int)]) -> Reply {
 
 pub fn TestVan.stock(self) -> Text { @client.get("{@path()}/stock").json_at("parts") }
 
-pub fn TestVan.on_hand(self, part: Str) -> Int {
-  json.parse(@stock()).at(part).at("on_hand").opt_int() else 0
+// How many the van has on hand, held, free and short.
+pub fn TestVan.level(self, part: Str = "pump") -> List<Int> {
+  shown = json.parse(@stock())
+  ["on_hand", "held", "free", "short"].map(name => shown.at(part).at(name).opt_int() else 0)
 }
+
+pub fn TestVan.on_hand(self, part: Str) -> Int { @level(part)[0] }
 
 // Tests put everything on the equator, where a tenth of a degree is about 11 km.
 pub fn TestVan.drive_to(self, longitude: F64) {
@@ -151,6 +157,17 @@ pub fn TestVan.book(self, job_id: Int, parts: [(Str, Int)], day: Str = "2027-03-
 pub fn TestVan.book_in(self, job_id: Int, parts: [(Str, Int)], delay: Duration) -> Reply {
   body = json.object().put("at", "{Clock.now() + delay}").put("parts", kit(parts)).finish()
   @client.put("/jobs/{job_id}/return-visit", body)
+}
+
+pub fn visit(job_id: Int) -> Reply { admin().get("/jobs/{job_id}/return-visit") }
+
+// How many are aboard for each job's visit, which has to have booked the part.
+pub fn aboard(job_ids: [Int], part: Str = "pump") -> List<Int> {
+  job_ids.map(id => visit(id).int_at("parts.{part}.aboard"))
+}
+
+pub fn cancel_visit(job_id: Int) {
+  expect admin().delete("/jobs/{job_id}/return-visit").status() == 204
 }
 
 // Adds a closed job to the history, and leaves the van's stock as it was.

@@ -1,7 +1,7 @@
 import keys
 import tasks
 import server/scenarios { Reply, move_clock }
-import ./scenes { TestVan, admin, assign_job, staff_van, test_keys, with_catalog }
+import ./scenes { TestVan, admin, assign_job, cancel_visit, staff_van, test_keys, with_catalog }
 
 with scenarios
 with Keys, keys.KeyChecks = test_keys()
@@ -60,7 +60,7 @@ test "a full van takes a job whose visit is far off, and keeps it when that's ca
     expect shown.int_at("active_jobs") == 1 and shown.int_at("jobs.size") == 2
     expect shown.json_at("to_load") == `{"pump":1,"seal":1}`
 
-    expect admin().delete("/jobs/{moved}/return-visit").status() == 204
+    cancel_visit(moved)
     expect ann.workload().int_at("active_jobs") == 2
   })
 }
