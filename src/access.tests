@@ -17,14 +17,14 @@ fn set_up_technician(name: Str) -> Customer {
   id = van.take_job("leak")
   both = [("pump", 1), ("seal", 1)]
   _ = van.load([("pump", 99), ("seal", 99)])
-  _ = van.client.post("{van.path()}/unloads", parts_body(both))
+  _ = van.unload(both)
   _ = van.hand(spare.id, both)
   _ = van.client.get("/jobs?status=open")
   _ = van.fit(id, [("pump", 40), ("seal", 40)])
   _ = van.take_out(id, both)
   _ = van.book(id, both)
   _ = van.client.get("/jobs/{id}/return-visit")
-  _ = admin().post("{van.path()}/counts", `{"parts":{"belt":2,"seal":50}}`)
+  _ = van.as_office().count([("belt", 2), ("seal", 50)])
 
   // This comes last. With a job closed any earlier, the test finds no way to book a return visit.
   van.repair("leak", [("pump", 1)])

@@ -4,7 +4,7 @@ import sql
 import server/scenarios
 import server/test_db
 import ./main
-import ./scenes { staff_van, test_keys, with_catalog }
+import ./scenes { from_now, staff_van, test_keys, with_catalog }
 
 with scenarios
 with Keys, keys.KeyChecks = test_keys()
@@ -245,8 +245,8 @@ test "the database gives a full van no active job, and refuses nothing else for 
   with_catalog(() => {
     (ann, bo) = (staff_van("ann"), staff_van("bo"))
     (near, far) = (bo.take_job("leak"), bo.take_job("leak"))
-    _ = bo.book_in(near, [("pump", 1)], 12h)
-    _ = bo.book_in(far, [("pump", 1)], 12h + 1m)
+    _ = bo.book(near, [("pump", 1)], from_now(12h))
+    _ = bo.book(far, [("pump", 1)], from_now(12h + 1m))
     ann.limit_to(1)
 
     opening: sql.Statement = db.unchecked("""

@@ -6,7 +6,7 @@ import server/test_db
 import ./database { Migrations }
 import ./main
 import ./scenes {
-  TestVan, aboard, admin, assign_job, cancel_visit, parts_body, pumps, staff_van, test_keys, visit,
+  TestVan, aboard, admin, assign_job, cancel_visit, pumps, staff_van, test_keys, visit,
   with_catalog,
 }
 
@@ -22,11 +22,11 @@ fn with_two_jobs(scene: fn(TestVan, Int, Int)) {
 }
 
 test "a later booking can't take an earlier one's part, whatever its date" {
-  day = each("2027-06-01", "2027-03-01")
+  at = each("2027-06-01T09:00:00Z", "2027-03-01T09:00:00Z")
   with_two_jobs((van, a, b) => {
     _ = van.load(pumps(1))
-    _ = van.book(a, pumps(1), "2027-03-02")
-    expect van.book(b, pumps(1), day).status() == 204
+    _ = van.book(a, pumps(1), "2027-03-02T09:00:00Z")
+    expect van.book(b, pumps(1), at).status() == 204
 
     refusal = van.fit(b, pumps(1))
     expect refusal.status() == 409 and refusal.text_at("code") == "not_free"
@@ -56,7 +56,7 @@ test "a visit may fit just its share, and a count takes from the back of the lin
     expect van.fit(b, pumps(1)).status() == 201 and aboard([a]) == [2]
     expect visit(b).json_at("parts.pump") == `{"booked":2,"held":1,"aboard":0}`
 
-    expect admin().post("{van.path()}/counts", parts_body(pumps(1))).status() == 201
+    expect van.as_office().count(pumps(1)).status() == 201
     expect aboard([a, b]) == [1, 0]
   })
 }
@@ -67,7 +67,7 @@ test "a visit that's replaced keeps its place for each part of which it asks no 
     _ = van.load(both)
     for id in [a, b] { _ = van.book(id, both) }
 
-    _ = van.book(a, both, "2027-06-01")
+    _ = van.book(a, both, "2027-06-01T09:00:00Z")
     expect visit(a).text_at("at") == "2027-06-01T09:00:00.000Z"
     expect aboard([a, b]) == [1, 0] and aboard([a, b], "seal") == [1, 0]
 
@@ -142,7 +142,7 @@ test "visits from before there were lines stand ahead of new ones, by date and t
 
   test_db.run(main.main, steps, inserts: given, () => {
     van = TestVan { id: 1, client: admin() }
-    expect van.book(van.take_job("leak"), pumps(1), "2027-03-01").status() == 204
+    expect van.book(van.take_job("leak"), pumps(1), "2027-03-01T09:00:00Z").status() == 204
     expect aboard([1, 2, 3, 4]) == [0, 1, 0, 0]
     expect van.load(pumps(1)).status() == 201 and aboard([1, 2, 3, 4]) == [1, 1, 0, 0]
     expect van.load(pumps(1)).status() == 201 and aboard([1, 2, 3, 4]) == [1, 1, 1, 0]

@@ -4,8 +4,7 @@ import json { Json }
 import keys
 import server/scenarios { Reply }
 import ./scenes {
-  TestVan, admin, assign_job, kit, open_depot, parts_body, send_job, staff_van, test_keys, visit,
-  with_catalog,
+  TestVan, admin, assign_job, kit, open_depot, send_job, staff_van, test_keys, visit, with_catalog,
 }
 
 with scenarios
@@ -141,7 +140,7 @@ fn Model.take_action(edit self, fleet: [TestVan], action: Action) {
   match action {
     :load(van, a, b) => @load(fleet, van, [a, b])
     :unload(van, a, b) => {
-      reply = fleet[van].client.post("{fleet[van].path()}/unloads", parts_body(listed([a, b])))
+      reply = fleet[van].unload(listed([a, b]))
       if is_taken(reply, [a, b], @has_free(van, [a, b])) {
         @add(van, [a, b], -1)
         @record(ModelMovement { kind: "unload", from_van_id: fleet[van].id }, [a, b])
@@ -149,8 +148,7 @@ fn Model.take_action(edit self, fleet: [TestVan], action: Action) {
     }
     :hand(van, a, b) => @hand(fleet, van, [a, b])
     :count(van, a, b) => {
-      body = parts_body([("pump", a), ("seal", b)])
-      expect admin().post("{fleet[van].path()}/counts", body).status() == 201
+      expect fleet[van].as_office().count([("pump", a), ("seal", b)]).status() == 201
       (gain_a, gain_b) = (a - @on_hand[van][0], b - @on_hand[van][1])
       @record(ModelMovement { kind: "found", to_van_id: fleet[van].id }, [gain_a, gain_b])
       @record(ModelMovement { kind: "lost", from_van_id: fleet[van].id }, [-gain_a, -gain_b])
@@ -235,7 +233,7 @@ fn Model.send(edit self, fleet: [TestVan], slot: Int) {
 fn Model.book(edit self, fleet: [TestVan], slot: Int, amounts: Amounts) {
   @clock += 1
   edit job = @jobs[slot]
-  reply = fleet[job.van].book(job.id, listed(amounts), "{2100 - @clock}-01-01")
+  reply = fleet[job.van].book(job.id, listed(amounts), "{2100 - @clock}-01-01T09:00:00Z")
   if not is_taken(reply, amounts, true) { return }
 
   for part in 0..2 {

@@ -25,7 +25,7 @@ test "nothing is unloaded unless all of it is there" {
   with_catalog(() => {
     ann = staff_van("ann")
     _ = ann.load([("pump", 2), ("seal", 5)])
-    refused = ann.client.post("{ann.path()}/unloads", `{"parts":{"seal":1,"pump":3}}`)
+    refused = ann.unload([("seal", 1), ("pump", 3)])
     expect refused.status() == 409 and refused.text_at("field") == "parts.pump"
     expect ann.on_hand("seal") == 5 and ann.on_hand("pump") == 2
   })
@@ -119,16 +119,16 @@ test "a count records the differences, and only the office makes one" {
   with_catalog(() => {
     ann = staff_van("ann")
     _ = ann.load([("pump", 3), ("seal", 1)])
-    body = `{"parts":{"pump":0,"seal":1,"belt":2}}`
-    expect ann.client.post("{ann.path()}/counts", body).status() == 403
+    parts = [("pump", 0), ("seal", 1), ("belt", 2)]
+    expect ann.count(parts).status() == 403
 
-    counted = admin().post("{ann.path()}/counts", body)
+    counted = ann.as_office().count(parts)
     expect counted.int_at("movements.size") == 2
     expect counted.text_at("movements.0.kind") == "found"
     expect counted.text_at("movements.1.kind") == "lost"
     expect ["pump", "seal", "belt"].map(part => ann.on_hand(part)) == [0, 1, 2]
 
-    expect admin().post("{ann.path()}/counts", body).int_at("movements.size") == 0
-    expect admin().post("{ann.path()}/counts", `{"parts":{"pump":-1}}`).status() == 400
+    expect ann.as_office().count(parts).int_at("movements.size") == 0
+    expect ann.as_office().count([("pump", -1)]).status() == 400
   })
 }

@@ -1,7 +1,9 @@
 import keys
 import tasks
 import server/scenarios { Reply, move_clock }
-import ./scenes { TestVan, admin, assign_job, open_depot, staff_van, test_keys, with_catalog }
+import ./scenes {
+  TestVan, admin, assign_job, from_now, open_depot, staff_van, test_keys, with_catalog,
+}
 
 with scenarios
 with Keys, keys.KeyChecks = test_keys()
@@ -91,7 +93,7 @@ test "a van is full from the moment that a visit draws near" {
   with_catalog(() => {
     ann = van_at("ann", 0.01, [])
     ann.limit_to(1)
-    _ = ann.book_in(ann.take_job("leak"), [("seal", 1)], 12h + 1s)
+    _ = ann.book(ann.take_job("leak"), [("seal", 1)], from_now(12h + 1s))
     expect ask().int_at("vans.0.active_jobs") == 0
     move_clock(1s)
     expect order(ask()).is_empty() and ask().int_at("full_vans") == 1
@@ -278,7 +280,7 @@ test "a score follows what's fitted and booked for the van's job, and where the 
     expect ann.take_out(id, seal).status() == 201 and shown(ann, "score") == "1"
 
     for (delay, active_jobs) in [(31 * 24h, "0"), (1h, "1")] {
-      expect ann.book_in(id, seal, delay).status() == 204
+      expect ann.book(id, seal, from_now(delay)).status() == 204
       expect shown(ann, "score") == "3" and shown(ann, "active_jobs") == active_jobs
     }
 

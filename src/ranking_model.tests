@@ -4,7 +4,7 @@ import json { Json }
 import keys
 import random { Rng }
 import server/scenarios
-import ./scenes { TestVan, admin, kit, staff_van, test_keys, with_catalog }
+import ./scenes { TestVan, admin, from_now, kit, staff_van, test_keys, with_catalog }
 
 with scenarios
 with Keys, keys.KeyChecks = test_keys()
@@ -207,7 +207,7 @@ fn Town.add_van(edit self, edit rng: Rng, name: Str) {
   var active_jobs: Int = unstarted.size
   if kinds(held) > 0 {
     hours_ahead = rng.between(11, 13)
-    expect van.book_in(van.take_job("leak"), listed(held), 1h * hours_ahead).status() == 204
+    expect van.book(van.take_job("leak"), listed(held), from_now(1h * hours_ahead)).status() == 204
     if hours_ahead <= 12 { active_jobs += 1 }
   }
 

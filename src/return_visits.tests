@@ -1,10 +1,8 @@
 import keys
 import tasks
 import time
-import server/scenarios { Reply, day, kill, start, wait }
-import ./scenes {
-  TestVan, admin, assign_job, parts_body, staff_van, test_keys, visit, with_catalog,
-}
+import server/scenarios { day, kill, start, wait }
+import ./scenes { TestVan, admin, assign_job, pumps, staff_van, test_keys, visit, with_catalog }
 
 with scenarios
 with Keys, keys.KeyChecks = test_keys()
@@ -19,7 +17,7 @@ test "a held part only leaves the van for the job that booked it" {
 
     expect ann.hand(bo.id, [("pump", 2)]).text_at("code") == "not_free"
     expect ann.fit(other, [("pump", 2)]).text_at("code") == "not_free"
-    expect ann.client.post("{ann.path()}/unloads", parts_body([("pump", 2)])).status() == 409
+    expect ann.unload([("pump", 2)]).status() == 409
 
     expect ann.fit(booked, [("pump", 1)]).status() == 201 and ann.level() == [2, 1, 1, 0]
     expect ann.client.get("/jobs/{booked}/return-visit").json_at("parts")
@@ -178,34 +176,29 @@ test "a visit that has used what it booked can't take another's part" {
 test "a visit's time may be far off" {
   with_catalog(() => {
     ann = staff_van("ann")
-    path = "/jobs/{ann.take_job("leak")}/return-visit"
+    id = ann.take_job("leak")
     for at in ["9999-12-31T23:59:59.000Z", "0000-01-01T00:00:00.000Z"] {
-      body = json.object().put("at", at).put("parts", scenes.kit([("pump", 1)])).finish()
-      expect ann.client.put(path, body).status() == 204
-      expect ann.client.get(path).text_at("at") == at
+      expect ann.book(id, pumps(1), at).status() == 204
+      expect ann.client.get("/jobs/{id}/return-visit").text_at("at") == at
     }
   })
 }
 
-fn book_at(job_id: Int, at: Str, pumps_booked: Int) -> Reply {
-  body = json.object().put("at", at).object("parts", json.object().put("pump", pumps_booked))
-  admin().put("/jobs/{job_id}/return-visit", body.finish())
-}
-
 test "a visit can't be moved outside the years 0000 to 9999 by its offset" {
   with_catalog(() => {
-    id = staff_van("ann").take_job("leak")
-    expect book_at(id, "9999-12-31T23:59:59Z", 1).status() == 204
+    van = staff_van("ann").as_office()
+    id = van.take_job("leak")
+    expect van.book(id, pumps(1), "9999-12-31T23:59:59Z").status() == 204
     before = visit(id)
     expect before.text_at("at") == "9999-12-31T23:59:59.000Z"
 
     for at in ["9999-12-31T23:59:59-23:00", "0000-01-01T00:00:00+23:00"] {
-      refusal = book_at(id, at, 2)
+      refusal = van.book(id, pumps(2), at)
       expect refusal.status() == 400 and refusal.text_at("field") == "at"
       expect visit(id).body == before.body
     }
 
-    expect book_at(id, "2020-01-01T00:00:00Z", 1).status() == 204
+    expect van.book(id, pumps(1), "2020-01-01T00:00:00Z").status() == 204
   })
 }
 
@@ -220,10 +213,10 @@ test "a visit's time is taken exactly when it can be shown in RFC 3339, and then
     "-000001-12-30T00:00:00",
   )
   with_catalog(() => {
-    ann = staff_van("ann")
+    van = staff_van("ann").as_office()
     for offset in ["Z", "+00:01", "-00:01", "+23:59", "-23:59"] {
-      (id, at) = (ann.take_job("leak"), "{local}{offset}")
-      reply = book_at(id, at, 1)
+      (id, at) = (van.take_job("leak"), "{local}{offset}")
+      reply = van.book(id, pumps(1), at)
       if time.parse(at) is some(moment) {
         expect reply.status() == 204 and time.parse(visit(id).text_at("at")) == moment
       } else {

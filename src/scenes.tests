@@ -67,6 +67,8 @@ pub data TestVan { id: Int, client: TestClient }
 
 pub fn TestVan.path(self) -> Text { "/vans/{@id}" }
 
+pub fn TestVan.as_office(self) -> TestVan { TestVan { id: @id, client: admin() } }
+
 pub fn staff_van(name: Str) -> TestVan {
   technician = hire(name, "technician")
   body = json.object().put("name", "{name}'s van").put("technician_id", technician.id).finish()
@@ -92,6 +94,10 @@ pub fn TestVan.unload(self, parts: [(Str, Int)]) -> Reply {
 pub fn TestVan.hand(self, to_van_id: Int, parts: [(Str, Int)]) -> Reply {
   body = json.object().put("to_van_id", to_van_id).put("parts", kit(parts)).finish()
   @client.post("{@path()}/handoffs", body)
+}
+
+pub fn TestVan.count(self, parts: [(Str, Int)]) -> Reply {
+  @client.post("{@path()}/counts", parts_body(parts))
 }
 
 pub fn TestVan.stock(self) -> Text { @client.get("{@path()}/stock").json_at("parts") }
@@ -130,6 +136,10 @@ pub fn TestVan.offer_job(self, symptom: Str) -> Reply {
 // Opens a job for this van, and returns its id.
 pub fn TestVan.take_job(self, symptom: Str) -> Int { @offer_job(symptom).int_at("id") }
 
+pub fn open_job_without_van() -> Int {
+  admin().post("/jobs", `{"symptom":"leak","latitude":0,"longitude":0}`).int_at("id")
+}
+
 pub fn assign_job(job_id: Int, van_id: Int) -> Reply {
   admin().put("/jobs/{job_id}/van", json.object().put("van_id", van_id).finish())
 }
@@ -149,15 +159,18 @@ pub fn TestVan.take_out(self, job_id: Int, parts: [(Str, Int)]) -> Reply {
 
 pub fn TestVan.close(self, job_id: Int) -> Reply { @client.post("/jobs/{job_id}/close", "") }
 
-pub fn TestVan.book(self, job_id: Int, parts: [(Str, Int)], day: Str = "2027-03-04") -> Reply {
-  body = json.object().put("at", "{day}T09:00:00Z").put("parts", kit(parts)).finish()
+// `at` is sent as it's written, so it needn't be a valid time.
+pub fn TestVan.book(
+  self,
+  job_id: Int,
+  parts: [(Str, Int)],
+  at: Str = "2027-03-04T09:00:00Z",
+) -> Reply {
+  body = json.object().put("at", at).put("parts", kit(parts)).finish()
   @client.put("/jobs/{job_id}/return-visit", body)
 }
 
-pub fn TestVan.book_in(self, job_id: Int, parts: [(Str, Int)], delay: Duration) -> Reply {
-  body = json.object().put("at", "{Clock.now() + delay}").put("parts", kit(parts)).finish()
-  @client.put("/jobs/{job_id}/return-visit", body)
-}
+pub fn from_now(delay: Duration) -> Text { "{Clock.now() + delay}" }
 
 pub fn visit(job_id: Int) -> Reply { admin().get("/jobs/{job_id}/return-visit") }
 

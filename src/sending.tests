@@ -4,7 +4,8 @@ import keys
 import tasks
 import server/scenarios { Reply, becomes_true }
 import ./scenes {
-  TestVan, aboard, admin, hire, pumps, send_job, staff_van, test_keys, visit, with_catalog,
+  TestVan, aboard, admin, from_now, hire, open_job_without_van, pumps, send_job, staff_van,
+  test_keys, visit, with_catalog,
 }
 
 with scenarios
@@ -46,7 +47,7 @@ test "each kind of part that a visit holds is one handoff, by whoever sent its j
   with_job_to_send((ann, bo, id) => {
     dispatcher = hire("di", "dispatcher")
     _ = ann.load([("pump", 3), ("seal", 2), ("belt", 1)])
-    _ = ann.book_in(id, [("pump", 1), ("seal", 2)], 1h)
+    _ = ann.book(id, [("pump", 1), ("seal", 2)], from_now(1h))
     at = visit(id).text_at("at")
 
     expect send_job(id, bo.id, dispatcher.client).status() == 204 and van_of(id) == bo.id
@@ -72,7 +73,7 @@ test "each kind of part that a visit holds is one handoff, by whoever sent its j
 test "a job's fitted parts stay fitted, and just the rest are sent" {
   with_job_to_send((ann, bo, id) => {
     _ = ann.load(pumps(4))
-    _ = ann.book_in(id, pumps(3), 1h)
+    _ = ann.book(id, pumps(3), from_now(1h))
     _ = ann.fit(id, pumps(1))
 
     expect send_job(id, bo.id).status() == 204
@@ -89,7 +90,7 @@ test "a job's fitted parts stay fitted, and just the rest are sent" {
 test "parts are sent to a van that has its own, and stay behind if with_parts is false" {
   with_job_to_send((ann, bo, id) => {
     for van in [ann, bo] { _ = van.load(pumps(1)) }
-    _ = ann.book_in(id, pumps(1), 1h)
+    _ = ann.book(id, pumps(1), from_now(1h))
 
     expect send_job(id, bo.id).status() == 204
     expect ann.level() == [0, 0, 0, 0] and bo.level() == [2, 1, 1, 0]
@@ -107,7 +108,7 @@ test "a job with no visit or no van is sent with nothing, whatever it's expected
     expect send_job(id, bo.id).status() == 204 and ann.level() == [1, 0, 1, 0]
     expect bo.workload().json_at("to_load") == `{"pump":1}`
 
-    vanless = admin().post("/jobs", `{"symptom":"leak","latitude":0,"longitude":0}`).int_at("id")
+    vanless = open_job_without_van()
     expect send_job(vanless, ann.id).status() == 204 and van_of(vanless) == ann.id
     expect movements(ann) == before and movements(bo).is_empty()
   })
@@ -116,7 +117,7 @@ test "a job with no visit or no van is sent with nothing, whatever it's expected
 test "nothing is sent to a job's own van, for a bad with_parts or by a technician" {
   with_job_to_send((ann, bo, id) => {
     _ = ann.load(pumps(1))
-    _ = ann.book_in(id, pumps(1), 1h)
+    _ = ann.book(id, pumps(1), from_now(1h))
 
     expect send_job(id, ann.id).status() == 204
     for value in [`"yes"`, `"true"`, "1", "0", "null", "[]"] {
@@ -133,7 +134,7 @@ test "nothing is sent to a job's own van, for a bad with_parts or by a technicia
 test "a full van gets neither the job nor its parts, and a job that's sent twice moves them once" {
   with_job_to_send((ann, bo, id) => {
     _ = ann.load(pumps(1))
-    _ = ann.book_in(id, pumps(1), 1h)
+    _ = ann.book(id, pumps(1), from_now(1h))
     _ = bo.take_job("leak")
     bo.limit_to(1)
 
@@ -152,7 +153,7 @@ test "a job that's sent from a short van takes its own share, and no other visit
   with_job_to_send((ann, bo, first) => {
     (line, shares) = ([first, ann.take_job("leak"), ann.take_job("leak")], [2, 1, 0])
     _ = ann.load(pumps(3))
-    for id in line { _ = ann.book_in(id, pumps(2), 1h) }
+    for id in line { _ = ann.book(id, pumps(2), from_now(1h)) }
 
     expect send_job(line[place], bo.id).status() == 204 and van_of(line[place]) == bo.id
     expect aboard(line) == shares
@@ -171,8 +172,8 @@ test "a job isn't sent to a van where another visit would get its part" {
   with_job_to_send((ann, bo, id) => {
     (cy, waiting, both) = (staff_van("cy"), ann.take_job("leak"), [("pump", 1), ("seal", 1)])
     _ = ann.load(both)
-    _ = ann.book_in(id, both, 1h)
-    _ = ann.book_in(waiting, pumps(1), 1h)
+    _ = ann.book(id, both, from_now(1h))
+    _ = ann.book(waiting, pumps(1), from_now(1h))
     expect send_job(waiting, bo.id).status() == 204
 
     expect is_short_of_pumps(send_job(id, bo.id)) and van_of(id) == ann.id
@@ -188,8 +189,8 @@ test "a van is refused for being full first, and then only for lack of a part th
   with_job_to_send((ann, bo, id) => {
     waiting = bo.take_job("leak")
     for van in [ann, bo] { _ = van.load(pumps(1)) }
-    _ = ann.book_in(id, pumps(3), 1h)
-    _ = bo.book_in(waiting, [("pump", 2), ("belt", 1)], 1h)
+    _ = ann.book(id, pumps(3), from_now(1h))
+    _ = bo.book(waiting, [("pump", 2), ("belt", 1)], from_now(1h))
 
     bo.limit_to(1)
     expect send_job(id, bo.id).text_at("code") == "van_full"
@@ -205,8 +206,8 @@ test "a van is refused for being full first, and then only for lack of a part th
 test "a job with nothing aboard is sent to a short van, and stands behind the visits there" {
   with_job_to_send((ann, bo, id) => {
     waiting = bo.take_job("leak")
-    _ = ann.book_in(id, pumps(2), 1h)
-    _ = bo.book_in(waiting, pumps(1), 1h)
+    _ = ann.book(id, pumps(2), from_now(1h))
+    _ = bo.book(waiting, pumps(1), from_now(1h))
 
     expect send_job(id, bo.id).status() == 204
     _ = bo.load(pumps(2))
@@ -253,7 +254,7 @@ test "a job that's sent to two vans at once ends up with its parts" {
   with_job_to_send((ann, bo, id) => {
     takers = [bo, staff_van("cy")]
     _ = ann.load(pumps(3))
-    _ = ann.book_in(id, pumps(1), 1h)
+    _ = ann.book(id, pumps(1), from_now(1h))
 
     statuses =
       simulate(only: [], () => tasks.map_index(2, i => send_job(id, takers[i].id).status()))
@@ -267,7 +268,7 @@ test "a job that's sent to two vans at once ends up with its parts" {
 test "a part that's fitted as its job is sent is either fitted or sent" {
   with_job_to_send((ann, bo, id) => {
     _ = ann.load(pumps(2))
-    _ = ann.book_in(id, pumps(1), 1h)
+    _ = ann.book(id, pumps(1), from_now(1h))
     replies = simulate(only: [], () => {
       tasks.map_index(2, i => if i == 0 { ann.fit(id, pumps(1)) } else { send_job(id, bo.id) })
     })
@@ -295,7 +296,7 @@ test "whatever fails, a job and its parts move together or not at all, and a ret
   set_time_limit(10m)
   with_job_to_send((ann, bo, id) => {
     _ = ann.load(pumps(3))
-    _ = ann.book_in(id, pumps(1), 1h)
+    _ = ann.book(id, pumps(1), from_now(1h))
 
     reply = simulate(() => send_job(id, bo.id))
     expect becomes_true(1m, () => visit(id).end is :status(200))

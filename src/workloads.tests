@@ -1,12 +1,15 @@
 import keys
 import tasks
 import server/scenarios { Reply, move_clock }
-import ./scenes { TestVan, admin, assign_job, cancel_visit, staff_van, test_keys, with_catalog }
+import ./scenes {
+  TestVan, admin, assign_job, cancel_visit, from_now, open_job_without_van, staff_van, test_keys,
+  with_catalog,
+}
 
 with scenarios
 with Keys, keys.KeyChecks = test_keys()
 
-const next_month: Str = "2027-04-01"
+const next_month: Str = "2027-04-01T09:00:00Z"
 
 fn is_van_full(reply: Reply) -> Bool {
   reply.status() == 409 and reply.text_at("code") == "van_full"
@@ -39,7 +42,7 @@ test "a job that has no van yet can't be given to a full one" {
     ann = staff_van("ann")
     ann.limit_to(1)
     _ = ann.take_job("leak")
-    id = admin().post("/jobs", `{"symptom":"leak","latitude":0,"longitude":0}`).int_at("id")
+    id = open_job_without_van()
     expect is_van_full(assign_job(id, ann.id))
     expect admin().get("/jobs/{id}").json_at("van_id") == "null"
   })
@@ -70,7 +73,7 @@ test "a job is active from 12 hours before its visit, however overdue that gets"
     (ann, bo) = (staff_van("ann"), staff_van("bo"))
     (booked, other) = (ann.take_job("leak"), bo.take_job("leak"))
     ann.limit_to(1)
-    _ = ann.book_in(booked, [("seal", 1)], 12h + 1m)
+    _ = ann.book(booked, [("seal", 1)], from_now(12h + 1m))
     for van in [ann, bo] { expect assign_job(other, van.id).status() == 204 }
 
     for later in [1m, 1000h] {
@@ -88,7 +91,8 @@ test "a van that's past its limit keeps its jobs, and works on them as before" {
     expect jobs_on(ann) == 3 and assign_job(ids[0], ann.id).status() == 204
 
     expect ann.load(pump).status() == 201 and ann.book(ids[0], pump, next_month).status() == 204
-    expect ann.book_in(ids[0], pump, 1h).status() == 204 and ann.fit(ids[0], pump).status() == 201
+    expect ann.book(ids[0], pump, from_now(1h)).status() == 204
+      and ann.fit(ids[0], pump).status() == 201
     expect ann.take_out(ids[0], pump).status() == 201 and ann.close(ids[0]).status() == 204
     expect is_van_full(ann.offer_job("leak"))
   })
@@ -170,7 +174,7 @@ test "a job expects nothing while it has a part fitted or a visit, even one that
     _ = ann.load(seal)
     expect ann.fit(id, seal).status() == 201 and first_expects(ann) == "\{}"
     expect ann.take_out(id, seal).status() == 201 and first_expects(ann) == `{"pump":1}`
-    expect ann.book_in(id, seal, -1h).status() == 204 and first_expects(ann) == "\{}"
+    expect ann.book(id, seal, from_now(-1h)).status() == 204 and first_expects(ann) == "\{}"
     expect ann.fit(id, seal).status() == 201 and first_expects(ann) == "\{}"
   })
 }
