@@ -24,7 +24,7 @@ fn set_up_technician(name: Str) -> Customer {
   _ = van.take_out(id, both)
   _ = van.book(id, both)
   _ = van.client.get("/jobs/{id}/return-visit")
-  _ = van.as_office().count([("belt", 2), ("seal", 50)])
+  _ = van.by(admin()).count([("belt", 2), ("seal", 50)])
 
   // This comes last. With a job closed any earlier, the test finds no way to book a return visit.
   van.repair("leak", [("pump", 1)])

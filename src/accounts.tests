@@ -2,8 +2,8 @@ import keys
 import tasks
 import server/scenarios { Reply, anonymous }
 import ./scenes {
-  Person, TestVan, admin, hire, parts_body, send_late, staff_van, test_keys, with_catalog,
-  with_server, with_token,
+  Person, admin, hire, is_refusal, parts_body, pumps, send_late, staff_van, test_keys, with_catalog,
+  with_key, with_server, with_token,
 }
 
 with scenarios
@@ -48,7 +48,7 @@ test "a manager isn't told that the admin's token has been replaced or ended" {
   with_server(() => {
     manager = hire("max", "manager").client
     for reply in [manager.delete("/accounts/1/token"), manager.post("/accounts/1/token", "")] {
-      expect reply.status() == 409 and reply.text_at("code") == "admin_token"
+      expect is_refusal(reply, 409, "admin_token")
     }
 
     expect admin().get("/accounts").status() == 200
@@ -111,16 +111,22 @@ test "an unload isn't saved if its token is ended before its body arrives" {
 test "a token isn't replaced twice under one key, and an account's keys outlast its token" {
   with_catalog(() => {
     (van, path) = (staff_van("ann"), "/accounts/2/token")
-    keyed = admin().with_header("idempotency-key", "k")
+    keyed = with_key(admin())
     first = keyed.post(path, "")
-    expect first.status() == 201 and is_already_done(keyed.post(path, ""))
-    expect load_under_key(van, first.text_at("token")).status() == 201
+    expect first.status() == 201
+    again = keyed.post(path, "")
+    expect is_refusal(again, 409, "already_done") and not has_token(again)
+    with_first = van.by(with_token("ann", first.text_at("token"))).with_key()
+    expect with_first.load(pumps(1)).status() == 201
 
-    expect admin().delete(path).status() == 204 and is_already_done(keyed.post(path, ""))
-    expect load_under_key(van, first.text_at("token")).status() == 401
+    expect admin().delete(path).status() == 204
+    after_end = keyed.post(path, "")
+    expect is_refusal(after_end, 409, "already_done") and not has_token(after_end)
+    expect with_first.load(pumps(1)).status() == 401
 
-    second = admin().with_header("idempotency-key", "new").post(path, "")
-    expect second.status() == 201 and load_under_key(van, second.text_at("token")).status() == 201
+    second = with_key(admin(), "new").post(path, "")
+    with_second = van.by(with_token("ann", second.text_at("token"))).with_key()
+    expect second.status() == 201 and with_second.load(pumps(1)).status() == 201
     expect admin().get("/vans/1/stock").int_at("parts.pump.on_hand") == 1
   })
 }
@@ -128,21 +134,12 @@ test "a token isn't replaced twice under one key, and an account's keys outlast 
 test "a request for a token that races its own repeat makes just one" {
   with_server(() => {
     (max, path) = (hire("max", "manager"), "/accounts/{hire("ann", "technician").id}/token")
-    keyed = max.client.with_header("idempotency-key", "k")
+    keyed = with_key(max.client)
     replies = simulate(only: [], () => tasks.map_index(2, _ => keyed.post(path, "")))
       .sorted_by(reply => reply.status())
-    expect is_already_done(replies[1])
+    expect is_refusal(replies[1], 409, "already_done") and not has_token(replies[1])
     expect with_token("ann", replies[0].text_at("token")).get("/vans").status() == 200
   })
 }
 
 fn has_token(reply: Reply) -> Bool { json.parse(reply.body).at("token").opt_text() is not none }
-
-fn is_already_done(reply: Reply) -> Bool {
-  reply.status() == 409 and reply.text_at("code") == "already_done" and not has_token(reply)
-}
-
-fn load_under_key(van: TestVan, token: Str) -> Reply {
-  client = with_token("ann", token).with_header("idempotency-key", "ann's")
-  TestVan { id: van.id, client }.load([("pump", 1)])
-}

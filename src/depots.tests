@@ -1,6 +1,6 @@
 import keys
 import server/scenarios
-import ./scenes { admin, hire, test_keys, with_catalog }
+import ./scenes { admin, hire, is_refusal, test_keys, with_catalog }
 
 with scenarios
 with Keys, keys.KeyChecks = test_keys()
@@ -16,7 +16,7 @@ test "a manager says which of the catalog's parts a depot carries" {
     expect ann.get("/depots/{id}").json_at("parts") == `["belt","pump"]`
 
     refused = admin().put("/depots/{id}", north(`["pump","pmup"]`))
-    expect refused.status() == 400 and refused.text_at("field") == "parts.pmup"
+    expect is_refusal(refused, 400, field: "parts.pmup")
     expect hire("dee", "dispatcher").client.put("/depots/{id}", north("[]")).status() == 403
     expect admin().put("/depots/99", north("[]")).status() == 404
 

@@ -6,7 +6,7 @@ import server/test_db
 import ./database { Migrations }
 import ./main
 import ./scenes {
-  TestVan, aboard, admin, assign_job, cancel_visit, pumps, staff_van, test_keys, visit,
+  TestVan, aboard, admin, assign_job, cancel_visit, is_refusal, pumps, staff_van, test_keys, visit,
   with_catalog,
 }
 
@@ -29,7 +29,7 @@ test "a later booking can't take an earlier one's part, whatever its date" {
     expect van.book(b, pumps(1), at).status() == 204
 
     refusal = van.fit(b, pumps(1))
-    expect refusal.status() == 409 and refusal.text_at("code") == "not_free"
+    expect is_refusal(refusal, 409, "not_free")
     expect visit(a).json_at("parts.pump") == `{"booked":1,"held":1,"aboard":1}`
     expect visit(b).json_at("parts.pump") == `{"booked":1,"held":1,"aboard":0}`
     expect van.stock() == `{"pump":{"on_hand":1,"held":2,"free":0,"short":1}}`
@@ -52,11 +52,11 @@ test "a visit may fit just its share, and a count takes from the back of the lin
     _ = van.load(pumps(3))
     for id in [a, b] { _ = van.book(id, pumps(2)) }
     expect aboard([a, b]) == [2, 1]
-    expect van.fit(b, pumps(2)).text_at("code") == "not_free" and aboard([a, b]) == [2, 1]
+    expect is_refusal(van.fit(b, pumps(2)), 409, "not_free") and aboard([a, b]) == [2, 1]
     expect van.fit(b, pumps(1)).status() == 201 and aboard([a]) == [2]
     expect visit(b).json_at("parts.pump") == `{"booked":2,"held":1,"aboard":0}`
 
-    expect van.as_office().count(pumps(1)).status() == 201
+    expect van.by(admin()).count(pumps(1)).status() == 201
     expect aboard([a, b]) == [1, 0]
   })
 }
@@ -96,7 +96,7 @@ test "a job that changes vans goes to the back, and one that's given its own van
     _ = van.book(b, pumps(1))
 
     for id in [a, b] { expect assign_job(id, van.id).status() == 204 }
-    expect aboard([a, b]) == [0, 1] and van.fit(a, pumps(1)).text_at("code") == "not_free"
+    expect aboard([a, b]) == [0, 1] and is_refusal(van.fit(a, pumps(1)), 409, "not_free")
     cancel_visit(b)
     expect aboard([a]) == [1]
   })
@@ -107,7 +107,7 @@ test "a part that's taken out is held again at the visit's same place" {
     _ = van.load(pumps(1))
     for id in [a, b] { _ = van.book(id, pumps(1)) }
     expect van.fit(a, pumps(1)).status() == 201 and van.take_out(a, pumps(1)).status() == 201
-    expect aboard([a, b]) == [1, 0] and van.fit(b, pumps(1)).text_at("code") == "not_free"
+    expect aboard([a, b]) == [1, 0] and is_refusal(van.fit(b, pumps(1)), 409, "not_free")
   })
 }
 

@@ -1,6 +1,6 @@
 import keys
 import server/scenarios
-import ./scenes { admin, assign_job, staff_van, test_keys, with_catalog }
+import ./scenes { admin, assign_job, is_refusal, staff_van, test_keys, with_catalog }
 
 with scenarios
 with Keys, keys.KeyChecks = test_keys()
@@ -12,7 +12,7 @@ test "the office opens a job and gives it to a van, whose technician closes it" 
     (ann, bo) = (staff_van("ann"), staff_van("bo"))
     expect ann.client.post("/jobs", leak_call).status() == 403
     id = admin().post("/jobs", leak_call).int_at("id")
-    expect admin().post("/jobs/{id}/close", "").text_at("code") == "no_van"
+    expect is_refusal(admin().post("/jobs/{id}/close", ""), 409, "no_van")
     expect ann.client.get("/jobs/{id}").status() == 404
 
     expect assign_job(id, 99).status() == 400 and assign_job(id, ann.id).status() == 204
@@ -33,9 +33,9 @@ test "a job that has ended stays as it is" {
     ann = staff_van("ann")
     id = ann.take_job("leak")
     expect admin().post("/jobs/{id}/{ending}", "").status() == 204
-    expect admin().post("/jobs/{id}/close", "").text_at("code") == "job_ended"
-    expect admin().post("/jobs/{id}/cancel", "").text_at("code") == "job_ended"
-    expect assign_job(id, ann.id).text_at("code") == "job_ended"
+    expect is_refusal(admin().post("/jobs/{id}/close", ""), 409, "job_ended")
+    expect is_refusal(admin().post("/jobs/{id}/cancel", ""), 409, "job_ended")
+    expect is_refusal(assign_job(id, ann.id), 409, "job_ended")
   })
 }
 

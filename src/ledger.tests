@@ -2,19 +2,19 @@
 import keys
 import tasks
 import server/scenarios { Reply, becomes_true, kill, start, wait }
-import ./scenes { TestVan, admin, parts_body, pumps, staff_van, test_keys, with_catalog }
+import ./scenes { TestVan, admin, is_refusal, pumps, staff_van, test_keys, with_catalog }
 
 with scenarios
 with Keys, keys.KeyChecks = test_keys()
 
 // Each moves two pumps, for a van that has ten and has fitted five more on its job.
-table Write | pumps_left: Int | pumps_fitted: Int {
-  load      | 12              | 5
-  unload    | 8               | 5
-  handoff   | 8               | 5
-  fitting   | 8               | 7
-  removal   | 12              | 3
-  count     | 8               | 5
+table Recording | pumps_left: Int | pumps_fitted: Int {
+  load          | 12              | 5
+  unload        | 8               | 5
+  handoff       | 8               | 5
+  fitting       | 8               | 7
+  removal       | 12              | 3
+  count         | 8               | 5
 }
 
 data Day { van: TestVan, other_van: TestVan, job_id: Int }
@@ -26,61 +26,60 @@ fn start_day() -> Day {
   Day { van, other_van: staff_van("bo"), job_id }
 }
 
-fn Day.send(self, write: Write, quantity: Int = 2) -> Reply {
-  client = if write == :count { admin() } else { @van.client }
-  keyed = TestVan { id: @van.id, client: client.with_header("idempotency-key", "k") }
+fn Day.send(self, recording: Recording, quantity: Int = 2) -> Reply {
+  keyed = if recording == :count { @van.by(admin()).with_key() } else { @van.with_key() }
   parts = pumps(quantity)
-  match write {
+  match recording {
     :load => keyed.load(parts)
     :unload => keyed.unload(parts)
     :handoff => keyed.hand(@other_van.id, parts)
     :fitting => keyed.fit(@job_id, parts)
     :removal => keyed.take_out(@job_id, parts)
-    :count => keyed.client.post("{keyed.path()}/counts", parts_body(pumps(10 - quantity)))
+    :count => keyed.count(pumps(10 - quantity))
   }
 }
 
-fn Day.expect_done_once(self, write: Write) {
-  expect @van.on_hand("pump") == write.pumps_left
-  expect @other_van.on_hand("pump") == if write == :handoff { 2 } else { 0 }
-  expect admin().get("/jobs/{@job_id}").int_at("parts.pump") == write.pumps_fitted
+fn Day.expect_done_once(self, recording: Recording) {
+  expect @van.on_hand("pump") == recording.pumps_left
+  expect @other_van.on_hand("pump") == if recording == :handoff { 2 } else { 0 }
+  expect admin().get("/jobs/{@job_id}").int_at("parts.pump") == recording.pumps_fitted
   expect admin().get("{@van.path()}/movements").int_at("items.size") == 3
 }
 
 test "a repeat gets the first reply, even after a restart, and another request can't use its key" {
-  write = each(Write.all)
+  recording = each(Recording.all)
   with_catalog(() => {
     day = start_day()
-    first = day.send(write)
+    first = day.send(recording)
     kill()
     wait(23h)
     start([])
 
-    again = day.send(write)
+    again = day.send(recording)
     expect first.status() == 201 and again.status() == 201 and again.body == first.body
-    expect day.send(write, quantity: 1).text_at("code") == "key_reused"
-    day.expect_done_once(write)
+    expect is_refusal(day.send(recording, quantity: 1), 409, "key_reused")
+    day.expect_done_once(recording)
   })
 }
 
 test "a write that races its own repeat happens once" {
-  write = each(Write.all)
+  recording = each(Recording.all)
   with_catalog(() => {
     day = start_day()
-    replies = simulate(only: [], () => tasks.map_index(2, _ => day.send(write)))
+    replies = simulate(only: [], () => tasks.map_index(2, _ => day.send(recording)))
     expect replies.all(reply => reply.status() == 201) and replies[0].body == replies[1].body
-    day.expect_done_once(write)
+    day.expect_done_once(recording)
   })
 }
 
 test "a write that's retried under one key happens once, whatever fails" {
   set_time_limit(10m)
-  write = each(Write.all)
+  recording = each(Recording.all)
   with_catalog(() => {
     day = start_day()
-    _ = simulate(() => day.send(write))
-    expect becomes_true(1m, () => day.send(write).end is :status(201))
-    day.expect_done_once(write)
+    _ = simulate(() => day.send(recording))
+    expect becomes_true(1m, () => day.send(recording).end is :status(201))
+    day.expect_done_once(recording)
   })
 }
 
@@ -95,8 +94,7 @@ test "a repeated count doesn't undo a load that came after it" {
 test "two technicians may use the same key" {
   with_catalog(() => {
     for van in [staff_van("ann"), staff_van("bo")] {
-      keyed = TestVan { id: van.id, client: van.client.with_header("idempotency-key", "k") }
-      expect keyed.load([("pump", 1)]).status() == 201 and van.on_hand("pump") == 1
+      expect van.with_key().load([("pump", 1)]).status() == 201 and van.on_hand("pump") == 1
     }
   })
 }

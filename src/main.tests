@@ -4,7 +4,8 @@ import json { Json }
 import keys
 import server/scenarios { Reply }
 import ./scenes {
-  TestVan, admin, assign_job, kit, open_depot, send_job, staff_van, test_keys, visit, with_catalog,
+  TestVan, admin, assign_job, is_refusal, kit, open_depot, send_job, staff_van, test_keys, visit,
+  with_catalog,
 }
 
 with scenarios
@@ -148,7 +149,7 @@ fn Model.take_action(edit self, fleet: [TestVan], action: Action) {
     }
     :hand(van, a, b) => @hand(fleet, van, [a, b])
     :count(van, a, b) => {
-      expect fleet[van].as_office().count([("pump", a), ("seal", b)]).status() == 201
+      expect fleet[van].by(admin()).count([("pump", a), ("seal", b)]).status() == 201
       (gain_a, gain_b) = (a - @on_hand[van][0], b - @on_hand[van][1])
       @record(ModelMovement { kind: "found", to_van_id: fleet[van].id }, [gain_a, gain_b])
       @record(ModelMovement { kind: "lost", from_van_id: fleet[van].id }, [-gain_a, -gain_b])
@@ -219,7 +220,7 @@ fn Model.send(edit self, fleet: [TestVan], slot: Int) {
   })
 
   if not lacked.is_empty() {
-    expect reply.status() == 409 and reply.text_at("code") == "van_short"
+    expect is_refusal(reply, 409, "van_short")
     expect lacked.any(part => reply.text_at("field") == "parts.{part_codes[part]}")
     return
   }

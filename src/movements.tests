@@ -2,7 +2,7 @@ import json
 import keys
 import tasks
 import server/scenarios { becomes_true }
-import ./scenes { TestVan, admin, kit, open_depot, staff_van, test_keys, with_catalog }
+import ./scenes { admin, is_refusal, kit, open_depot, staff_van, test_keys, with_catalog }
 
 with scenarios
 with Keys, keys.KeyChecks = test_keys()
@@ -26,7 +26,7 @@ test "nothing is unloaded unless all of it is there" {
     ann = staff_van("ann")
     _ = ann.load([("pump", 2), ("seal", 5)])
     refused = ann.unload([("seal", 1), ("pump", 3)])
-    expect refused.status() == 409 and refused.text_at("field") == "parts.pump"
+    expect is_refusal(refused, 409, field: "parts.pump")
     expect ann.on_hand("seal") == 5 and ann.on_hand("pump") == 2
   })
 }
@@ -73,10 +73,10 @@ test "a handoff adds to one van what it takes from the other" {
     (ann, bo) = (staff_van("ann"), staff_van("bo"))
     _ = ann.load([("pump", 3), ("seal", 1)])
     expect ann.hand(bo.id, [("pump", 2)]).status() == 201
-    expect ann.hand(bo.id, [("seal", 1), ("pump", 2)]).text_at("code") == "not_free"
+    expect is_refusal(ann.hand(bo.id, [("seal", 1), ("pump", 2)]), 409, "not_free")
     expect ann.hand(ann.id, [("pump", 1)]).status() == 400
     expect ann.hand(99, [("pump", 1)]).status() == 400
-    expect TestVan { id: ann.id, client: bo.client }.hand(bo.id, [("pump", 1)]).status() == 404
+    expect ann.by(bo.client).hand(bo.id, [("pump", 1)]).status() == 404
 
     expect ann.on_hand("pump") == 1 and bo.on_hand("pump") == 2
     expect ann.on_hand("seal") == 1 and bo.on_hand("seal") == 0
@@ -108,7 +108,7 @@ test "a handoff that's retried under one key happens once, whatever fails" {
   with_catalog(() => {
     (ann, bo) = (staff_van("ann"), staff_van("bo"))
     _ = ann.load([("pump", 5)])
-    keyed = TestVan { id: ann.id, client: ann.client.with_header("idempotency-key", "k") }
+    keyed = ann.with_key()
     _ = simulate(() => keyed.hand(bo.id, [("pump", 2)]))
     expect becomes_true(1m, () => keyed.hand(bo.id, [("pump", 2)]).end is :status(201))
     expect ann.on_hand("pump") == 3 and bo.on_hand("pump") == 2
@@ -122,13 +122,13 @@ test "a count records the differences, and only the office makes one" {
     parts = [("pump", 0), ("seal", 1), ("belt", 2)]
     expect ann.count(parts).status() == 403
 
-    counted = ann.as_office().count(parts)
+    counted = ann.by(admin()).count(parts)
     expect counted.int_at("movements.size") == 2
     expect counted.text_at("movements.0.kind") == "found"
     expect counted.text_at("movements.1.kind") == "lost"
     expect ["pump", "seal", "belt"].map(part => ann.on_hand(part)) == [0, 1, 2]
 
-    expect ann.as_office().count(parts).int_at("movements.size") == 0
-    expect ann.as_office().count([("pump", -1)]).status() == 400
+    expect ann.by(admin()).count(parts).int_at("movements.size") == 0
+    expect ann.by(admin()).count([("pump", -1)]).status() == 400
   })
 }

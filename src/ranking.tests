@@ -2,7 +2,7 @@ import keys
 import tasks
 import server/scenarios { Reply, move_clock }
 import ./scenes {
-  TestVan, admin, assign_job, from_now, open_depot, staff_van, test_keys, with_catalog,
+  TestVan, admin, assign_job, from_now, is_refusal, open_depot, staff_van, test_keys, with_catalog,
 }
 
 with scenarios
@@ -309,7 +309,7 @@ test "a full van may still give its spare parts" {
     _ = ann.load([("pump", 2)])
     id = ann.take_job("leak")
     ann.limit_to(1)
-    expect ann.offer_job("leak").text_at("code") == "van_full"
+    expect is_refusal(ann.offer_job("leak"), 409, "van_full")
     expect assign_job(id, ann.id).status() == 204 and ann.workload().int_at("jobs.size") == 1
 
     reply = ask()

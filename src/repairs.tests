@@ -1,7 +1,7 @@
 import keys
 import tasks
 import server/scenarios
-import ./scenes { admin, assign_job, staff_van, test_keys, with_catalog }
+import ./scenes { admin, assign_job, is_refusal, staff_van, test_keys, with_catalog }
 
 with scenarios
 with Keys, keys.KeyChecks = test_keys()
@@ -30,13 +30,13 @@ test "a part can't be fitted unless it's on the van, or taken out unless it was 
     ann = staff_van("ann")
     id = ann.take_job("leak")
     _ = ann.load([("seal", 2)])
-    expect ann.fit(id, [("seal", 1), ("pump", 1)]).text_at("code") == "not_free"
+    expect is_refusal(ann.fit(id, [("seal", 1), ("pump", 1)]), 409, "not_free")
     expect ann.fit(id, [("seal", 1)]).status() == 201
-    expect ann.take_out(id, [("seal", 2)]).text_at("code") == "not_fitted"
+    expect is_refusal(ann.take_out(id, [("seal", 2)]), 409, "not_fitted")
 
     _ = ann.close(id)
-    expect ann.fit(id, [("seal", 1)]).text_at("code") == "job_ended"
-    expect ann.take_out(id, [("seal", 1)]).text_at("code") == "job_ended"
+    expect is_refusal(ann.fit(id, [("seal", 1)]), 409, "job_ended")
+    expect is_refusal(ann.take_out(id, [("seal", 1)]), 409, "job_ended")
     expect parts_of(id) == `{"seal":1}` and ann.on_hand("seal") == 1
   })
 }

@@ -2,7 +2,9 @@ import keys
 import tasks
 import time
 import server/scenarios { day, kill, start, wait }
-import ./scenes { TestVan, admin, assign_job, pumps, staff_van, test_keys, visit, with_catalog }
+import ./scenes {
+  TestVan, admin, assign_job, is_refusal, pumps, staff_van, test_keys, visit, with_catalog,
+}
 
 with scenarios
 with Keys, keys.KeyChecks = test_keys()
@@ -15,8 +17,8 @@ test "a held part only leaves the van for the job that booked it" {
     expect ann.book(booked, [("pump", 2)]).status() == 204
     expect ann.level() == [3, 2, 1, 0]
 
-    expect ann.hand(bo.id, [("pump", 2)]).text_at("code") == "not_free"
-    expect ann.fit(other, [("pump", 2)]).text_at("code") == "not_free"
+    expect is_refusal(ann.hand(bo.id, [("pump", 2)]), 409, "not_free")
+    expect is_refusal(ann.fit(other, [("pump", 2)]), 409, "not_free")
     expect ann.unload([("pump", 2)]).status() == 409
 
     expect ann.fit(booked, [("pump", 1)]).status() == 201 and ann.level() == [2, 1, 1, 0]
@@ -168,7 +170,7 @@ test "a visit that has used what it booked can't take another's part" {
     _ = ann.load([("pump", 2)])
     for id in [first, second] { _ = ann.book(id, [("pump", 1)]) }
     expect ann.fit(first, [("pump", 1)]).status() == 201
-    expect ann.fit(first, [("pump", 1)]).text_at("code") == "not_free"
+    expect is_refusal(ann.fit(first, [("pump", 1)]), 409, "not_free")
       and ann.level() == [1, 1, 0, 0]
   })
 }
@@ -186,7 +188,7 @@ test "a visit's time may be far off" {
 
 test "a visit can't be moved outside the years 0000 to 9999 by its offset" {
   with_catalog(() => {
-    van = staff_van("ann").as_office()
+    van = staff_van("ann").by(admin())
     id = van.take_job("leak")
     expect van.book(id, pumps(1), "9999-12-31T23:59:59Z").status() == 204
     before = visit(id)
@@ -194,7 +196,7 @@ test "a visit can't be moved outside the years 0000 to 9999 by its offset" {
 
     for at in ["9999-12-31T23:59:59-23:00", "0000-01-01T00:00:00+23:00"] {
       refusal = van.book(id, pumps(2), at)
-      expect refusal.status() == 400 and refusal.text_at("field") == "at"
+      expect is_refusal(refusal, 400, field: "at")
       expect visit(id).body == before.body
     }
 
@@ -213,14 +215,14 @@ test "a visit's time is taken exactly when it can be shown in RFC 3339, and then
     "-000001-12-30T00:00:00",
   )
   with_catalog(() => {
-    van = staff_van("ann").as_office()
+    van = staff_van("ann").by(admin())
     for offset in ["Z", "+00:01", "-00:01", "+23:59", "-23:59"] {
       (id, at) = (van.take_job("leak"), "{local}{offset}")
       reply = van.book(id, pumps(1), at)
       if time.parse(at) is some(moment) {
         expect reply.status() == 204 and time.parse(visit(id).text_at("at")) == moment
       } else {
-        expect reply.status() == 400 and reply.text_at("field") == "at"
+        expect is_refusal(reply, 400, field: "at")
         expect visit(id).status() == 404
       }
     }

@@ -1,5 +1,6 @@
 // Helpers for the tests that run the real server beside an empty database, on a simulated network
-// and clock.
+// and clock. A helper that a second file needs belongs here, or in samples.tests if it needs no
+// server.
 import json
 import keys { FakeKeys }
 import sql
@@ -23,7 +24,18 @@ pub fn with_token(name: Str, token: Str) -> TestClient {
   as_user(name).with_header("authorization", "Bearer {token}")
 }
 
+pub fn with_key(client: TestClient, key: Str = "k") -> TestClient {
+  client.with_header("idempotency-key", key)
+}
+
 pub fn admin() -> TestClient { with_token("admin", admin_token) }
+
+// The reply has this status, and also the `code` and the `field` if they're given.
+pub fn is_refusal(reply: Reply, status: Int, code: Str? = none, field: Str? = none) -> Bool {
+  reply.status() == status
+    and (code is none or code == reply.text_at("code"))
+    and (field is none or field == reply.text_at("field"))
+}
 
 // Runs a scene on a server that knows a few parts and symptoms.
 pub fn with_catalog(scene: fn()) {
@@ -67,7 +79,10 @@ pub data TestVan { id: Int, client: TestClient }
 
 pub fn TestVan.path(self) -> Text { "/vans/{@id}" }
 
-pub fn TestVan.as_office(self) -> TestVan { TestVan { id: @id, client: admin() } }
+// The same van, with its requests sent by another client.
+pub fn TestVan.by(self, client: TestClient) -> TestVan { TestVan { id: @id, client } }
+
+pub fn TestVan.with_key(self) -> TestVan { @by(with_key(@client)) }
 
 pub fn staff_van(name: Str) -> TestVan {
   technician = hire(name, "technician")

@@ -4,8 +4,8 @@ import keys
 import tasks
 import server/scenarios { Reply, becomes_true }
 import ./scenes {
-  TestVan, aboard, admin, from_now, hire, open_job_without_van, pumps, send_job, staff_van,
-  test_keys, visit, with_catalog,
+  TestVan, aboard, admin, from_now, hire, is_refusal, open_job_without_van, pumps, send_job,
+  staff_van, test_keys, visit, with_catalog,
 }
 
 with scenarios
@@ -139,7 +139,7 @@ test "a full van gets neither the job nor its parts, and a job that's sent twice
     bo.limit_to(1)
 
     refusal = send_job(id, bo.id)
-    expect refusal.status() == 409 and refusal.text_at("code") == "van_full"
+    expect is_refusal(refusal, 409, "van_full")
     expect van_of(id) == ann.id and ann.level() == [1, 1, 0, 0] and movement_kinds(ann) == ["load"]
 
     bo.limit_to(none)
@@ -162,12 +162,6 @@ test "a job that's sent from a short van takes its own share, and no other visit
   })
 }
 
-fn is_short_of_pumps(reply: Reply) -> Bool {
-  reply.status() == 409
-    and reply.text_at("code") == "van_short"
-    and reply.text_at("field") == "parts.pump"
-}
-
 test "a job isn't sent to a van where another visit would get its part" {
   with_job_to_send((ann, bo, id) => {
     (cy, waiting, both) = (staff_van("cy"), ann.take_job("leak"), [("pump", 1), ("seal", 1)])
@@ -176,7 +170,7 @@ test "a job isn't sent to a van where another visit would get its part" {
     _ = ann.book(waiting, pumps(1), from_now(1h))
     expect send_job(waiting, bo.id).status() == 204
 
-    expect is_short_of_pumps(send_job(id, bo.id)) and van_of(id) == ann.id
+    expect is_refusal(send_job(id, bo.id), 409, "van_short", "parts.pump") and van_of(id) == ann.id
     expect aboard([id]) == [1] and aboard([id], "seal") == [1]
     expect movement_kinds(ann) == ["load", "load"] and movements(bo).is_empty()
 
@@ -193,9 +187,9 @@ test "a van is refused for being full first, and then only for lack of a part th
     _ = bo.book(waiting, [("pump", 2), ("belt", 1)], from_now(1h))
 
     bo.limit_to(1)
-    expect send_job(id, bo.id).text_at("code") == "van_full"
+    expect is_refusal(send_job(id, bo.id), 409, "van_full")
     bo.limit_to(none)
-    expect is_short_of_pumps(send_job(id, bo.id))
+    expect is_refusal(send_job(id, bo.id), 409, "van_short", "parts.pump")
 
     _ = bo.load(pumps(1))
     expect send_job(id, bo.id).status() == 204 and bo.level("belt") == [0, 1, 0, 1]
@@ -246,7 +240,7 @@ test "a job keeps its part if the new van books that part as it's sent" {
     })
 
     expect replies[0].status() == 204 and aboard([id, rival]) == [1, 0]
-    expect is_short_of_pumps(replies[1]) == (van_of(id) == ann.id)
+    expect is_refusal(replies[1], 409, "van_short", "parts.pump") == (van_of(id) == ann.id)
   })
 }
 

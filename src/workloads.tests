@@ -1,19 +1,15 @@
 import keys
 import tasks
-import server/scenarios { Reply, move_clock }
+import server/scenarios { move_clock }
 import ./scenes {
-  TestVan, admin, assign_job, cancel_visit, from_now, open_job_without_van, staff_van, test_keys,
-  with_catalog,
+  TestVan, admin, assign_job, cancel_visit, from_now, is_refusal, open_job_without_van, staff_van,
+  test_keys, with_catalog,
 }
 
 with scenarios
 with Keys, keys.KeyChecks = test_keys()
 
 const next_month: Str = "2027-04-01T09:00:00Z"
-
-fn is_van_full(reply: Reply) -> Bool {
-  reply.status() == 409 and reply.text_at("code") == "van_full"
-}
 
 fn jobs_on(van: TestVan) -> Int { van.client.get("/jobs?status=open").int_at("items.size") }
 
@@ -23,7 +19,8 @@ test "a full van is given no new job, until one of its own ends or its limit is 
     (ann, bo) = (staff_van("ann"), staff_van("bo"))
     ann.limit_to(1)
     id = ann.take_job("leak")
-    expect is_van_full(ann.offer_job("noise")) and admin().get("/jobs").int_at("items.size") == 1
+    expect is_refusal(ann.offer_job("noise"), 409, "van_full")
+      and admin().get("/jobs").int_at("items.size") == 1
     expect assign_job(id, ann.id).status() == 204
 
     match relief {
@@ -43,7 +40,7 @@ test "a job that has no van yet can't be given to a full one" {
     ann.limit_to(1)
     _ = ann.take_job("leak")
     id = open_job_without_van()
-    expect is_van_full(assign_job(id, ann.id))
+    expect is_refusal(assign_job(id, ann.id), 409, "van_full")
     expect admin().get("/jobs/{id}").json_at("van_id") == "null"
   })
 }
@@ -55,7 +52,7 @@ test "a full van takes a job whose visit is far off, and keeps it when that's ca
     (_, moved) = (ann.take_job("leak"), bo.take_job("leak"))
     ann.limit_to(1)
     expect admin().put(ann.path(), `{"name":"Renamed"}`).status() == 204
-    expect is_van_full(assign_job(moved, ann.id)) and jobs_on(bo) == 1
+    expect is_refusal(assign_job(moved, ann.id), 409, "van_full") and jobs_on(bo) == 1
 
     _ = bo.book(moved, [("seal", 1)], next_month)
     expect assign_job(moved, ann.id).status() == 204
@@ -78,7 +75,7 @@ test "a job is active from 12 hours before its visit, however overdue that gets"
 
     for later in [1m, 1000h] {
       move_clock(later)
-      expect is_van_full(assign_job(other, ann.id))
+      expect is_refusal(assign_job(other, ann.id), 409, "van_full")
     }
   })
 }
@@ -94,7 +91,7 @@ test "a van that's past its limit keeps its jobs, and works on them as before" {
     expect ann.book(ids[0], pump, from_now(1h)).status() == 204
       and ann.fit(ids[0], pump).status() == 201
     expect ann.take_out(ids[0], pump).status() == 201 and ann.close(ids[0]).status() == 204
-    expect is_van_full(ann.offer_job("leak"))
+    expect is_refusal(ann.offer_job("leak"), 409, "van_full")
   })
 }
 
@@ -113,7 +110,7 @@ test "of ten requests at once to open or move a job, a van takes just as many as
     })
 
     expect replies.count(reply => reply.status() is 201 | 204) == 3
-    expect replies.count(is_van_full) == 7 and jobs_on(ann) == 3
+    expect replies.count(reply => is_refusal(reply, 409, "van_full")) == 7 and jobs_on(ann) == 3
   })
 }
 

@@ -3,42 +3,45 @@ import keys
 import tasks
 import server/scenarios { Reply, TestClient, move_clock, served_routes }
 import server/test_db
-import ./scenes { Person, admin, hire, open_depot, send_late, staff_van, test_keys, with_catalog }
+import ./scenes {
+  Person, admin, hire, is_refusal, open_depot, send_late, staff_van, test_keys, with_catalog,
+  with_key,
+}
 
 with scenarios
 with Keys, keys.KeyChecks = test_keys()
 
 data Write { method: Str, pattern: Str, body: Str }
 
-const name: Str = `{"name":"New"}`
-const pump: Str = `{"parts":{"pump":1}}`
-const depot: Str = `{"name":"New","latitude":1,"longitude":1,"parts":[]}`
+const name_body: Str = `{"name":"New"}`
+const pump_body: Str = `{"parts":{"pump":1}}`
+const depot_body: Str = `{"name":"New","latitude":1,"longitude":1,"parts":[]}`
 
 // Each of these succeeds in `with_manager`.
 fn writes() -> List<Write> {
   [
-    ("PUT", "/parts/:code", name),
-    ("PUT", "/symptoms/:code", name),
+    ("PUT", "/parts/:code", name_body),
+    ("PUT", "/symptoms/:code", name_body),
     ("POST", "/accounts", `{"name":"New","role":"manager"}`),
     ("POST", "/accounts/:id/token", `{}`),
     ("DELETE", "/accounts/:id/token", `{}`),
-    ("POST", "/vans", name),
-    ("PUT", "/vans/:id", name),
+    ("POST", "/vans", name_body),
+    ("PUT", "/vans/:id", name_body),
     ("PUT", "/vans/:id/position", `{"latitude":1,"longitude":1}`),
     ("PUT", "/vans/:id/duty", `{"on_duty":false}`),
     ("PUT", "/vans/:id/limit", `{"max_jobs":1}`),
-    ("POST", "/depots", depot),
-    ("PUT", "/depots/:id", depot),
-    ("POST", "/vans/:id/loads", pump),
-    ("POST", "/vans/:id/unloads", pump),
+    ("POST", "/depots", depot_body),
+    ("PUT", "/depots/:id", depot_body),
+    ("POST", "/vans/:id/loads", pump_body),
+    ("POST", "/vans/:id/unloads", pump_body),
     ("POST", "/vans/:id/handoffs", `{"to_van_id":1,"parts":{"pump":1}}`),
-    ("POST", "/vans/:id/counts", pump),
+    ("POST", "/vans/:id/counts", pump_body),
     ("POST", "/jobs", `{"symptom":"leak","latitude":0,"longitude":0}`),
     ("PUT", "/jobs/:id/van", `{"van_id":1,"with_parts":true}`),
     ("POST", "/jobs/:id/close", `{}`),
     ("POST", "/jobs/:id/cancel", `{}`),
-    ("POST", "/jobs/:id/fittings", pump),
-    ("POST", "/jobs/:id/removals", pump),
+    ("POST", "/jobs/:id/fittings", pump_body),
+    ("POST", "/jobs/:id/removals", pump_body),
     ("PUT", "/jobs/:id/return-visit", `{"at":"2030-01-01T09:00:00Z","parts":{"pump":1}}`),
     ("DELETE", "/jobs/:id/return-visit", `{}`),
   ].map(((method, pattern, body)) => Write { method, pattern, body })
@@ -112,7 +115,7 @@ test "a write that races the end of its token is saved before the manager is tol
 test "a write that's repeated under its key within a day saves nothing" {
   write = each(writes())
   with_manager(max => {
-    keyed = max.client.with_header("idempotency-key", "k")
+    keyed = with_key(max.client)
     first = write.send(keyed)
     saved = all_rows()
     move_clock(23h)
@@ -120,7 +123,7 @@ test "a write that's repeated under its key within a day saves nothing" {
     again = write.send(keyed)
     expect first.status() < 300 and all_rows() == saved
     if (write.method, write.pattern) == ("POST", "/accounts/:id/token") {
-      expect again.status() == 409 and again.text_at("code") == "already_done"
+      expect is_refusal(again, 409, "already_done")
     } else {
       expect again.status() == first.status() and again.body == first.body
     }
