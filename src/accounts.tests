@@ -131,6 +131,20 @@ test "a token isn't replaced twice under one key, and an account's keys outlast 
   })
 }
 
+test "a manager who replaces their own token can only repeat that with the new one" {
+  with_server(() => {
+    max = hire("max", "manager")
+    path = "/accounts/{max.id}/token"
+    first = with_key(max.client).post(path, "")
+    expect first.status() == 201
+    renewed = with_token("max", first.text_at("token"))
+
+    expect is_refusal(with_key(max.client).post(path, ""), 401)
+    expect is_refusal(with_key(renewed).post(path, ""), 409, "already_done")
+    expect renewed.get("/accounts").status() == 200
+  })
+}
+
 test "a request for a token that races its own repeat makes just one" {
   with_server(() => {
     (max, path) = (hire("max", "manager"), "/accounts/{hire("ann", "technician").id}/token")

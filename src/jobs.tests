@@ -44,3 +44,15 @@ test "a job's symptom has to be in the catalog" {
     expect admin().post("/jobs", leak_call.replace("leak", "leek")).text_at("field") == "symptom"
   })
 }
+
+test "a job's note may have 2,000 characters, however many bytes they take" {
+  with_catalog(() => {
+    longest = "é".repeat(2000)
+    opened = admin().post("/jobs", leak_call.replace("Side door", longest))
+    expect opened.status() == 201
+    expect admin().get("/jobs/{opened.int_at("id")}").text_at("note") == longest
+
+    too_long = leak_call.replace("Side door", "{longest}é")
+    expect is_refusal(admin().post("/jobs", too_long), 400, field: "note")
+  })
+}

@@ -2,7 +2,7 @@ import json
 import keys
 import tasks
 import server/scenarios { becomes_true }
-import ./scenes { admin, is_refusal, kit, open_depot, staff_van, test_keys, with_catalog }
+import ./scenes { TestVan, admin, is_refusal, kit, open_depot, staff_van, test_keys, with_catalog }
 
 with scenarios
 with Keys, keys.KeyChecks = test_keys()
@@ -50,6 +50,21 @@ test "a load needs known parts, in whole and positive amounts" {
     }
 
     expect ann.stock() == `{}`
+  })
+}
+
+test "a movement is refused for its caller, then its van, then its other end, and then its parts" {
+  with_catalog(() => {
+    (ann, missing, hose) = (staff_van("ann"), TestVan { id: 99, client: admin() }, [("hose", 1)])
+    from_nowhere = `{"depot_id":99,"parts":{"hose":1}}`
+    expect is_refusal(missing.by(ann.client).count(hose), 403)
+    expect is_refusal(admin().post("{missing.path()}/loads", from_nowhere), 404)
+    for route in ["loads", "unloads"] {
+      expect is_refusal(admin().post("{ann.path()}/{route}", from_nowhere), 400, field: "depot_id")
+    }
+
+    expect is_refusal(ann.hand(ann.id, hose), 400, field: "to_van_id")
+    expect is_refusal(ann.unload([("pump", 1), ("hose", 1)]), 400, "unknown_part", "parts.hose")
   })
 }
 

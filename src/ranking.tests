@@ -107,6 +107,17 @@ test "a symptom with no history has no odds, and the nearest van comes first" {
   })
 }
 
+test "a ranking lists ten vans unless it's given a limit, from 1 to 50" {
+  with_catalog(() => {
+    unscored = List.filled_by(11, at => (van_at("van-{at}", 0.0, []).id, 0))
+    expect ask().int_at("nearby_vans") == 11 and order(ask()) == unscored[..10]
+    expect order(ask("&limit=50")) == unscored
+    for limit in [0, 51] {
+      expect is_refusal(ask("&limit={limit}"), 400, field: "limit")
+    }
+  })
+}
+
 test "only the office asks, about a known symptom and a real place" {
   with_catalog(() => {
     expect staff_van("ann").client.get("/ranking?symptom=leak&latitude=0&longitude=0").status()
@@ -138,6 +149,19 @@ test "the depot that helps most is suggested, and then the one that's least out 
 
     _ = ann.load([("pump", 1), ("seal", 2)])
     expect order(ask()) == [(ann.id, 4)] and ask().json_at("vans.0.depot_stop") == "null"
+  })
+}
+
+test "a detour may be 15,000 meters, unless the ranking is given another limit" {
+  with_catalog(() => {
+    van_at("ann", 0.0, []).repair("leak", [("pump", 1)])
+    id = open_depot(0.06745, ["pump"])
+    expect ask().int_at("vans.0.depot_stop.detour_m") == 15_000
+
+    farther = `{"name":"Depot","latitude":0,"longitude":0.06746,"parts":["pump"]}`
+    expect admin().put("/depots/{id}", farther).status() == 204
+    expect ask().json_at("vans.0.depot_stop") == "null"
+    expect ask("&max_detour_m=15002").int_at("vans.0.depot_stop.detour_m") == 15_002
   })
 }
 

@@ -1,7 +1,10 @@
 import keys
 import tasks
 import server/scenarios
-import ./scenes { admin, assign_job, is_refusal, staff_van, test_keys, with_catalog }
+import ./scenes {
+  admin, assign_job, is_refusal, open_job_without_van, pumps, staff_van, test_keys, visit,
+  with_catalog,
+}
 
 with scenarios
 with Keys, keys.KeyChecks = test_keys()
@@ -38,6 +41,38 @@ test "a part can't be fitted unless it's on the van, or taken out unless it was 
     expect is_refusal(ann.fit(id, [("seal", 1)]), 409, "job_ended")
     expect is_refusal(ann.take_out(id, [("seal", 1)]), 409, "job_ended")
     expect parts_of(id) == `{"seal":1}` and ann.on_hand("seal") == 1
+  })
+}
+
+test "a job is refused for having ended, then for having no van, and only then for its parts" {
+  with_catalog(() => {
+    (office, id, hose) = (staff_van("ann").by(admin()), open_job_without_van(), [("hose", 1)])
+    for reply in [office.fit(id, hose), office.take_out(id, hose), office.book(id, hose)] {
+      expect is_refusal(reply, 409, "no_van")
+    }
+
+    expect admin().post("/jobs/{id}/cancel", "").status() == 204
+    for reply in [office.fit(id, hose), office.take_out(id, hose), office.book(id, hose)] {
+      expect is_refusal(reply, 409, "job_ended")
+    }
+  })
+}
+
+test "a removal that's refused puts nothing back, and a canceled job keeps what was fitted" {
+  with_catalog(() => {
+    (ann, all_three) = (staff_van("ann"), [("pump", 2), ("seal", 1)])
+    id = ann.take_job("leak")
+    expect ann.load(all_three).status() == 201 and ann.book(id, pumps(2)).status() == 204
+    expect ann.fit(id, all_three).status() == 201
+    before = ann.client.get("{ann.path()}/movements").body
+
+    expect is_refusal(ann.take_out(id, [("pump", 1), ("seal", 2)]), 409, "not_fitted", "parts.seal")
+    expect ann.stock() == `{}` and visit(id).int_at("parts.pump.held") == 0
+    expect ann.client.get("{ann.path()}/movements").body == before
+
+    expect admin().post("/jobs/{id}/cancel", "").status() == 204
+    expect is_refusal(ann.take_out(id, pumps(1)), 409, "job_ended")
+    expect parts_of(id) == `{"pump":2,"seal":1}` and ann.stock() == `{}`
   })
 }
 

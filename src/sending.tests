@@ -99,6 +99,18 @@ test "parts are sent to a van that has its own, and stay behind if with_parts is
   })
 }
 
+test "a job is sent to a van that's off duty and has no technician" {
+  with_job_to_send((ann, bo, id) => {
+    _ = ann.load(pumps(1))
+    _ = ann.book(id, pumps(1))
+    expect bo.client.put("{bo.path()}/duty", `{"on_duty":false}`).status() == 204
+    expect admin().put(bo.path(), `{"name":"Parked"}`).status() == 204
+
+    expect send_job(id, bo.id).status() == 204 and ann.stock() == `{}`
+    expect bo.by(admin()).level() == [1, 1, 0, 0] and aboard([id]) == [1]
+  })
+}
+
 test "a job with no visit or no van is sent with nothing, whatever it's expected to use" {
   with_job_to_send((ann, bo, id) => {
     ann.repair("leak", pumps(1))

@@ -1,7 +1,7 @@
 import json
 import keys
 import server/scenarios
-import ./scenes { staff_van, admin, hire, test_keys, with_server }
+import ./scenes { admin, hire, is_refusal, staff_van, test_keys, with_server }
 
 with scenarios
 with Keys, keys.KeyChecks = test_keys()
@@ -30,6 +30,16 @@ test "a position has to be on the Earth" {
     for body in [`{"latitude":90.5,"longitude":0}`, `{"latitude":0,"longitude":-181}`, `{}`] {
       expect ann.client.put("{ann.path()}/position", body).status() == 400
     }
+  })
+}
+
+test "a van's name may have 200 characters, however many bytes they take" {
+  with_server(() => {
+    replies = [200, 201].map(size => {
+      admin().post("/vans", json.object().put("name", "é".repeat(size)).finish())
+    })
+
+    expect replies[0].status() == 201 and is_refusal(replies[1], 400, field: "name")
   })
 }
 
