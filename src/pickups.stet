@@ -2,24 +2,26 @@
 import ./scores { Combination }
 import ./shelves { Shelf }
 import ./sieves { Sieve }
-import ./stock { Count, Kit, Stock, amount_in }
+import ./stock { Count, Kit, amount_in }
+import ./surpluses { Surplus }
 
-// A depot has enough of each part that it carries. A van can only give what's free.
-pub type Supply = depot(Shelf) | van(Stock)
+// A depot has enough of each part that it carries. A van only offers its spare parts, so it keeps
+// those that are held for its visits or expected for its jobs.
+pub type Supply = depot(Shelf) | van(Surplus)
 
-pub spec fn can_spare(supply: Supply, part: Str, quantity: Int) -> Bool {
+pub spec fn offers(supply: Supply, part: Str, quantity: Int) -> Bool {
   match supply {
     :depot(carried) => carried.has(part)
-    :van(giver) => giver.levels.get(part) is some(level) and level.on_hand >= level.held + quantity
+    :van(giver) => giver.of(part) >= quantity
   }
 }
 
-pub spec fn can_spare_all(supply: Supply, parts: Kit) -> Bool {
-  every part, quantity in parts { can_spare(supply, part, quantity) }
+pub spec fn offers_all(supply: Supply, parts: Kit) -> Bool {
+  every part, quantity in parts { offers(supply, part, quantity) }
 }
 
 fn Supply.has_all(self, parts: Kit) -> Bool {
-  claim result == can_spare_all(self, parts)
+  claim result == offers_all(self, parts)
 
   match self {
     :depot(carried) => parts.all((part, _) => carried.has(part))
@@ -30,31 +32,32 @@ fn Supply.has_all(self, parts: Kit) -> Bool {
 // It may have too few of these, but has none of any other.
 fn Supply.kinds(self) -> List<Text> {
   claim every part: Text {
-    every quantity: Int { result.has(part) or not can_spare(self, part, quantity) }
+    every quantity: Int {
+      result.has(part) or quantity <= 0 or not offers(self, part, quantity)
+    }
   }
 
   match self {
     :depot(carried) => carried.keys()
-    :van(giver) => giver.levels.keys()
+    :van(giver) => giver.kinds()
   }
 }
 
-spec fn could_complete_after(stock: Stock, picked_up: Kit, parts: Kit) -> Bool {
-  every part, quantity in parts {
-    stock.level(part).on_hand + (picked_up.get(part) else 0) >= stock.level(part).held + quantity
-  }
+spec fn could_complete_after(surplus: Surplus, picked_up: Kit, parts: Kit) -> Bool {
+  every part, quantity in parts { surplus.of(part) + (picked_up.get(part) else 0) >= quantity }
 }
 
 // Picking up the gap's parts would earn the van at least the gap's jobs.
-spec fn helps(stock: Stock, gap: Combination, history: [Combination]) -> Bool {
-  jobs_credited_after(stock, gap.parts, history) >= scores.jobs_credited(stock, history) + gap.jobs
+spec fn helps(surplus: Surplus, gap: Combination, history: [Combination]) -> Bool {
+  jobs_credited_after(surplus, gap.parts, history)
+    >= scores.jobs_credited(surplus, history) + gap.jobs
 }
 
-// `supply` can spare all that the van lacks for a job that needs `parts`.
-spec fn could_make_up(supply: Supply, stock: Stock, parts: Kit) -> Bool {
+// `supply` offers all that the van lacks for a job that needs `parts`.
+spec fn could_make_up(supply: Supply, surplus: Surplus, parts: Kit) -> Bool {
   every part, quantity in parts {
-    lacked = stock.level(part).held + quantity - stock.level(part).on_hand
-    lacked <= 0 or can_spare(supply, part, lacked)
+    lacked = quantity - surplus.of(part)
+    lacked <= 0 or offers(supply, part, lacked)
   }
 }
 
@@ -62,34 +65,33 @@ spec fn could_make_up(supply: Supply, stock: Stock, parts: Kit) -> Bool {
 pub spec fn misses_no_gain(
   score: Int,
   supply: Supply,
-  stock: Stock,
+  surplus: Surplus,
   history: [Combination],
 ) -> Bool {
   every past in history {
-    if not scores.could_complete(stock, past.parts) and could_make_up(supply, stock, past.parts) {
-      score >= scores.jobs_credited(stock, history) + past.jobs
+    if not scores.could_complete(surplus, past.parts)
+        and could_make_up(supply, surplus, past.parts) {
+      score >= scores.jobs_credited(surplus, history) + past.jobs
     }
   }
 }
 
 // Each of `lacked` is just what the van lacks of that part, for a job that needs `parts`.
-spec fn is_lacked(lacked: Kit, stock: Stock, parts: Kit) -> Bool {
+spec fn is_lacked(lacked: Kit, surplus: Surplus, parts: Kit) -> Bool {
   every part, quantity in lacked {
-    parts.get(part) is some(needed)
-      and stock.level(part).on_hand + quantity == stock.level(part).held + needed
+    parts.get(part) is some(needed) and surplus.of(part) + quantity == needed
   }
 }
 
-// What the van has to pick up before it has all of `parts` free. If it's short of a part for a
-// return visit, that includes the shortfall, since the first to arrive are held.
-fn lacking(stock: Stock, parts: Kit) -> Kit {
-  claim could_complete_after(stock, result, parts) and is_lacked(result, stock, parts)
-  claim result.is_empty() == scores.could_complete(stock, parts)
+// What the van has to pick up before it has all of `parts` to spare. That includes what it lacks of
+// them for its own visits and jobs, since the first to arrive go to those.
+fn lacking(surplus: Surplus, parts: Kit) -> Kit {
+  claim could_complete_after(surplus, result, parts) and is_lacked(result, surplus, parts)
+  claim result.is_empty() == scores.could_complete(surplus, parts)
 
   var lacked: Kit = Map()
   for part, quantity in parts {
-    level = stock.level(part)
-    needed = level.held + quantity - level.on_hand
+    needed = quantity - surplus.of(part)
     if needed > 0 { lacked[part] = needed }
   }
 
@@ -110,8 +112,8 @@ spec fn is_key_of(key: [(Text, Int)], parts: Kit) -> Bool {
     }
 }
 
-spec fn stands_for(gap: Combination, stock: Stock, past: Combination) -> Bool {
-  is_lacked(gap.parts, stock, past.parts) and gap.jobs >= past.jobs
+spec fn stands_for(gap: Combination, surplus: Surplus, past: Combination) -> Bool {
+  is_lacked(gap.parts, surplus, past.parts) and gap.jobs >= past.jobs
 }
 
 spec fn jobs_gained(gaps: [Combination], picked_up: Kit) -> Int {
@@ -119,19 +121,20 @@ spec fn jobs_gained(gaps: [Combination], picked_up: Kit) -> Int {
 }
 
 // Whatever the van picks up, it gains just the jobs of the gaps that this fills.
-spec fn account_for(gaps: [Combination], stock: Stock, history: [Combination]) -> Bool {
+spec fn account_for(gaps: [Combination], surplus: Surplus, history: [Combination]) -> Bool {
   every picked_up: Kit {
-    jobs_credited_after(stock, picked_up, history)
-      == scores.jobs_credited(stock, history) + jobs_gained(gaps, picked_up)
+    jobs_credited_after(surplus, picked_up, history)
+      == scores.jobs_credited(surplus, history) + jobs_gained(gaps, picked_up)
   }
 }
 
 // Each gap costs the van its jobs, each past job without credit has a gap, and the worst are first.
-spec fn are_gaps(gaps: [Combination], stock: Stock, history: [Combination]) -> Bool {
-  account_for(gaps, stock, history)
-    and (every gap in gaps { not gap.parts.is_empty() and helps(stock, gap, history) })
+spec fn are_gaps(gaps: [Combination], surplus: Surplus, history: [Combination]) -> Bool {
+  account_for(gaps, surplus, history)
+    and (every gap in gaps { not gap.parts.is_empty() and helps(surplus, gap, history) })
     and (every past in history {
-      scores.could_complete(stock, past.parts) or any gap in gaps { stands_for(gap, stock, past) }
+      scores.could_complete(surplus, past.parts)
+        or any gap in gaps { stands_for(gap, surplus, past) }
     })
     and every later in 0..gaps.size {
       every earlier in 0..later { gaps[earlier].jobs >= gaps[later].jobs }
@@ -140,25 +143,25 @@ spec fn are_gaps(gaps: [Combination], stock: Stock, history: [Combination]) -> B
 
 // Each different set of parts that the van lacks for a past job, with how many jobs it lacks just
 // that for. Those that cost it the most jobs come first.
-fn find_gaps(stock: Stock, history: [Combination]) -> List<Combination> {
-  claim are_gaps(result, stock, history)
+fn find_gaps(surplus: Surplus, history: [Combination]) -> List<Combination> {
+  claim are_gaps(result, surplus, history)
 
   var tally = Map<List<(Text, Int)>, Combination>()
   for at, past in history {
     invariant every key, gap in tally { is_key_of(key, gap.parts) and not gap.parts.is_empty() }
-    invariant account_for(tally.values(), stock, history[..at])
+    invariant account_for(tally.values(), surplus, history[..at])
     invariant every done in history[..at] {
-      scores.could_complete(stock, done.parts)
-        or any _, gap in tally { stands_for(gap, stock, done) }
+      scores.could_complete(surplus, done.parts)
+        or any _, gap in tally { stands_for(gap, surplus, done) }
     }
 
-    parts = lacking(stock, past.parts)
+    parts = lacking(surplus, past.parts)
     if parts.is_empty() { continue }
 
     key = key_of(parts)
     if edit tally.get(key) is some(gap) {
-      prove is_lacked(gap.parts, stock, past.parts)
-      prove could_complete_after(stock, gap.parts, past.parts)
+      prove is_lacked(gap.parts, surplus, past.parts)
+      prove could_complete_after(surplus, gap.parts, past.parts)
       gap.jobs += past.jobs
     } else {
       tally[key] = Combination { parts, jobs: past.jobs }
@@ -171,14 +174,14 @@ fn find_gaps(stock: Stock, history: [Combination]) -> List<Combination> {
 // A van's score and its gaps. They're worked out once, and then weighed against each source.
 pub type Gaps { score: Count, sieve: Sieve }
 
-pub spec fn Gaps.are_of(self, stock: Stock, history: [Combination]) -> Bool {
-  @score == scores.jobs_credited(stock, history) and are_gaps(@sieve.items, stock, history)
+pub spec fn Gaps.are_of(self, surplus: Surplus, history: [Combination]) -> Bool {
+  @score == scores.jobs_credited(surplus, history) and are_gaps(@sieve.items, surplus, history)
 }
 
-pub fn gaps(stock: Stock, history: [Combination]) -> Gaps {
-  claim result.are_of(stock, history)
+pub fn gaps(surplus: Surplus, history: [Combination]) -> Gaps {
+  claim result.are_of(surplus, history)
 
-  Gaps { score: scores.score(stock, history), sieve: Sieve(find_gaps(stock, history)) }
+  Gaps { score: scores.score(surplus, history), sieve: Sieve(find_gaps(surplus, history)) }
 }
 
 spec fn includes(whole: Kit, parts: Kit) -> Bool {
@@ -213,8 +216,8 @@ const most_kinds_of_part = 5
 fn fill(gaps: Sieve, supply: Supply) -> Kit {
   proved require every gap in gaps.items { not gap.parts.is_empty() }
 
-  claim can_spare_all(supply, result)
-  claim if gaps.items.first_where(gap => can_spare_all(supply, gap.parts)) is some(worst) {
+  claim offers_all(supply, result)
+  claim if gaps.items.first_where(gap => offers_all(supply, gap.parts)) is some(worst) {
     includes(result, worst.parts) and result.size <= max(worst.parts.size, 5)
   } else {
     result.is_empty()
@@ -224,11 +227,11 @@ fn fill(gaps: Sieve, supply: Supply) -> Kit {
   for at, gap in gaps.items {
     invariant might_fit.size == gaps.items.size
     invariant if chosen.is_empty() {
-      every other, left in gaps.items { might_fit[other] or not can_spare_all(supply, left.parts) }
+      every other, left in gaps.items { might_fit[other] or not offers_all(supply, left.parts) }
     }
 
-    invariant can_spare_all(supply, chosen)
-    invariant if gaps.items[..at].first_where(done => can_spare_all(supply, done.parts))
+    invariant offers_all(supply, chosen)
+    invariant if gaps.items[..at].first_where(done => offers_all(supply, done.parts))
         is some(worst) {
       includes(chosen, worst.parts) and chosen.size <= max(worst.parts.size, 5)
     } else {
@@ -251,35 +254,41 @@ fn fill(gaps: Sieve, supply: Supply) -> Kit {
   chosen
 }
 
-pub spec fn jobs_credited_after(stock: Stock, picked_up: Kit, history: [Combination]) -> Int {
-  history.sum(past => if could_complete_after(stock, picked_up, past.parts) {
+pub spec fn jobs_credited_after(surplus: Surplus, picked_up: Kit, history: [Combination]) -> Int {
+  history.sum(past => if could_complete_after(surplus, picked_up, past.parts) {
     past.jobs
   } else {
     0
   })
 }
 
-// The score that's promised is the one that the van gets, once it has the parts.
-pub proof fn promise_is_kept(before: Stock, picked_up: Kit, after: Stock, history: [Combination]) {
+// The score that's promised for a pickup is that of a surplus which has grown by those parts. This
+// module sees no real stock, so `workloads.promise_outlasts_expectations` has to show that a van's
+// surplus does grow like that when it receives them.
+pub proof fn promise_is_score_of_sum(
+  before: Surplus,
+  picked_up: Kit,
+  after: Surplus,
+  history: [Combination],
+) {
   require every part: Text {
-    after.level(part).on_hand == before.level(part).on_hand + amount_in(picked_up, part)
-      and after.level(part).held == before.level(part).held
+    after.of(part) == before.of(part) + amount_in(picked_up, part)
   }
 
   claim jobs_credited_after(before, picked_up, history) == scores.jobs_credited(after, history)
 }
 
-// A stock that's been read for just `codes` scores as the whole does, before a pickup and after it.
-// It can spare as many of those parts, too.
+// A surplus that's only right for `codes` scores as the whole does, before a pickup and after it.
+// It offers as many of those parts, too.
 pub proof fn only_needed_parts_matter(
-  whole: Stock,
-  narrowed: Stock,
+  whole: Surplus,
+  narrowed: Surplus,
   codes: [Text],
   history: [Combination],
   picked_up: Kit,
 ) {
   require scores.has_all_needed(codes, history)
-  require every part in codes { narrowed.level(part) == whole.level(part) }
+  require every part in codes { narrowed.of(part) == whole.of(part) }
 
   claim scores.jobs_credited(narrowed, history) == scores.jobs_credited(whole, history)
   claim jobs_credited_after(narrowed, picked_up, history)
@@ -287,16 +296,16 @@ pub proof fn only_needed_parts_matter(
   claim every part in codes {
     every quantity: Int {
       if quantity > 0 {
-        can_spare(:van(narrowed), part, quantity) == can_spare(:van(whole), part, quantity)
+        offers(:van(narrowed), part, quantity) == offers(:van(whole), part, quantity)
       }
     }
   }
 }
 
-proof fn more_never_scores_less(stock: Stock, less: Kit, more: Kit, history: [Combination]) {
+proof fn more_never_scores_less(surplus: Surplus, less: Kit, more: Kit, history: [Combination]) {
   require includes(more, less)
 
-  claim jobs_credited_after(stock, less, history) <= jobs_credited_after(stock, more, history)
+  claim jobs_credited_after(surplus, less, history) <= jobs_credited_after(surplus, more, history)
 }
 
 fn gain(gaps: Sieve, picked_up: Kit) -> Count {
@@ -320,29 +329,30 @@ pub data Pickup { parts: Kit, score: Count }
 
 // Returns none if `supply` can't fill any of the van's `gaps`. The choice is greedy, so another
 // list of the same length might score more.
-pub fn plan(stock: Stock, history: [Combination], gaps: Gaps, supply: Supply) -> Pickup? {
-  proved require gaps.are_of(stock, history)
+pub fn plan(surplus: Surplus, history: [Combination], gaps: Gaps, supply: Supply) -> Pickup? {
+  proved require gaps.are_of(surplus, history)
 
   claim misses_no_gain(
-    result?.score else scores.jobs_credited(stock, history),
+    result?.score else scores.jobs_credited(surplus, history),
     supply,
-    stock,
+    surplus,
     history,
   )
-  claim if result is some(pickup) { pickup.score > scores.jobs_credited(stock, history) }
+  claim if result is some(pickup) { pickup.score > scores.jobs_credited(surplus, history) }
 
   claim if result is some(pickup) {
-    pickup.score == jobs_credited_after(stock, pickup.parts, history)
-      and can_spare_all(supply, pickup.parts)
+    pickup.score == jobs_credited_after(surplus, pickup.parts, history)
+      and offers_all(supply, pickup.parts)
   }
 
   parts = fill(gaps.sieve, supply)
   prove every gap in gaps.sieve.items {
     if includes(parts, gap.parts) {
-      jobs_credited_after(stock, parts, history) >= scores.jobs_credited(stock, history) + gap.jobs
+      jobs_credited_after(surplus, parts, history)
+        >= scores.jobs_credited(surplus, history) + gap.jobs
     }
   } by {
-    more_never_scores_less(stock, gap.parts, parts, history)
+    more_never_scores_less(surplus, gap.parts, parts, history)
   }
 
   if parts.is_empty() { return none }

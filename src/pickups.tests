@@ -1,7 +1,7 @@
 import ./samples { leaks, used, van_with }
 
-fn advise(stock: Stock, history: [Combination], supply: Supply) -> Pickup? {
-  plan(stock, history, gaps(stock, history), supply)
+fn advise(surplus: Surplus, history: [Combination], supply: Supply) -> Pickup? {
+  plan(surplus, history, gaps(surplus, history), supply)
 }
 
 fn depot(parts: [Text]) -> Supply { :depot(Shelf(Frozen.of(Set.of(parts)), parts)) }
@@ -53,7 +53,7 @@ type Few = Int where 0 <= it <= 3
 type SmallVan = [(Few, Few); 3]
 type SmallHistory = List<[Few; 3]> where it.size <= 6
 
-fn small_stock(van: SmallVan) -> Stock {
+fn small_surplus(van: SmallVan) -> Surplus {
   van_with(List.filled_by(3, at => (letters[at][..], van[at].0, van[at].1)))
 }
 
@@ -66,7 +66,7 @@ fn small_job(needed: [Few; 3]) -> Combination {
   Combination { parts, jobs: 1 }
 }
 
-test "with few parts, a handoff does as well as taking all that's free, or isn't advised" (
+test "with few parts, a handoff does as well as taking all that's spare, or isn't advised" (
   taker: SmallVan,
   giver: SmallVan,
   jobs: SmallHistory,
@@ -76,6 +76,6 @@ test "with few parts, a handoff does as well as taking all that's free, or isn't
     job[at] <= max(taker[at].0 + max(giver[at].0 - giver[at].1, 0) - taker[at].1, 0)
   }))
 
-  advice = advise(small_stock(taker), jobs.map(job => small_job(job)), :van(small_stock(giver)))
+  advice = advise(small_surplus(taker), jobs.map(job => small_job(job)), :van(small_surplus(giver)))
   if best == now { expect advice is none } else { expect advice?.score == best }
 }

@@ -13,6 +13,7 @@ import ./places { Latitude, Longitude, Meters, Position }
 import ./scores { Candidate, Combination, Standing }
 import ./stock { Kit, Stock }
 import ./stops { Source, Stop, Trip }
+import ./surpluses { Surplus }
 import ./vans { WorkingVan }
 import ./workloads { Workload }
 
@@ -138,21 +139,32 @@ fn Facts.stock_of(self, van: WorkingVan) -> Stock { @stocks.get(van.id) else Sto
 fn Facts.workload_of(self, van: WorkingVan) -> Workload { @workloads.get(van.id) else Workload {} }
 
 spec fn Facts.can_spare(self, van: WorkingVan, parts: Kit) -> Bool {
-  @workload_of(van).can_spare(@stock_of(van), parts)
+  @workload_of(van).leaves_spare(@stock_of(van), parts)
 }
 
 spec fn Facts.jobs_spared_for(self, van: WorkingVan) -> Int {
   @history.sum(past => if @can_spare(van, past.parts) { past.jobs } else { 0 })
 }
 
-fn Facts.spare_of(self, van: WorkingVan) -> Stock {
+fn Facts.surplus_of(self, van: WorkingVan) -> Surplus {
   claim every parts: Kit {
     scores.could_complete(result, parts) == @can_spare(van, parts)
   }
 
   claim scores.jobs_credited(result, @history) == @jobs_spared_for(van)
 
-  @workload_of(van).set_aside_from(@stock_of(van))
+  @workload_of(van).surplus_of(@stock_of(van))
+}
+
+spec fn Facts.jobs_free_for(self, van: WorkingVan) -> Int {
+  @history.sum(past => if stock.are_free(@stock_of(van), past.parts) { past.jobs } else { 0 })
+}
+
+// What the van would score if its jobs expected nothing.
+fn Facts.free_score(self, van: WorkingVan) -> Int {
+  claim result == @jobs_free_for(van)
+
+  scores.score(Surplus(@stock_of(van)), @history)
 }
 
 fn Facts.is_full(self, van: WorkingVan) -> Bool {
@@ -169,12 +181,12 @@ fn Facts.givers(self) -> List<Source> {
     result[at].id == van.id
       and result[at].name == van.name
       and identical(result[at].position, van.position)
-      and result[at].supply is :van(stock)
-      and identical(stock, @spare_of(van))
+      and result[at].supply is :van(surplus)
+      and identical(surplus, @surplus_of(van))
   }
 
   @vans.map(van => {
-    Source { id: van.id, name: van.name, position: van.position, supply: :van(@spare_of(van)) }
+    Source { id: van.id, name: van.name, position: van.position, supply: :van(@surplus_of(van)) }
   })
 }
 
@@ -212,8 +224,8 @@ spec fn Choice.describes(self, van: WorkingVan, facts: Facts, call: Call) -> Boo
     and @located_at == van.located_at
     and @distance_m == call.meters_from(van)
     and @active_jobs == facts.workload_of(van).jobs.count(job => job.is_active)
-    and @score == scores.jobs_credited(facts.spare_of(van), facts.history)
-    and @free_score == scores.jobs_credited(facts.stock_of(van), facts.history)
+    and @score == scores.jobs_credited(facts.surplus_of(van), facts.history)
+    and @free_score == facts.jobs_free_for(van)
 }
 
 // Its odds are its score's, and its suggestions are the best stops on this van's own trip.
@@ -226,10 +238,10 @@ spec fn Choice.advises(
   past_jobs: Int,
 ) -> Bool {
   trip = Trip { from: van.position, to: call.position(), max_detour: call.max_detour_m }
-  stock = facts.spare_of(van)
+  surplus = facts.surplus_of(van)
   identical(@odds, odds(@score, past_jobs))
-    and shows(@depot_stop, stops.best(stock, facts.history, trip, facts.depots), past_jobs)
-    and shows(@handoff, stops.best(stock, facts.history, trip, givers, van.id), past_jobs)
+    and shows(@depot_stop, stops.best(surplus, facts.history, trip, facts.depots), past_jobs)
+    and shows(@handoff, stops.best(surplus, facts.history, trip, givers, van.id), past_jobs)
 }
 
 spec fn Choice.is_no_worse(self, score: Int, distance: Int) -> Bool {
@@ -288,7 +300,7 @@ fn rank(facts: Facts, call: Call) -> Ranking {
       (any choice in result.vans { choice.van_id == van.id })
         or (result.vans.size == call.limit and every choice in result.vans {
           choice.is_no_worse(
-            scores.jobs_credited(facts.spare_of(van), facts.history),
+            scores.jobs_credited(facts.surplus_of(van), facts.history),
             call.meters_from(van),
           )
         })
@@ -298,7 +310,7 @@ fn rank(facts: Facts, call: Call) -> Ranking {
   past_jobs = facts.history.sum(past => past.jobs)
   candidates = facts.vans.map(van => Candidate {
     distance: call.meters_from(van),
-    stock: facts.spare_of(van),
+    surplus: facts.surplus_of(van),
     is_full: facts.is_full(van),
   })
 
@@ -323,10 +335,10 @@ fn choose(
   }
 
   van = facts.vans[standing.index]
-  stock = facts.spare_of(van)
+  surplus = facts.surplus_of(van)
   trip = Trip { from: van.position, to: call.position(), max_detour: call.max_detour_m }
-  depot_stop = stops.best(stock, facts.history, trip, facts.depots)
-  handoff = stops.best(stock, facts.history, trip, givers, own_id: van.id)
+  depot_stop = stops.best(surplus, facts.history, trip, facts.depots)
+  handoff = stops.best(surplus, facts.history, trip, givers, own_id: van.id)
   Choice {
     van_id: van.id,
     name: van.name,
@@ -336,7 +348,7 @@ fn choose(
     active_jobs: facts.workload_of(van).active_jobs(),
     score: standing.score,
     odds: odds(standing.score, past_jobs),
-    free_score: scores.score(facts.stock_of(van), facts.history),
+    free_score: facts.free_score(van),
     depot_stop: depot_stop.map(stop => suggest(stop, past_jobs)),
     handoff: handoff.map(stop => suggest(stop, past_jobs)),
   }

@@ -165,7 +165,7 @@ test "a detour may be 15,000 meters, unless the ranking is given another limit" 
   })
 }
 
-test "a handoff is suggested from a van's free parts, even if it's too far away to be sent" {
+test "a handoff is suggested from a van's spare parts, even if it's too far away to be sent" {
   with_catalog(() => {
     add_history()
     (ann, bo) = (van_at("ann", 0.26, [("seal", 2)]), van_at("bo", 0.28, [("pump", 1)]))

@@ -1,45 +1,39 @@
-// Scores vans by how many past jobs their free stock could have completed, and ranks them. The
-// ranking passes stocks in which expected parts count as held, so what's free in those is spare.
+// Scores vans by how many past jobs their spare parts could have completed, and ranks them.
 import ./places { Meters }
-import ./stock { Count, Kit, Quantity, Stock }
+import ./stock { Count, Kit, Quantity }
+import ./surpluses { Surplus }
 
 // The parts that some closed jobs each used, and how many of those jobs there were.
 pub data Combination { parts: Kit, jobs: Quantity }
 
-// The spec's rule: the van has every part, in full quantity, besides any that are held.
-pub spec fn could_complete(stock: Stock, parts: Kit) -> Bool {
-  every part, quantity in parts {
-    stock.levels.get(part) is some(level) and level.on_hand >= level.held + quantity
-  }
+// The spec's rule: the van has every part to spare, in full quantity.
+pub spec fn could_complete(surplus: Surplus, parts: Kit) -> Bool {
+  every part, quantity in parts { surplus.of(part) >= quantity }
 }
 
-pub spec fn jobs_credited(stock: Stock, history: [Combination]) -> Int {
-  history.sum(past => if could_complete(stock, past.parts) { past.jobs } else { 0 })
+pub spec fn jobs_credited(surplus: Surplus, history: [Combination]) -> Int {
+  history.sum(past => if could_complete(surplus, past.parts) { past.jobs } else { 0 })
 }
 
-pub fn covers(stock: Stock, parts: Kit) -> Bool {
-  claim result == could_complete(stock, parts)
+pub fn covers(surplus: Surplus, parts: Kit) -> Bool {
+  claim result == could_complete(surplus, parts)
 
-  parts.all((part, quantity) => stock.level(part).free() >= quantity)
+  parts.all((part, quantity) => surplus.of(part) >= quantity)
 }
 
 // Each past job is judged alone, since the van only has to do one of them.
-pub fn score(stock: Stock, history: [Combination]) -> Count {
-  claim result == jobs_credited(stock, history)
+pub fn score(surplus: Surplus, history: [Combination]) -> Count {
+  claim result == jobs_credited(surplus, history)
 
   // The odds are never over 100%.
   claim result <= history.sum(past => past.jobs)
 
-  history.sum(past => if covers(stock, past.parts) { past.jobs } else { 0 })
+  history.sum(past => if covers(surplus, past.parts) { past.jobs } else { 0 })
 }
 
 // Setting parts aside never makes a van look better, and nor does losing some.
-pub proof fn less_free_stock_never_scores_more(less: Stock, more: Stock, history: [Combination]) {
-  require every part, level in less.levels {
-    more.levels.get(part) is some(other)
-      and other.on_hand >= level.on_hand
-      and other.held <= level.held
-  }
+pub proof fn less_surplus_never_scores_more(less: Surplus, more: Surplus, history: [Combination]) {
+  require every part: Text { less.of(part) <= max(more.of(part), 0) }
 
   claim jobs_credited(less, history) <= jobs_credited(more, history)
 }
@@ -57,7 +51,7 @@ pub fn ever_needed(history: [Combination]) -> List<Text> {
 }
 
 // A van, and how far it is from the call.
-pub data Candidate { distance: Meters, stock: Stock, is_full: Bool = false }
+pub data Candidate { distance: Meters, surplus: Surplus, is_full: Bool = false }
 
 // `index` is a candidate's place in the list that was ranked.
 pub data Standing { index: Size, score: Count, distance: Meters }
@@ -76,7 +70,7 @@ pub fn rank(vans: [Candidate], history: [Combination], radius: Meters) -> List<S
       and standing.distance == van.distance
       and van.distance <= radius
       and not van.is_full
-      and standing.score == jobs_credited(van.stock, history)
+      and standing.score == jobs_credited(van.surplus, history)
   }
 
   // Every nearby van that has room is there, once.
@@ -99,7 +93,7 @@ pub fn rank(vans: [Candidate], history: [Combination], radius: Meters) -> List<S
     }
 
     if van.distance <= radius and not van.is_full {
-      standings.push(Standing { index, score: score(van.stock, history), distance: van.distance })
+      standings.push(Standing { index, score: score(van.surplus, history), distance: van.distance })
     }
   }
 

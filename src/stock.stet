@@ -1,4 +1,5 @@
-// What a van has of each part, and how that may change. Nothing here touches the database.
+// What a van really has of each part, and how that may change. Nothing here touches the database,
+// or knows what the van's jobs are expected to use. That guess belongs to a Surplus.
 
 pub type Count = Int where it >= 0
 pub type Quantity = Int where it >= 1
@@ -177,31 +178,6 @@ pub fn Stock.level(self, part: Str) -> Level { @levels.get(part) else Level {} }
 
 // The part's level, to change in place.
 pub fn Stock.entry(edit self, part: Str) -> edit Level { @levels.get_or_insert(part, Level {}) }
-
-// Counts `parts` as held too, so that what's left free is spare. That's for advice alone, and no
-// movement is judged by it.
-pub fn Stock.set_aside(edit self, parts: Kit) {
-  claim every part: Text {
-    @level(part).on_hand == (old self).level(part).on_hand
-      and @level(part).held == (old self).level(part).held + amount_in(parts, part)
-  }
-
-  for part, quantity in parts { @entry(part).held += quantity }
-}
-
-// What it would have to load to be short of nothing.
-pub fn Stock.shortfall(self) -> Kit {
-  claim every part: Text {
-    amount_in(result, part) == max(@level(part).held - @level(part).on_hand, 0)
-  }
-
-  var lacked: Kit = Map()
-  for part, level in @levels {
-    if level.short() > 0 { lacked[part] = level.short() }
-  }
-
-  lacked
-}
 
 // ## Whole lists of parts
 // A refusal leaves the list half done, so the caller mustn't save anything after one.

@@ -1,4 +1,4 @@
-import ./samples { used, van_with }
+import ./samples { stock_with, used }
 
 test "held parts aren't free, even before they arrive" {
   var level = Level { on_hand: 0, held: 2 }
@@ -29,7 +29,7 @@ test "when a van is short, the first visit may fit what it booked, but no other 
 
 test "a list is refused for the part that there are too few of" {
   parts = used(1, [("seal", 1), ("pump", 2)]).parts
-  var van = van_with([("pump", 2, 1), ("seal", 9, 0)]), taker = Stock {}, holds: Holds = Map()
+  var van = stock_with([("pump", 2, 1), ("seal", 9, 0)]), taker = Stock {}, holds: Holds = Map()
   expect van.give(parts) fails TooFewOf { part: "pump", available: 1 }
   expect van.hand_over(edit taker, parts) fails TooFewOf { part: "pump", available: 1 }
   expect van.fit(edit holds, parts) fails TooFewOf { part: "pump", available: 1 }

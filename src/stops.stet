@@ -2,7 +2,7 @@
 import ./pickups { Pickup, Supply }
 import ./places { Meters, Position }
 import ./scores { Combination }
-import ./stock { Stock }
+import ./surpluses { Surplus }
 
 // A depot, or a van that could hand parts over.
 pub data Source { id: Int, name: Text, position: Position, supply: Supply }
@@ -40,14 +40,14 @@ spec fn Stop.is_at(self, source: Source, trip: Trip) -> Bool {
   @id == source.id
     and @name == source.name
     and @detour == trip.extra_meters(source.position)
-    and pickups.can_spare_all(source.supply, @pickup.parts)
+    and pickups.offers_all(source.supply, @pickup.parts)
 }
 
 // It raises the van's score, to just what it says.
-spec fn Stop.is_worth_making(self, stock: Stock, history: [Combination]) -> Bool {
+spec fn Stop.is_worth_making(self, surplus: Surplus, history: [Combination]) -> Bool {
   opaque
-  @pickup.score == pickups.jobs_credited_after(stock, @pickup.parts, history)
-    and @pickup.score > scores.jobs_credited(stock, history)
+  @pickup.score == pickups.jobs_credited_after(surplus, @pickup.parts, history)
+    and @pickup.score > scores.jobs_credited(surplus, history)
 }
 
 spec fn Stop.is_no_worse(self, score: Int, detour: Int) -> Bool {
@@ -57,14 +57,14 @@ spec fn Stop.is_no_worse(self, score: Int, detour: Int) -> Bool {
 // The best is the one that leaves the highest score, then the least out of the way, and then the
 // first. `own_id` is the van's own, if it may be among the sources.
 pub fn best(
-  stock: Stock,
+  surplus: Surplus,
   history: [Combination],
   trip: Trip,
   sources: [Source],
   own_id: Int? = none,
 ) -> Stop? {
   // Nobody is sent out of their way for nothing, too far, or for parts that they can't have.
-  claim if result is some(stop) { stop.is_worth_making(stock, history) }
+  claim if result is some(stop) { stop.is_worth_making(surplus, history) }
   claim if result is some(stop) {
     any source in sources {
       is_in_reach(source, trip, own_id) and stop.is_at(source, trip)
@@ -75,9 +75,9 @@ pub fn best(
   claim every source in sources {
     if is_in_reach(source, trip, own_id) {
       pickups.misses_no_gain(
-        result?.pickup.score else scores.jobs_credited(stock, history),
+        result?.pickup.score else scores.jobs_credited(surplus, history),
         source.supply,
-        stock,
+        surplus,
         history,
       )
     }
@@ -86,17 +86,17 @@ pub fn best(
   // No other source's list is better.
   claim every source in sources {
     if is_in_reach(source, trip, own_id)
-        and pickups.plan(stock, history, pickups.gaps(stock, history), source.supply)
+        and pickups.plan(surplus, history, pickups.gaps(surplus, history), source.supply)
           is some(other) {
       result is some(stop) and stop.is_no_worse(other.score, trip.extra_meters(source.position))
     }
   }
 
-  gaps = pickups.gaps(stock, history)
+  gaps = pickups.gaps(surplus, history)
   stops = sources.filter_map(source => {
     detour = trip.detour(source.position)
     if own_id == source.id or detour > trip.max_detour { return none }
-    pickup = try pickups.plan(stock, history, gaps, source.supply)
+    pickup = try pickups.plan(surplus, history, gaps, source.supply)
     Stop { id: source.id, name: source.name, detour, pickup }
   })
 
@@ -108,7 +108,7 @@ pub fn best(
 
   prove every source in sources {
     if is_in_reach(source, trip, own_id)
-        and pickups.plan(stock, history, gaps, source.supply) is some(other) {
+        and pickups.plan(surplus, history, gaps, source.supply) is some(other) {
       any stop in stops {
         stop.pickup.score == other.score and stop.detour == trip.extra_meters(source.position)
       }

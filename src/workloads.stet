@@ -12,6 +12,7 @@ import ./ledger
 import ./pickups
 import ./scores { Combination }
 import ./stock { Kit, Stock, amount_in }
+import ./surpluses { Surplus }
 import ./vans
 
 pub fn add_routes(edit router: access.Router) {
@@ -31,27 +32,27 @@ pub spec fn Workload.expected(self, part: Str) -> Int {
 }
 
 // The van has all of `parts`, besides what's held and what its own jobs expect.
-pub spec fn Workload.can_spare(self, stock: Stock, parts: Kit) -> Bool {
+pub spec fn Workload.leaves_spare(self, stock: Stock, parts: Kit) -> Bool {
   every part, quantity in parts {
     stock.level(part).on_hand >= stock.level(part).held + @expected(part) + quantity
   }
 }
 
-// The van's stock, as if all that its jobs expect were held. Its free parts are the spare ones.
-pub fn Workload.set_aside_from(self, take stock: Stock) -> Stock {
+// What's left of the van's stock, once all that its jobs expect is set aside.
+pub fn Workload.surplus_of(self, stock: Stock) -> Surplus {
   claim every part: Text {
-    result.level(part).on_hand == (old stock).level(part).on_hand
-      and result.level(part).held == (old stock).level(part).held + @expected(part)
+    result.of(part) == stock.level(part).on_hand - stock.level(part).held - @expected(part)
   }
 
-  var spare = stock
-  for job in @jobs { spare.set_aside(job.expects.value) }
+  var surplus = Surplus(stock)
+  for job in @jobs { surplus.set_aside(job.expects.value) }
 
-  spare
+  surplus
 }
 
-// A suggestion is weighed with the expected parts set aside. The score that it promises is the one
-// that the van gets once it has really received the parts, and its jobs are counted afresh.
+// The score that a suggestion promises is the one that the van gets once its real stock has
+// received the parts, and its jobs are counted afresh. `pickups.promise_is_score_of_sum` is the
+// half of that which is about surpluses alone.
 pub proof fn promise_outlasts_expectations(
   workload: Workload,
   before: Stock,
@@ -64,8 +65,8 @@ pub proof fn promise_outlasts_expectations(
       and after.level(part).held == before.level(part).held
   }
 
-  claim pickups.jobs_credited_after(workload.set_aside_from(before), picked_up, past)
-    == scores.jobs_credited(workload.set_aside_from(after), past)
+  claim pickups.jobs_credited_after(workload.surplus_of(before), picked_up, past)
+    == scores.jobs_credited(workload.surplus_of(after), past)
 }
 
 // A job isn't active while its return visit is further ahead than this. The database's check_room
@@ -110,7 +111,7 @@ fn show_workload(office: Office, edit tx: Tx, id: Int) -> WorkloadView {
   if not access.van_exists(edit tx, id) { fail error.not_found() }
 
   workload = of_vans(edit tx, office, [id]).get(id) else Workload {}
-  to_load = workload.set_aside_from(ledger.stock_of(edit tx, id)).shortfall()
+  to_load = workload.surplus_of(ledger.stock_of(edit tx, id)).shortfall()
   WorkloadView {
     active_jobs: workload.active_jobs(),
     jobs: workload.jobs.map(job => JobView { id: job.id, expects: job.expects }),
