@@ -9,5 +9,10 @@ limits src/main.stet
   only src/access may use server/tables
   nobody may use db.unchecked
 
+  // Only signing in finds an account by its token, and only admitting a caller locks one.
+  only src/tokens may use src/access.token_owner, src/access.lock_token_owner
+  only src/access may use src/tokens.hold, src/tokens.lock_out_writes
+  only src/refusals may use src/tokens.has_ended
+
   // The library's callers don't hold their token while they write, so a route takes one of ours.
   nobody may use http.SignedIn.admit, http.Staff.admit, http.MaybeStaff.admit, verbs.HasRole.admit

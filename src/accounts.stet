@@ -9,6 +9,7 @@ import server/row
 import server/verbs { Verbs }
 import ./access { Manager, Office, Role, TokenChanger }
 import ./fields { Added, Name, Paging }
+import ./tokens
 
 pub fn add_routes(edit router: access.Router) {
   router.read("GET /accounts", list_accounts)
@@ -36,7 +37,7 @@ fn add_account(manager: Manager, edit tx: Tx, new: NewAccount) -> Created<Added>
 
 // The admin's token is a setting, so no request could stop it from working.
 fn refuse_admin(id: Int) {
-  if id == access.admin_id {
+  if id == tokens.admin_id {
     fail error.conflict("change ADMIN_TOKEN and restart the service", code: "admin_token")
   }
 }

@@ -19,9 +19,11 @@ import ./jobs
 import ./ledger
 import ./movements
 import ./ranking
+import ./refusals { Refusals }
 import ./repairs
 import ./return_visits
 import ./stock
+import ./tokens
 import ./vans
 import ./workloads
 
@@ -120,10 +122,10 @@ fn main() {
         host,
         port,
         http_config,
-        request => access.sign_in(request, admin_token),
+        request => tokens.sign_in(request, admin_token),
         http.json_errors,
         add_routes,
-        order: access.Refusals {},
+        order: Refusals {},
       )
     }
   })
