@@ -11,7 +11,7 @@ limits src/main.stet
 
   // Only signing in finds an account by its token, and only admitting a caller locks one.
   only src/tokens may use src/access.token_owner, src/access.lock_token_owner
-  only src/access may use src/tokens.hold, src/tokens.lock_out_writes
+  only src/callers may use src/tokens.hold, src/tokens.lock_out_writes
   only src/refusals may use src/tokens.has_ended
 
   // The library's callers don't hold their token while they write, so a route takes one of ours.

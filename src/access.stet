@@ -1,97 +1,11 @@
-// Who is calling, and which rows they may reach. A statement takes each table from one of these
-// functions, which asks for the caller if not everyone may reach all of its rows.
+// Which rows each caller may reach. A statement takes each table from one of these functions, which
+// asks for the caller if not everyone may reach all of its rows.
 
-import json { Json }
 import sql { Row }
 import server/db { Tx }
-import server/http
 import server/row_ids
 import server/tables
-import server/verbs
-import ./tokens { Credential }
-
-// ## Callers
-
-// In order of rank, since the library knows a role by its number.
-pub type Role = technician | dispatcher | manager
-pub Role is Json
-pub Role is Row
-
-pub const manager_rank = Int(Role.manager)
-
-pub type Router = http.Router<Credential>
-
-// Anyone who's signed in. Its `staff` is none for a technician.
-pub check Employee { id: Int, pub readonly staff: Office? }
-
-pub Employee is verbs.Caller<Credential> {
-  checks = ["live token"]
-
-  fn admit(take by: http.MaybeStaff<Credential>, given: Asked, edit tx: Tx) -> Employee {
-    if given.request.may_write() { tokens.hold(edit tx, by.caller.id) }
-    id = by.caller.id.account_id
-    Employee { id, staff: by.staff.map(_ => Office { id }) }
-  }
-}
-
-// A dispatcher or a manager.
-pub check Office { id: Int }
-
-pub Office is verbs.Caller<Credential> {
-  checks = ["live token"]
-
-  fn admit(take by: http.Staff<Credential>, given: Asked, edit tx: Tx) -> Office {
-    if given.request.may_write() { tokens.hold(edit tx, by.id) }
-    Office { id: by.id.account_id }
-  }
-}
-
-pub check Manager {}
-
-pub Manager is verbs.Caller<Credential> {
-  checks = ["live token"]
-  role = manager_rank
-
-  fn admit(take by: http.SignedIn<Credential>, given: Asked, edit tx: Tx) -> Manager {
-    if given.request.may_write() { tokens.hold(edit tx, by.id) }
-    Manager {}
-  }
-}
-
-// A manager who replaces or ends the token of the account in the path. They wait for the writes
-// that hold it, and any later ones wait for them.
-pub check TokenChanger { pub readonly account_id: Int }
-
-pub TokenChanger is verbs.Caller<Credential> {
-  checks = ["live token"]
-  role = manager_rank
-
-  fn admit(take by: http.SignedIn<Credential>, given: InPath, edit tx: Tx) -> TokenChanger {
-    // The lower id is locked first, so managers who end each other's tokens can't deadlock.
-    if given.id <= by.id.account_id {
-      tokens.lock_out_writes(edit tx, given.id)
-      tokens.hold(edit tx, by.id)
-    } else {
-      tokens.hold(edit tx, by.id)
-      tokens.lock_out_writes(edit tx, given.id)
-    }
-
-    TokenChanger { account_id: given.id }
-  }
-}
-
-data Asked { request: http.Request }
-data InPath { id: Int }
-
-// Either kind of caller that may record a movement.
-pub type Actor = employee(Employee) | office(Office)
-
-pub fn account_id(actor: Actor) -> Int {
-  match actor {
-    :employee(employee) => employee.id
-    :office(office) => office.id
-  }
-}
+import ./callers { Employee, Manager, Office, Role, TokenChanger }
 
 // ## Accounts
 
@@ -150,7 +64,7 @@ Vans is tables.Shared { name = "van" }
 // The vans that the caller may see and act for.
 pub fn vans(caller: Employee) -> sql.Writable<Vans, sql.Everyone> {
   if caller.staff is some(office) { return managed_vans(office) }
-  Vans.rows().where("technician_id = {account_id(:employee(caller))}")
+  Vans.rows().where("technician_id = {callers.account_id(:employee(caller))}")
 }
 
 pub fn managed_vans(_: Office) -> sql.Writable<Vans, sql.Everyone> { Vans.rows() }

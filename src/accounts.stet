@@ -7,11 +7,12 @@ import server/db { Page, Tx }
 import server/http { Created }
 import server/row
 import server/verbs { Verbs }
-import ./access { Manager, Office, Role, TokenChanger }
+import ./access
+import ./callers { Manager, Office, Role, TokenChanger }
 import ./fields { Added, Name, Paging }
 import ./tokens
 
-pub fn add_routes(edit router: access.Router) {
+pub fn add_routes(edit router: callers.Router) {
   router.read("GET /accounts", list_accounts)
   router.change("POST /accounts", add_account)
 

@@ -6,10 +6,11 @@ import json { Json }
 import sql { Row }
 import server/db { Page, Tx }
 import server/verbs { Verbs }
-import ./access { Employee, Manager }
+import ./access
+import ./callers { Employee, Manager }
 import ./fields { Code, Name, Paging }
 
-pub fn add_routes(edit router: access.Router) {
+pub fn add_routes(edit router: callers.Router) {
   router.read("GET /parts", list_parts)
   router.change("PUT /parts/:code", name_part)
   router.read("GET /symptoms", list_symptoms)

@@ -6,7 +6,8 @@ import server/db { Page, Tx }
 import server/http { Created }
 import server/row
 import server/verbs { Verbs }
-import ./access { Employee, Manager }
+import ./access
+import ./callers { Employee, Manager }
 import ./catalog
 import ./fields { Added, Code, Name, Paging }
 import ./pickups { Supply }
@@ -14,7 +15,7 @@ import ./places { Latitude, Longitude, Position }
 import ./shelves { Shelf }
 import ./stops { Source }
 
-pub fn add_routes(edit router: access.Router) {
+pub fn add_routes(edit router: callers.Router) {
   router.read("GET /depots", list_depots)
   router.query("GET /depots/:id", show_depot)
 

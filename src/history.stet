@@ -4,13 +4,14 @@ import json { Json }
 import sql { Row }
 import server/db { Page, Tx }
 import server/verbs { Verbs }
-import ./access { Office }
+import ./access
+import ./callers { Office }
 import ./catalog
 import ./fields { Code, Paging }
 import ./scores { Combination }
 import ./stock { Kit, Quantity }
 
-pub fn add_routes(edit router: access.Router) {
+pub fn add_routes(edit router: callers.Router) {
   router.query("GET /symptoms/:code/combinations", list_combinations)
 }
 

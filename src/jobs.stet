@@ -7,7 +7,8 @@ import server/db { Page, Tx }
 import server/http { Created }
 import server/row
 import server/verbs { Verbs }
-import ./access { Employee, Office }
+import ./access
+import ./callers { Employee, Office }
 import ./catalog
 import ./fields { Added, Code, Paging }
 import ./holds
@@ -16,7 +17,7 @@ import ./places { Latitude, Longitude }
 import ./stock { Kit, ShortOf }
 import ./workloads
 
-pub fn add_routes(edit router: access.Router) {
+pub fn add_routes(edit router: callers.Router) {
   router.read("GET /jobs", list_jobs)
   router.query("GET /jobs/:id", show_job)
   router.change("POST /jobs", open_job)

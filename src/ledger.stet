@@ -5,7 +5,8 @@ import json { Json }
 import sql { Row }
 import server/db { Tx }
 import server/row_ids { Id }
-import ./access { Actor, Movements }
+import ./access { Movements }
+import ./callers { Actor }
 import ./stock { Count, Kit, Level, Stock }
 
 // `found` and `lost` are the differences that a count turns up.
@@ -45,7 +46,7 @@ pub fn record(edit tx: Tx, actor: Actor, transfer: Transfer, parts: Kit) -> List
       (kind, part, quantity, from_van_id, to_van_id, depot_id, job_id, recorded_by)
     select {transfer.kind}, moved.part, moved.quantity, {transfer.from_van_id}::bigint,
       {transfer.to_van_id}::bigint, {transfer.depot_id}::bigint, {transfer.job_id}::bigint,
-      {access.account_id(actor)}
+      {callers.account_id(actor)}
     from unnest({parts.keys()}::text[], {parts.values()}::bigint[]) as moved (part, quantity)
     returning *
     """)

@@ -8,8 +8,9 @@ import system
 import server/config
 import server/db { Db }
 import server/http
-import ./access { Role }
+import ./access
 import ./accounts
+import ./callers { Role }
 import ./catalog
 import ./database
 import ./depots
@@ -81,7 +82,7 @@ claim before ledger.record(_, actor, transfer, _) {
   if transfer.kind is :found | :lost and actor is :employee(caller) { caller.staff is not none }
 }
 
-fn add_routes(edit router: access.Router) {
+fn add_routes(edit router: callers.Router) {
   catalog.add_routes(edit router)
   accounts.add_routes(edit router)
   vans.add_routes(edit router)

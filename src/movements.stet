@@ -4,7 +4,8 @@ import json { Json }
 import server/db { Page, Tx }
 import server/http { Created }
 import server/verbs { Verbs }
-import ./access { Employee }
+import ./access
+import ./callers { Employee }
 import ./catalog
 import ./depots
 import ./fields { Paging, PartList, max_quantity }
@@ -12,7 +13,7 @@ import ./ledger { Movement, Transfer }
 import ./stock { Kit, Level, TooFewOf }
 import ./vans
 
-pub fn add_routes(edit router: access.Router) {
+pub fn add_routes(edit router: callers.Router) {
   router.query("GET /vans/:id/stock", show_stock)
   router.query("GET /vans/:id/movements", list_movements)
   router.change("POST /vans/:id/loads", load)

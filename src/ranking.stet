@@ -3,7 +3,7 @@ import json { Json }
 import server/db { Tx }
 import server/http
 import server/verbs { Verbs }
-import ./access { Office }
+import ./callers { Office }
 import ./catalog
 import ./depots
 import ./fields { Code }
@@ -19,7 +19,7 @@ import ./workloads { Workload }
 
 // The time limit is the usual one. But a route that doesn't set its own is also stopped after 10 s
 // of CPU time, which a long history can need.
-pub fn add_routes(edit router: access.Router) {
+pub fn add_routes(edit router: callers.Router) {
   router.with(http.Options { time_limit: 30s }, group => group.read("GET /ranking", rank_vans))
 }
 

@@ -4,7 +4,8 @@ import json { Json }
 import server/db { Tx }
 import server/http { Created }
 import server/verbs { Verbs }
-import ./access { Employee }
+import ./access
+import ./callers { Employee }
 import ./catalog
 import ./fields { PartList }
 import ./holds
@@ -13,7 +14,7 @@ import ./ledger { Transfer }
 import ./movements { Recorded }
 import ./stock { Hold }
 
-pub fn add_routes(edit router: access.Router) {
+pub fn add_routes(edit router: callers.Router) {
   router.change("POST /jobs/:id/fittings", fit)
   router.change("POST /jobs/:id/removals", remove)
 }

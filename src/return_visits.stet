@@ -4,14 +4,15 @@ import json { Json }
 import time
 import server/db { Tx }
 import server/verbs { Verbs }
-import ./access { Employee }
+import ./access
+import ./callers { Employee }
 import ./catalog
 import ./fields { PartList }
 import ./holds
 import ./jobs { Job }
 import ./ledger
 
-pub fn add_routes(edit router: access.Router) {
+pub fn add_routes(edit router: callers.Router) {
   router.query("GET /jobs/:id/return-visit", show_visit)
   router.change("PUT /jobs/:id/return-visit", book_visit)
   router.change("DELETE /jobs/:id/return-visit", cancel_visit)

@@ -7,6 +7,7 @@ import server/db { Tx }
 import server/http
 import server/row
 import ./access
+import ./callers
 
 // A migration adds this account, which is a manager's.
 pub const admin_id = 1
@@ -21,7 +22,7 @@ pub fn sign_in(request: http.SignInRequest, admin_token: keys.Key) -> auth.SignI
 
   if proof is not none {
     admin = Credential { account_id: admin_id, token_hash: none }
-    return auth.by_proof_lookup_with_id(proof, _ => :found(admin, access.manager_rank), owner_of)
+    return auth.by_proof_lookup_with_id(proof, _ => :found(admin, callers.manager_rank), owner_of)
   }
 
   auth.by_hash_with_id(request.bearer(), find_token, owner_of)

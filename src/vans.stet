@@ -6,11 +6,12 @@ import server/db { Page, Tx }
 import server/http { Created }
 import server/row
 import server/verbs { Verbs }
-import ./access { Employee, Office }
+import ./access
+import ./callers { Employee, Office }
 import ./fields { Added, Name, Paging }
 import ./places { Position }
 
-pub fn add_routes(edit router: access.Router) {
+pub fn add_routes(edit router: callers.Router) {
   router.read("GET /vans", list_vans)
   router.query("GET /vans/:id", show_van)
   router.change("POST /vans", add_van)

@@ -6,7 +6,8 @@ import sql { Row }
 import server/db { Tx }
 import server/row
 import server/verbs { Verbs }
-import ./access { Office }
+import ./access
+import ./callers { Office }
 import ./history
 import ./ledger
 import ./pickups
@@ -15,7 +16,7 @@ import ./stock { Kit, Stock, amount_in }
 import ./surpluses { Surplus }
 import ./vans
 
-pub fn add_routes(edit router: access.Router) {
+pub fn add_routes(edit router: callers.Router) {
   router.query("GET /vans/:id/workload", show_workload)
 }
 
