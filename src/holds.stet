@@ -43,8 +43,8 @@ pub fn book(edit tx: Tx, job_id: Int, van_id: Int, parts: Kit) {
   })
 
   tx.execute("delete from {access.holds()} where job_id = {job_id} and part = any({given_up})")
-  booked = parts.map((part, quantity) => (part, Hold { booked: quantity, held: quantity }))
-  save(edit tx, job_id, van_id, Map.of_pairs(booked))
+  job_holds = parts.map((part, quantity) => (part, Hold { booked: quantity, held: quantity }))
+  save(edit tx, job_id, van_id, Map.of_pairs(job_holds))
 }
 
 // Releases whatever the job's return visit holds, if it has one.

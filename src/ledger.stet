@@ -74,8 +74,8 @@ pub fn stocks_of(edit tx: Tx, van_ids: [Int], parts: List<Text>? = none) -> Map<
 
   var stocks = Map<Int, Stock>()
   for row in rows {
-    edit aboard = stocks.get_or_insert(row.van_id, Stock {})
-    aboard.levels[row.part] = Level { on_hand: row.on_hand, held: row.held }
+    edit van_stock = stocks.get_or_insert(row.van_id, Stock {})
+    van_stock.levels[row.part] = Level { on_hand: row.on_hand, held: row.held }
   }
 
   stocks

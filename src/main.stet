@@ -48,15 +48,16 @@ spec fn goes_with_job(transfer: ledger.Transfer, job_id: Int) -> Bool {
 // is judged alone, so it's the database that stops two from taking the same part.
 claim before ledger.record(_, _, transfer, parts) inside db.change {
   if transfer.from_van_id is some(van_id) and transfer.kind != :lost {
-    any ledger.stock_of(_, id) returned aboard {
+    any ledger.stock_of(_, id) returned van_stock {
       id == van_id
         and if transfer.kind == :fit {
-          any holds.of_job(_, job_id) returned booked {
-            transfer.job_id == job_id and stock.are_free_or_aboard(aboard, booked, parts)
+          any holds.of_job(_, job_id) returned job_holds {
+            transfer.job_id == job_id and stock.are_free_or_aboard(van_stock, job_holds, parts)
           }
         } else {
-          stock.are_free(aboard, parts) or any holds.of_job(_, job_id) returned booked {
-            goes_with_job(transfer, job_id) and stock.are_just_those_aboard(aboard, booked, parts)
+          stock.are_free(van_stock, parts) or any holds.of_job(_, job_id) returned job_holds {
+            goes_with_job(transfer, job_id)
+              and stock.are_just_those_aboard(van_stock, job_holds, parts)
           }
         }
     }

@@ -10,7 +10,7 @@ import ./catalog
 import ./depots
 import ./fields { Paging, PartList, max_quantity }
 import ./ledger { Movement, Transfer }
-import ./stock { Kit, Level, TooFewOf }
+import ./stock { Kit, Level, Stock, TooFewOf }
 import ./vans
 
 pub fn add_routes(edit router: callers.Router) {
@@ -48,40 +48,43 @@ pub fn not_free(too_few: TooFewOf) -> error.Error {
   catalog.about_part(refusal, too_few.part)
 }
 
+// Saves the `stocks` that a transfer has changed, by van id, and records its `parts`.
+fn save_transfer(
+  edit tx: Tx,
+  caller: Employee,
+  transfer: Transfer,
+  parts: Kit,
+  stocks: [(Int, Stock)],
+) -> Created<Recorded> {
+  ledger.save_stock(edit tx, stocks, parts.keys())
+  Created(Recorded { movements: ledger.record(edit tx, :employee(caller), transfer, parts) })
+}
+
 // It has no depot if the parts came from a supplier, or went back to one.
 data Delivery is Json { depot_id: Int? = none, parts: PartList }
 
-fn check_delivery(edit tx: Tx, delivery: Delivery) {
+// Checks the van, the depot and the parts, in that order, and returns the van's stock.
+fn begin_delivery(edit tx: Tx, caller: Employee, van_id: Int, delivery: Delivery) -> Stock {
+  vans.check_reach(edit tx, caller, van_id)
   if delivery.depot_id is some(depot_id) { depots.check_exists(edit tx, depot_id) }
   catalog.check_parts(edit tx, delivery.parts.keys())
+  ledger.stock_of(edit tx, van_id)
 }
 
 fn load(caller: Employee, edit tx: Tx, id: Int, delivery: Delivery) -> Created<Recorded> {
-  vans.check_reach(edit tx, caller, id)
-  check_delivery(edit tx, delivery)
+  var van_stock = begin_delivery(edit tx, caller, id, delivery)
+  van_stock.receive(delivery.parts)
 
-  var aboard = ledger.stock_of(edit tx, id)
-  aboard.receive(delivery.parts)
-
-  ledger.save_stock(edit tx, [(id, aboard)], delivery.parts.keys())
   transfer = Transfer { kind: :load, to_van_id: id, depot_id: delivery.depot_id }
-  Created(Recorded {
-    movements: ledger.record(edit tx, :employee(caller), transfer, delivery.parts),
-  })
+  save_transfer(edit tx, caller, transfer, delivery.parts, [(id, van_stock)])
 }
 
 fn unload(caller: Employee, edit tx: Tx, id: Int, delivery: Delivery) -> Created<Recorded> {
-  vans.check_reach(edit tx, caller, id)
-  check_delivery(edit tx, delivery)
+  var van_stock = begin_delivery(edit tx, caller, id, delivery)
+  van_stock.give(delivery.parts) catch too_few { fail not_free(too_few) }
 
-  var aboard = ledger.stock_of(edit tx, id)
-  aboard.give(delivery.parts) catch too_few { fail not_free(too_few) }
-
-  ledger.save_stock(edit tx, [(id, aboard)], delivery.parts.keys())
   transfer = Transfer { kind: :unload, from_van_id: id, depot_id: delivery.depot_id }
-  Created(Recorded {
-    movements: ledger.record(edit tx, :employee(caller), transfer, delivery.parts),
-  })
+  save_transfer(edit tx, caller, transfer, delivery.parts, [(id, van_stock)])
 }
 
 data Handoff is Json { to_van_id: Int, parts: PartList }
@@ -99,11 +102,8 @@ fn hand_off(caller: Employee, edit tx: Tx, id: Int, handoff: Handoff) -> Created
   var giver = ledger.stock_of(edit tx, id), taker = ledger.stock_of(edit tx, handoff.to_van_id)
   giver.hand_over(edit taker, handoff.parts) catch too_few { fail not_free(too_few) }
 
-  ledger.save_stock(edit tx, [(id, giver), (handoff.to_van_id, taker)], handoff.parts.keys())
   transfer = Transfer { kind: :handoff, from_van_id: id, to_van_id: handoff.to_van_id }
-  Created(Recorded {
-    movements: ledger.record(edit tx, :employee(caller), transfer, handoff.parts),
-  })
+  save_transfer(edit tx, caller, transfer, handoff.parts, [(id, giver), (handoff.to_van_id, taker)])
 }
 
 type Counted = Int where 0 <= it <= max_quantity
@@ -116,15 +116,15 @@ fn count_parts(caller: Employee, edit tx: Tx, id: Int, count: StockCount) -> Cre
   vans.check_reach(edit tx, caller, id)
   catalog.check_parts(edit tx, count.parts.keys())
 
-  var aboard = ledger.stock_of(edit tx, id), found: Kit = Map(), lost: Kit = Map()
+  var van_stock = ledger.stock_of(edit tx, id), found: Kit = Map(), lost: Kit = Map()
   for part, counted in count.parts {
-    edit level = aboard.entry(part)
+    edit level = van_stock.entry(part)
     if counted > level.on_hand { found[part] = counted - level.on_hand }
     if counted < level.on_hand { lost[part] = level.on_hand - counted }
     level.on_hand = counted
   }
 
-  ledger.save_stock(edit tx, [(id, aboard)], found.keys() + lost.keys())
+  ledger.save_stock(edit tx, [(id, van_stock)], found.keys() + lost.keys())
   gains = ledger.record(edit tx, :employee(caller), Transfer { kind: :found, to_van_id: id }, found)
   losses =
     ledger.record(edit tx, :employee(caller), Transfer { kind: :lost, from_van_id: id }, lost)

@@ -24,9 +24,10 @@ data Visit is Json { at: Moment, parts: Map<Text, HoldView> }
 fn show_visit(caller: Employee, edit tx: Tx, id: Int) -> Visit {
   job = error.found(tx.find<Job>(access.jobs(caller), id))
   at = error.found(tx.one<Moment>("select at from {access.return_visits()} where job_id = {id}"))
-  van = ledger.stock_of(edit tx, job.assigned_van())
+  van_stock = ledger.stock_of(edit tx, job.assigned_van())
   parts = holds.of_job(edit tx, id).map((part, hold) => {
-    (part, HoldView { booked: hold.booked, held: hold.held, aboard: van.level(part).aboard(hold) })
+    aboard = van_stock.level(part).aboard(hold)
+    (part, HoldView { booked: hold.booked, held: hold.held, aboard })
   })
 
   Visit { at, parts: Map.of_pairs(parts) }
