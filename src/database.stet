@@ -1,4 +1,32 @@
 // The tables, and the rules that the database keeps whichever route or program writes to it.
+//
+// The steps below are a history. Besides the tables' own keys and checks, these are the rules that
+// are in force after the last one, each by the name of its step. Keep this list up to date.
+//
+// The ledger
+// - stock_adds_up: a van's stock is the sum of its movements.
+// - movement_is_never_changed and movement_is_never_erased.
+//
+// Jobs
+// - job_parts_add_up: a job's parts are what was fitted less what was taken out.
+// - ended_job_is_final, job_is_never_erased and ended_job_holds_nothing.
+// - full_van_gets_no_job: an active job doesn't take the van that it's given to past its limit.
+//
+// Held parts
+// Any movement may take a part that's free, and a count may take any part. For the rest, these
+// rules judge a movement that leaves its van short:
+// - held_parts_are_not_taken refuses an unload, and a fitting of more than its job has used of what
+//   it booked. It also has the writers of one van's part take turns, which the next two rely on.
+// - fitting_waits_its_turn refuses a fitting that leaves too few for the visits ahead of its job's.
+// - held_parts_go_with_their_job refuses a handoff, unless it takes no more than was aboard for a
+//   visit that went the same way in the same change. It knows that from remember_line_left.
+// The last two also refuse one that isn't alone in its change in taking that part off that van.
+// They go by the lines that put_holds_in_line keeps, where a new or a moved hold is at the back.
+//
+// Accounts
+// - admin_has_no_stored_token.
+//
+// One rule is no longer in force: held_parts_stay_aboard.
 import server/db
 import server/db_rules
 import server/idempotency_sql
@@ -178,8 +206,8 @@ pub Migrations is db.Schema {
       "create index concurrently if not exists hold_by_van_and_part on hold (van_id, part)",
     ),
     db.step("drop_hold_by_van", "drop index concurrently if exists hold_by_van").ignorable(),
-    // A van that isn't short afterward has given up no held part. Only a count may leave it short,
-    // or a fitting that's been taken off its own job's hold.
+    // A later step drops this, since it would refuse to send a job's parts off a short van.
+    // held_parts_are_not_taken and held_parts_go_with_their_job have taken over from it.
     db_rules.on_insert(
       "held_parts_stay_aboard",
       "movement",
@@ -231,7 +259,7 @@ pub Migrations is db.Schema {
     // The claims in main.stet judge each movement alone, so it also has to be the only one in its
     // change that takes that part. A change's rows have its start time, and an `xmin` that's no
     // older than its transaction. As db_rules these would slow every booking and movement, and
-    // held_parts_stay_aboard already has the writers of one van's part take turns.
+    // held_parts_are_not_taken already has the writers of one van's part take turns.
     db.step(
       "fitting_waits_its_turn",
       """
@@ -341,8 +369,8 @@ pub Migrations is db.Schema {
           for each row when (new.kind = 'handoff') execute function check_handoff()
         """,
     ).ignorable(),
-    // This takes over from held_parts_stay_aboard, and differs only in leaving handoffs to
-    // check_handoff. It still has the writers of one van's part take turns.
+    // A van that isn't short afterward has given up no held part. Only a count may leave it short,
+    // or a fitting that's been taken off its own job's hold. Handoffs are left to check_handoff.
     db_rules.on_insert(
       "held_parts_are_not_taken",
       "movement",

@@ -3,8 +3,7 @@ import keys
 import sql
 import server/scenarios
 import server/test_db
-import ./main
-import ./scenes { from_now, staff_van, test_keys, with_catalog }
+import ./scenes { from_now, staff_van, test_keys, with_catalog, with_old_database }
 
 with scenarios
 with Keys, keys.KeyChecks = test_keys()
@@ -262,16 +261,15 @@ test "the database gives a full van no active job, and refuses nothing else for 
 }
 
 test "a van from before there were limits has none" {
-  steps = Migrations.steps[..25]  // Those before add_van_limit.
-  test_db.run(main.main, steps, inserts: ["insert into van (name) values ('Van')"], () => {
+  given: [Sql] = ["insert into van (name) values ('Van')"]
+  with_old_database("alter table van add column max_jobs", given, () => {
     expect scenes.admin().get("/vans/1").json_at("max_jobs") == "null"
   })
 }
 
 test "the database ends a token that the admin was given, and stores no other for it" {
-  steps = Migrations.steps[..22]  // Those before admin_has_no_stored_token.
   given: [Sql] = ["update account set token_hash = sha256('token') where id = 1"]
-  test_db.run(main.main, steps, inserts: given, () => {
+  with_old_database("check (id <> 1 or token_hash is null)", given, () => {
     expect test_db.rows("select id from account where token_hash is not null").is_empty()
     expect is_refused(db.unchecked("update account set token_hash = sha256('token')"))
   })

@@ -1,13 +1,9 @@
 // The line that a van's return visits stand in for each part.
 import keys
-import server/db { Schema }
 import server/scenarios
-import server/test_db
-import ./database { Migrations }
-import ./main
 import ./scenes {
   TestVan, aboard, admin, assign_job, cancel_visit, is_refusal, pumps, staff_van, test_keys, visit,
-  with_catalog,
+  with_catalog, with_old_database,
 }
 
 with scenarios
@@ -122,7 +118,6 @@ test "an urgent job goes first once the other visit is canceled and booked again
 }
 
 test "visits from before there were lines stand ahead of new ones, by date and then by job" {
-  steps = Migrations.steps[..23]  // Those before put_holds_in_line.
   given: [Sql] = [
     "insert into part values ('pump', 'Pump')",
     "insert into symptom values ('leak', 'Leak')",
@@ -140,7 +135,7 @@ test "visits from before there were lines stand ahead of new ones, by date and t
       """,
   ]
 
-  test_db.run(main.main, steps, inserts: given, () => {
+  with_old_database("alter table hold add column place", given, () => {
     van = TestVan { id: 1, client: admin() }
     expect van.book(van.take_job("leak"), pumps(1), "2027-03-01T09:00:00Z").status() == 204
     expect aboard([1, 2, 3, 4]) == [0, 1, 0, 0]

@@ -46,6 +46,17 @@ pub fn with_catalog(scene: fn()) {
   test_db.run(main.main, database.Migrations.steps, inserts: inserts, scene)
 }
 
+// Runs a scene on a server that has just upgraded an old database, which had these `inserts`. Its
+// schema is the one from before the step whose SQL has `first_missing`, since a step's name is
+// private to the library.
+pub fn with_old_database(first_missing: Str, inserts: [Sql], scene: fn()) {
+  steps = database.Migrations.steps
+  matches = steps.map(step => step.statement().with_placeholders().contains(first_missing))
+  expect matches.count(is_match => is_match) == 1
+  at = matches.find(true) else panic("one step matches")
+  test_db.run(main.main, steps[..at], inserts: inserts, scene)
+}
+
 pub data Person { id: Int, client: TestClient }
 
 pub fn hire(name: Str, role: Str) -> Person {
