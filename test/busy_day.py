@@ -5,28 +5,17 @@ import random
 from collections import Counter
 from concurrent.futures import ThreadPoolExecutor
 
-from service import call, check_no_deadlocks, locking, must, running, wait_until_stalled
-
-
-def add_van(name):
-    technician = must("POST", "/accounts", {"name": name, "role": "technician"})["id"]
-    van = must("POST", "/vans", {"name": name, "technician_id": technician})["id"]
-    must("PUT", f"/vans/{van}/position", {"latitude": 0, "longitude": 0})
-    return van
-
-
-def open_job(van):
-    return must("POST", "/jobs", {"symptom": "leak", "latitude": 0, "longitude": 0, "van_id": van})["id"]
+from office import add_catalog, add_van, booking, open_job, opening, pumps_aboard
+from service import call, check_no_deadlocks, must, running, stalling
 
 
 def race_handoffs():
     """Each van has five pumps, and two of them are held."""
-    must("PUT", "/parts/pump", {"name": "Pump"})
+    add_catalog(["pump"])
     vans = [add_van(f"van {n}") for n in range(6)]
     for van in vans:
         must("POST", f"/vans/{van}/loads", {"parts": {"pump": 5}})
-        visit = {"at": "2030-01-01T09:00:00Z", "parts": {"pump": 2}}
-        must("PUT", f"/jobs/{open_job(van)}/return-visit", visit)
+        must(*booking(open_job(van), {"pump": 2}))
 
     def hand_off(seed):
         chance = random.Random(seed)
@@ -51,8 +40,7 @@ def race_handoffs():
 def race_every_movement():
     """Each request lists the same parts in an order of its own, and has a job of its own."""
     codes = ["belt", "hose", "seal", "valve"]
-    for code in codes:
-        must("PUT", f"/parts/{code}", {"name": code})
+    add_catalog(codes)
     vans = [add_van(f"busy {n}") for n in range(3)]
     for van in vans:
         must("POST", f"/vans/{van}/loads", {"parts": dict.fromkeys(codes, 1000)})
@@ -82,13 +70,14 @@ def race_every_movement():
 def race_sent_jobs():
     """Each job's visit has all of its parts aboard, and keeps them wherever it's sent as they're fitted.
     No visit books a belt, so fitting one locks the job and its holds, but none of the stock that's sent."""
+    add_catalog(["belt", "pump", "seal"])
     vans = [add_van(f"sending {n}") for n in range(3)]
     booked, jobs = {"pump": 100, "seal": 100}, []
     for van in vans * 2:
         jobs.append(open_job(van))
         must("POST", f"/vans/{van}/loads", {"parts": {"belt": 100, **booked}})
         must("POST", f"/jobs/{jobs[-1]}/fittings", {"parts": {"belt": 50}})
-        must("PUT", f"/jobs/{jobs[-1]}/return-visit", {"at": "2030-01-01T09:00:00Z", "parts": booked})
+        must(*booking(jobs[-1], booked))
 
     def act(seed):
         chance = random.Random(seed)
@@ -114,71 +103,65 @@ def race_sent_jobs():
 def overtake_a_slow_request():
     """A visit books the van's only pump, and is shown to have it aboard, while a request that began
     earlier is stalled. That one has seen the pump as free, and mustn't get it or its place in line."""
-    pump = {"parts": {"pump": 1}}
-    visit = {"at": "2030-01-01T09:00:00Z", **pump}
+    add_catalog(["pump"])
+    pump = {"pump": 1}
     for rival in ["booking", "move", "unload", "handoff", "fitting"]:
         van, other = add_van(rival), add_van(f"beside {rival}")
         elsewhere, slow, quick = open_job(other), open_job(van), open_job(van)
-        must("PUT", f"/jobs/{elsewhere}/return-visit", visit)
-        must("POST", f"/vans/{van}/loads", pump)
+        must(*booking(elsewhere, pump))
+        must("POST", f"/vans/{van}/loads", {"parts": pump})
         *request, expected = {
-            "booking": ("PUT", f"/jobs/{slow}/return-visit", visit, 204),
+            "booking": (*booking(slow, pump), 204),
             "move": ("PUT", f"/jobs/{elsewhere}/van", {"van_id": van}, 204),
-            "unload": ("POST", f"/vans/{van}/unloads", pump, 409),
-            "handoff": ("POST", f"/vans/{van}/handoffs", {"to_van_id": other, **pump}, 409),
-            "fitting": ("POST", f"/jobs/{slow}/fittings", pump, 409),
+            "unload": ("POST", f"/vans/{van}/unloads", {"parts": pump}, 409),
+            "handoff": ("POST", f"/vans/{van}/handoffs", {"to_van_id": other, "parts": pump}, 409),
+            "fitting": ("POST", f"/jobs/{slow}/fittings", {"parts": pump}, 409),
         }[rival]
 
-        def aboard():
-            return must("GET", f"/jobs/{quick}/return-visit")["parts"]["pump"]["aboard"]
-
-        with ThreadPoolExecutor(1) as pool:
-            with locking(f"stock, job where stock.van_id = {van} and job.id in ({elsewhere}, {slow})"):
-                stalled = pool.submit(call, *request, copy=1)
-                wait_until_stalled()
-                must("PUT", f"/jobs/{quick}/return-visit", visit)
-                assert aboard() == 1
-            assert (stalled.result()[0], aboard()) == (expected, 1), (rival, stalled.result())
+        rows = f"stock, job where stock.van_id = {van} and job.id in ({elsewhere}, {slow})"
+        with stalling(rows, *request) as stalled:
+            must(*booking(quick, pump))
+            assert pumps_aboard(quick) == 1
+        assert (stalled.result()[0], pumps_aboard(quick)) == (expected, 1), (rival, stalled.result())
 
 
 def make_a_van_short_during_a_slow_send():
     """The move has found that the new van lacks nothing, and is stalled while that changes."""
-    pump = {"parts": {"pump": 1}}
-    visit = {"at": "2030-01-01T09:00:00Z", **pump}
+    add_catalog(["pump"])
+    pump = {"pump": 1}
     for rival in ["booking", "move", "count"]:
         giver, taker = add_van("giver"), add_van("taker")
         slow, other = open_job(giver), open_job(add_van("third") if rival == "move" else taker)
-        must("POST", f"/vans/{giver}/loads", pump)
-        must("PUT", f"/jobs/{slow}/return-visit", visit)
+        must("POST", f"/vans/{giver}/loads", {"parts": pump})
+        must(*booking(slow, pump))
         if rival == "count":
-            must("POST", f"/vans/{taker}/loads", pump)
+            must("POST", f"/vans/{taker}/loads", {"parts": pump})
         if rival != "booking":
-            must("PUT", f"/jobs/{other}/return-visit", visit)
+            must(*booking(other, pump))
         request = {
-            "booking": ("PUT", f"/jobs/{other}/return-visit", visit),
+            "booking": booking(other, pump),
             "move": ("PUT", f"/jobs/{other}/van", {"van_id": taker}),
             "count": ("POST", f"/vans/{taker}/counts", {"parts": {"pump": 0}}),
         }[rival]
 
-        with ThreadPoolExecutor(1) as pool:
-            with locking(f"stock where van_id = {giver}"):
-                stalled = pool.submit(call, "PUT", f"/jobs/{slow}/van", {"van_id": taker, "with_parts": True}, copy=1)
-                wait_until_stalled()
-                must(*request)
-            status, reply = stalled.result()
+        sending = ("PUT", f"/jobs/{slow}/van", {"van_id": taker, "with_parts": True})
+        with stalling(f"stock where van_id = {giver}", *sending) as stalled:
+            must(*request)
+        status, reply = stalled.result()
         assert status == 409 and reply["code"] == "van_short", (rival, status, reply)
-        assert must("GET", f"/jobs/{slow}/return-visit")["parts"]["pump"]["aboard"] == 1
+        assert pumps_aboard(slow) == 1
 
 
 def race_for_room():
     """Ten requests race for each van's three places. Half open a job, and half move one."""
+    add_catalog([])
     other = add_van("unlimited")
     vans = [add_van(f"limited {n}") for n in range(20)]
     requests = []
     for van in vans:
         must("PUT", f"/vans/{van}/limit", {"max_jobs": 3})
         for _ in range(5):
-            requests.append(("POST", "/jobs", {"symptom": "leak", "latitude": 0, "longitude": 0, "van_id": van}))
+            requests.append(opening(van))
             requests.append(("PUT", f"/jobs/{open_job(other)}/van", {"van_id": van}))
 
     with ThreadPoolExecutor(10) as pool:
@@ -191,25 +174,22 @@ def race_for_room():
 
 def fill_a_van_during_a_slow_move():
     """The move has found room, or no limit at all, and is stalled while another job fills the van."""
+    add_catalog([])
     for limit_at_first in [1, None]:
         van, slow = add_van("filling"), open_job(None)
         must("PUT", f"/vans/{van}/limit", {"max_jobs": limit_at_first})
-        with ThreadPoolExecutor(1) as pool:
-            with locking(f"job where id = {slow}"):
-                stalled = pool.submit(call, "PUT", f"/jobs/{slow}/van", {"van_id": van}, copy=1)
-                wait_until_stalled()
-                if limit_at_first is None:
-                    must("PUT", f"/vans/{van}/limit", {"max_jobs": 1})
-                open_job(van)
-            status, reply = stalled.result()
-            assert status == 409 and reply["code"] == "van_full", (limit_at_first, status, reply)
+        with stalling(f"job where id = {slow}", "PUT", f"/jobs/{slow}/van", {"van_id": van}) as stalled:
+            if limit_at_first is None:
+                must("PUT", f"/vans/{van}/limit", {"max_jobs": 1})
+            open_job(van)
+        status, reply = stalled.result()
+        assert status == 409 and reply["code"] == "van_full", (limit_at_first, status, reply)
 
 
 def send_largest_requests():
     """A body holds 64 KiB, which is about 5,000 parts with short codes."""
     codes = [f"{n:x}" for n in range(5000)]
-    with ThreadPoolExecutor(4) as pool:
-        list(pool.map(lambda code: must("PUT", f"/parts/{code}", {"name": code}), codes))
+    add_catalog(codes)
 
     def each(quantity):
         return {"parts": dict.fromkeys(codes, quantity)}
@@ -221,9 +201,9 @@ def send_largest_requests():
     must("POST", f"/vans/{giver}/loads", each(99_999))
     must("POST", f"/vans/{giver}/unloads", each(10_000))
     must("POST", f"/vans/{giver}/handoffs", {"to_van_id": taker, **each(30_000)})
-    visit, waiting = {"at": "2030-01-01T09:00:00Z", **each(20_000)}, open_job(giver)
+    waiting = open_job(giver)
     for booked in [waiting, job, job]:
-        must("PUT", f"/jobs/{booked}/return-visit", visit)
+        must(*booking(booked, each(20_000)["parts"]))
     must("PUT", f"/jobs/{waiting}/van", {"van_id": taker})
     shown = must("GET", f"/jobs/{waiting}/return-visit")["parts"]
     assert shown == dict.fromkeys(codes, {"booked": 20_000, "held": 20_000, "aboard": 10_000})
@@ -251,7 +231,6 @@ def send_largest_requests():
 
 
 with running(copies=2):
-    must("PUT", "/symptoms/leak", {"name": "Leak"})
     race_handoffs()
     race_every_movement()
     race_sent_jobs()

@@ -3,7 +3,7 @@
 import threading
 from concurrent.futures import ThreadPoolExecutor
 
-from service import call, check_no_deadlocks, locking, must, run_sql, running, wait_until_stalled
+from service import call, check_no_deadlocks, must, run_sql, running, stalling, wait_until_stalled
 
 
 def hire(role):
@@ -41,10 +41,8 @@ def end_a_token_during_a_slow_write(method):
     """The write has been let in on the other copy, so the manager isn't answered until it's saved."""
     path, token = hire("dispatcher")
     van = must("POST", "/vans", {"name": "Van"})["id"]
-    with ThreadPoolExecutor(2) as pool:
-        with locking(f"van where id = {van}"):
-            write = pool.submit(call, "PUT", f"/vans/{van}/duty", {"on_duty": False}, copy=1, token=token)
-            wait_until_stalled()
+    with ThreadPoolExecutor(1) as pool:
+        with stalling(f"van where id = {van}", "PUT", f"/vans/{van}/duty", {"on_duty": False}, token) as write:
             ending = pool.submit(must, method, path)
             wait_until_stalled(requests=2)
 

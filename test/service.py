@@ -6,6 +6,7 @@ import time
 import urllib.error
 import urllib.request
 import uuid
+from concurrent.futures import ThreadPoolExecutor
 from contextlib import contextmanager
 
 TOKEN = uuid.uuid4().hex
@@ -55,6 +56,16 @@ def wait_until_stalled(requests=1):
             return
         time.sleep(0.1)
     raise AssertionError("too few requests are waiting for a lock")
+
+
+@contextmanager
+def stalling(rows, method, path, body, token=TOKEN):
+    """Sends a request to the second copy, and keeps it waiting for `rows` until the block ends. Yields the
+    future of its status and reply."""
+    with ThreadPoolExecutor(1) as pool, locking(rows):
+        stalled = pool.submit(call, method, path, body, copy=1, token=token)
+        wait_until_stalled()
+        yield stalled
 
 
 def check_no_deadlocks():
