@@ -2,7 +2,7 @@
 // NOTES.md and calls none of the server's code.
 import json { Json }
 import keys
-import server/scenarios { Reply }
+import server/scenarios { Reply, anonymous, set_peer }
 import ./scenes {
   TestVan, admin, assign_job, is_refusal, kit, open_depot, send_job, staff_van, test_keys, visit,
   with_catalog,
@@ -451,5 +451,25 @@ test "on a van that's short, no visit loses a part to another job" (actions: Act
       model.compare(fleet)
       before = after
     }
+  })
+}
+
+// ## The server's own settings
+
+test "the health check passes even while the database is down" {
+  with_catalog(() => {
+    set_peer("sql", :down)
+    expect admin().get("/vans").status() == 503 and anonymous().get("/healthz").status() == 200
+  })
+}
+
+test "a body may have 64 KiB, and a depot's may have 1 MiB" {
+  (path, body, limit) = each(
+    ("/vans", `{"name":"Van"}`, 1 << 16),
+    ("/depots", `{"name":"Depot","latitude":0,"longitude":0,"parts":[]}`, 1 << 20),
+  )
+  with_catalog(() => {
+    expect admin().post(path, body.pad_end(limit)).status() == 201
+    expect admin().post(path, body.pad_end(limit + 1)).status() == 413
   })
 }
