@@ -54,14 +54,15 @@ pub Office is verbs.Caller<Credential> {
   }
 }
 
-pub check Manager { id: Int }
+pub check Manager {}
 
 pub Manager is verbs.Caller<Credential> {
   checks = ["live token"]
   role = manager_rank
 
   fn admit(take by: http.SignedIn<Credential>, given: WholeRequest, edit tx: Tx) -> Manager {
-    Manager { id: let_in(edit tx, by.id, given) }
+    _ = let_in(edit tx, by.id, given)
+    Manager {}
   }
 }
 
